@@ -1,0 +1,33 @@
+# Notes
+
+## Open questions
+- **What about someone who has eaten at a place, but only dishes that are now off its menu?** The brief doesn't let that place be ranked, yet they haven't "never tried anything" there. It's listed with the untried places, and says that what they rated is gone.
+- **How are ties settled?** The brief only compares the worst-served person. If two places are level there, the next worst-served person decides, and so on up. Then the shorter walk wins, and then the name.
+- **Is one star good enough?** The brief sets no least rating, so the best place is offered however poor it is, with a warning if someone's favorite has one or two stars.
+- **Are ratings secret?** The brief shows everyone's favorites to the group, so they aren't. Every coworker sees who gave a dish how many stars.
+
+## Rules that always hold
+Who may do what:
+- A **visitor** sees only the sign-in form. Nobody joins without an invitation.
+- A **coworker** sees the menus, everyone's stars and today's lunch. They rate dishes, tick or untick anyone, and say where the group is going.
+- An **organizer** also keeps the restaurants and menus, sets the office's time zone, and invites or disables coworkers. Only organizers and admins see email addresses.
+- An **admin** is an organizer who also gives out roles.
+
+Ratings:
+- People can change only their own ratings. That goes for organizers and admins too.
+- A person has at most one rating of a dish, from one to five stars.
+- No change to a menu loses a rating. A dish that someone has rated can be taken off the menu, but can't be deleted.
+- A note that you keep about a dish is seen only by you.
+
+Recommendations:
+- A dish that's off the menu never supports a recommendation.
+- A restaurant is ranked only when every person going has rated at least one dish that it still serves.
+- Each person's order is a dish that they rated highest among those that are served there.
+- No place ranks above one where the worst-served person would eat better.
+- A place that's closed today isn't recommended. Every other place is either ranked, or listed apart with the people who have nothing to order there.
+
+Days:
+- A tick counts only on the day that it was made for.
+- Only today's lunch can be changed.
+
+## Other rules that a user would notice
