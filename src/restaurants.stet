@@ -1,0 +1,56 @@
+// The restaurants near the office, which organizers keep.
+import calls
+import unicode
+import extra/text_order
+import server/backend { Staff, Tx, User }
+import ./rows { Cuisine, Name, Restaurant, WalkMinutes }
+import ./state { State }
+
+pub type Weekday = rows.Weekday
+
+pub data Details {
+  name: Name,
+  cuisine: Cuisine = "",
+  walk_minutes: WalkMinutes,
+  closed_on: List<Weekday> = [],
+  is_shut: Bool = false,
+}
+
+pub data Place { key id: Text, details: Details }
+
+pub fn Place.new(id: Str, saved: Restaurant) -> Place {
+  Restaurant { name, cuisine, walk_minutes, closed_on, is_shut } = saved
+  Place { id, details: Details { name, cuisine, walk_minutes, closed_on, is_shut } }
+}
+
+// Returns every place, in the order of their names.
+pub fn all(db: State) -> List<Place> {
+  var places = db.restaurants.all().map(row => Place(row.key(), row.value()))
+  text_order.sort_by(edit places, place => place.details.name)
+  places
+}
+
+export query list(_: User, db: State) -> List<Place> { all(db) }
+
+export mutation add(_: Staff, edit db: State, edit tx: Tx, details: Details) -> Text {
+  id = tx.new_id()
+  db.restaurants.insert(id, checked_row(db, id, details))
+  id
+}
+
+// Tidies what was typed, and refuses a name that another restaurant has.
+fn checked_row(db: State, id: Str, details: Details) -> Restaurant {
+  name = Name.of(unicode.trim(details.name)) else fail calls.invalid("Enter a name.")
+  if db.restaurants.find(it => it.name, unicode.name_key(name)) is some((other_id, other))
+      and other_id != id {
+    fail calls.invalid("{other.name} is already in the guide.")
+  }
+
+  Restaurant {
+    name,
+    cuisine: details.cuisine,
+    walk_minutes: details.walk_minutes,
+    closed_on: Weekday.all.filter(day => details.closed_on.has(day)),
+    is_shut: details.is_shut,
+  }
+}

@@ -1,0 +1,29 @@
+// The kinds of row that the server saves. A form shows the message that follows each `where`.
+
+pub type UserName = Text
+  where not it.is_blank() and it.char_count() <= 100, "Enter a name of up to 100 characters."
+
+// The name of a restaurant or a dish.
+pub type Name = Text
+  where not it.is_blank() and it.char_count() <= 80, "Enter a name of up to 80 characters."
+
+pub type Cuisine = Text where it.char_count() <= 40, "Keep this to 40 characters."
+pub type WalkMinutes = Int where 0 <= it <= 120, "Enter a number of minutes from 0 to 120."
+
+pub table Weekday | title: Str {
+  monday          | "Monday"
+  tuesday         | "Tuesday"
+  wednesday       | "Wednesday"
+  thursday        | "Thursday"
+  friday          | "Friday"
+  saturday        | "Saturday"
+  sunday          | "Sunday"
+}
+
+pub data Restaurant {
+  name: Name,
+  cuisine: Cuisine = "",
+  walk_minutes: WalkMinutes,
+  closed_on: List<Weekday> = [],
+  is_shut: Bool = false,  // It's closed every day, until further notice.
+}
