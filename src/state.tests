@@ -19,13 +19,13 @@ fn is_allowed(user_id: Str, role: Role, make_edit: fn(edit State)) -> Bool {
 }
 
 test "only an organizer can set someone else's name" {
-  expect is_allowed("ann", :member, db => db.names.put("ann", "Annie"))
-  expect not is_allowed("bo", :member, db => db.names.put("ann", "Annie"))
-  expect is_allowed("bo", :staff, db => db.names.put("ann", "Annie"))
+  expect is_allowed("ann", :coworker, db => db.names.put("ann", "Annie"))
+  expect not is_allowed("bo", :coworker, db => db.names.put("ann", "Annie"))
+  expect is_allowed("bo", :organizer, db => db.names.put("ann", "Annie"))
 }
 
 test "only an organizer can change the restaurants" {
-  role = each(Role.member, Role.staff)
+  role = each(Role.coworker, Role.organizer)
   (id, other) = (each("zuni", "new"), Restaurant { name: "Bao", walk_minutes: 1 })
-  expect is_allowed("bo", role, db => db.restaurants.put(id, other)) == (role is :staff)
+  expect is_allowed("bo", role, db => db.restaurants.put(id, other)) == (role is :organizer)
 }

@@ -26,7 +26,7 @@ pub view Layout(children: view()) {
 // Goes around the screens that need an account.
 pub view Shell(children: view()) in Layout {
   live name = await Server.account.my_name()
-  live is_organizer = await Server.account.is_staff()
+  live is_organizer = await Server.account.is_organizer()
 
   // Shows what coworkers do as they do it.
   task live { await Server.follow_changes() }
