@@ -1,5 +1,5 @@
 // The restaurants near the office, which organizers keep.
-import calls
+import calls { Edit }
 import unicode
 import extra/text_order
 import server/backend { Staff, Tx, User }
@@ -30,12 +30,24 @@ pub fn all(db: State) -> List<Place> {
   places
 }
 
+pub fn find(db: State, id: Str) -> Place {
+  Place(id, db.restaurants.get(id) else fail calls.not_found("That restaurant isn't in the guide."))
+}
+
 export query list(_: User, db: State) -> List<Place> { all(db) }
+
+export query one(_: User, db: State, id: Text) -> Place { find(db, id) }
 
 export mutation add(_: Staff, edit db: State, edit tx: Tx, details: Details) -> Text {
   id = tx.new_id()
   db.restaurants.insert(id, checked_row(db, id, details))
   id
+}
+
+export mutation update(_: Staff, edit db: State, id: Text, details: Edit<Details>) -> Details {
+  row = checked_row(db, id, details.over(find(db, id).details))
+  db.restaurants.put(id, row)
+  Place(id, row).details
 }
 
 // Tidies what was typed, and refuses a name that another restaurant has.
