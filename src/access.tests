@@ -12,6 +12,7 @@ test "each route keeps users apart" with scenarios {
   access_test.run(play, set_up_users, [
     :shared("/_calls/account/join"),
     :shared("/_calls/reset/*"),
+    :shared("/_calls/guide/*"),
     :shared("/_calls/restaurants/list"),
     :shared("/_calls/restaurants/one"),
   ])
@@ -34,6 +35,7 @@ test "only organizers can tell what someone's email address is" with scenarios {
 
 // List what a lower role may use after `except`, so that a route that's added later is refused too.
 const only_for_organizers: List<Text> = [
+  "/_calls/dishes/*",
   "/_calls/people/*",
   "/_calls/restaurants/* except /_calls/restaurants/list /_calls/restaurants/one",
 ]

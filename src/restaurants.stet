@@ -1,5 +1,5 @@
 // The restaurants near the office, which organizers keep.
-import calls { Edit }
+import calls { Edit, Seen }
 import unicode
 import extra/text_order
 import server/backend { Staff, Tx, User }
@@ -48,6 +48,20 @@ export mutation update(_: Staff, edit db: State, id: Text, details: Edit<Details
   row = checked_row(db, id, details.over(find(db, id).details))
   db.restaurants.put(id, row)
   Place(id, row).details
+}
+
+// This is for a restaurant that was added by mistake.
+export mutation delete(_: Staff, edit db: State, seen: Seen<Place>) {
+  id = seen.value.id
+  saved = db.restaurants.get(id) else return
+  seen.check_unchanged(Place(id, saved))
+  if db.dishes.count_by(it => it.restaurant, id) > 0 {
+    fail calls.invalid(
+      "{saved.name} has dishes, so it can't be deleted. Mark it as closed instead."
+    )
+  }
+
+  db.restaurants.remove(id)
 }
 
 // Tidies what was typed, and refuses a name that another restaurant has.

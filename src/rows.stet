@@ -10,6 +10,12 @@ pub type Name = Text
 pub type Cuisine = Text where it.char_count() <= 40, "Keep this to 40 characters."
 pub type WalkMinutes = Int where 0 <= it <= 120, "Enter a number of minutes from 0 to 120."
 
+pub type Remark = Text where it.char_count() <= 200, "Keep this to 200 characters."
+
+// An office pays in one currency, so prices are plain numbers, as they are on a menu.
+pub type Money = Decimal(2)
+pub type Price = Money where 0 <= it <= 10_000_000, "Enter a price, such as 12.50."
+
 pub table Weekday | title: Str {
   monday          | "Monday"
   tuesday         | "Tuesday"
@@ -26,4 +32,12 @@ pub data Restaurant {
   walk_minutes: WalkMinutes,
   closed_on: List<Weekday> = [],
   is_shut: Bool = false,  // It's closed every day, until further notice.
+}
+
+pub data Dish {
+  restaurant_id: Text,
+  name: Name,
+  description: Remark = "",
+  price: Price? = none,
+  is_served: Bool = true,
 }

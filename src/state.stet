@@ -5,12 +5,13 @@ import server/members
 import server/saved_state
 import server/store { InMemory, Table }
 import ./roles { Role }
-import ./rows { Restaurant, UserName }
+import ./rows { Dish, Restaurant, UserName }
 
 pub type State {
   // By user id. Show these to others, and not email addresses.
   pub names: Table<Text, UserName> = Table(),
   pub restaurants: Table<Text, Restaurant, InMemory, RestaurantIndexes> = Table(),  // by id
+  pub dishes: Table<Text, Dish, InMemory, DishIndexes> = Table(),                   // by id
 }
 
 pub State is store.Tables
@@ -21,6 +22,24 @@ pub RestaurantIndexes is store.Indexes<Text, Restaurant> {
   fn add_keys(edit self, _id: Text, restaurant: Restaurant) {
     @name.add_unique(unicode.name_key(restaurant.name))
   }
+}
+
+pub data DishIndexes { restaurant: store.Index<Text>, name: store.Index<(Text, Text)> }
+
+pub DishIndexes is store.Indexes<Text, Dish> {
+  fn add_keys(edit self, _id: Text, dish: Dish) {
+    @restaurant.add(dish.restaurant_id)
+    @name.add_unique((dish.restaurant_id, unicode.name_key(dish.name)))
+  }
+}
+
+// Returns a restaurant's dishes and their ids, oldest first, whether or not they're still served.
+pub fn State.dishes_at(self, restaurant_id: Str) -> List<(Text, Dish)> {
+  @dishes.all_with_key(it => it.restaurant, restaurant_id).to_list()
+}
+
+pub fn State.dish_named(self, restaurant_id: Str, name: Str) -> (Text, Dish)? {
+  @dishes.find(it => it.name, (restaurant_id, unicode.name_key(name)))
 }
 
 pub const database = saved_state.Database<State>.new()
@@ -43,14 +62,31 @@ pub State is saved_state.Stored {
   // This runs after every change, whichever mutation, job or sign-up made it. If a rule is broken,
   // nothing is saved. `stet prove` also shows that no mutation tries to break a `keeps_rule`.
   fn rules(before: State, after: State, edit tx: saved_state.Tx) {
-    State { names, restaurants } = after
+    State { names, restaurants, dishes } = after
     is_organizer = tx.role >= Role.organizer.rank()
 
     only_own_name = names.all_changes(before.names, (member_id, _, _) => member_id == tx.user_id)
     tx.guard_rule("only an organizer can set someone else's name", only_own_name or is_organizer)
 
     same_menus = restaurants.all_changes(before.restaurants, (_, _, _) => false)
+      and dishes.all_changes(before.dishes, (_, _, _) => false)
     kept_menus = tx.keeps_rule("only an organizer can change the menus", same_menus or is_organizer)
     proved require kept_menus
+  }
+
+  // These say how rows agree with one another. A release also tests them on the rows it starts
+  // with.
+  fn invariants(before: State, after: State, edit checks: saved_state.Checks) {
+    State { restaurants, dishes, .. } = after
+
+    has_restaurant =
+      dishes.all_new_values(before.dishes, dish => dish.restaurant_id, id => restaurants.has(id))
+    leaves_no_dishes = restaurants.all_changes(before.restaurants, (id, _, _) => {
+      restaurants.has(id) or dishes.count_by(it => it.restaurant, id) == 0
+    })
+
+    kept_dishes =
+      checks.keeps_rule("every dish has a restaurant", has_restaurant and leaves_no_dishes)
+    proved require kept_dishes
   }
 }

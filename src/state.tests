@@ -2,10 +2,12 @@
 // would notice if a rule were weakened or removed.
 
 const zuni = Restaurant { name: "Zuni", walk_minutes: 5 }
+const soup = Dish { restaurant_id: "zuni", name: "Soup" }
 
 fn sample_state() -> State {
   var sample = State {}
   sample.restaurants.insert("zuni", zuni)
+  sample.dishes.insert("soup", soup)
   sample
 }
 
@@ -24,8 +26,16 @@ test "only an organizer can set someone else's name" {
   expect is_allowed("bo", :organizer, db => db.names.put("ann", "Annie"))
 }
 
-test "only an organizer can change the restaurants" {
+test "only an organizer can change the menus" {
   role = each(Role.coworker, Role.organizer)
   (id, other) = (each("zuni", "new"), Restaurant { name: "Bao", walk_minutes: 1 })
   expect is_allowed("bo", role, db => db.restaurants.put(id, other)) == (role is :organizer)
+  taken_off = Dish { ..soup, is_served: false }
+  expect is_allowed("bo", role, db => db.dishes.put("soup", taken_off)) == (role is :organizer)
+}
+
+test "every dish has a restaurant" {
+  stray = Dish { restaurant_id: "nowhere", name: "Pie" }
+  expect not is_allowed("bo", :admin, db => db.dishes.put("pie", stray))
+  expect not is_allowed("bo", :admin, db => db.restaurants.remove("zuni"))
 }

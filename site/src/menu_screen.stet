@@ -1,14 +1,23 @@
 // One restaurant and its menu.
+import calls
 import icons { Icon }
+import router
+import widgets/dialog
 import ../../src/account
+import ../../src/guide
 import ../../src/restaurants { Place }
+import ./dish_forms { NewDish }
+import ./dish_row { DishRow }
 import ./layout { Shell }
 import ./parts { PlaceFacts }
 import ./restaurant_forms { RestaurantEditor }
 
 view MenuScreen(id: Text) at "/restaurants/{id}" in Shell {
   live place = await Server.restaurants.one(id)
+  live menu = await Server.guide.menu(id)
   live is_organizer = await Server.account.is_organizer()
+  live served = @menu.filter(dish => dish.is_served)
+  live taken_off = @menu.filter(dish => not dish.is_served)
 
   <title>{@place.details.name}</title>
   <header>
@@ -16,15 +25,65 @@ view MenuScreen(id: Text) at "/restaurants/{id}" in Shell {
       <h1>{@place.details.name}</h1>
       <PlaceFacts details={@place.details}/>
     </hgroup>
-    if @is_organizer { <OrganizerButtons place={@place}/> }
+    if @is_organizer {
+      <OrganizerButtons place={@place} may_delete={@menu.is_empty()}/>
+    }
   </header>
+
+  if @served.is_empty() {
+    <p class="empty">"There's nothing on this menu. An organizer can add dishes."</p>
+  } else {
+    <ul class="list served">
+      for dish in @served { <DishRow dish={dish} is_organizer={@is_organizer}/> }
+    </ul>
+  }
+
+  if not @taken_off.is_empty() {
+    <section>
+      <hgroup>
+        <h2>"Off the menu"</h2>
+        <p>"These don't count toward any lunch. Their ratings are kept in case they come back."</p>
+      </hgroup>
+      <ul class="list taken-off">
+        for dish in @taken_off { <DishRow dish={dish} is_organizer={@is_organizer}/> }
+      </ul>
+    </section>
+  }
 }
 
-view OrganizerButtons(place: Place) {
-  var is_editing = false
+type OpenDialog = details | new_dish
 
-  <button on.click={@is_editing = true}><Icon name={icons.pencil}/>"Edit details"</button>
-  if @is_editing {
-    <RestaurantEditor place={place} on.close={@is_editing = false}/>
+view OrganizerButtons(place: Place, may_delete: Bool) {
+  live decision = calls.deciding_on(place)
+  var open: OpenDialog? = none
+
+  <div class="row">
+    if may_delete {
+      <button
+        class="ghost"
+        on.click={
+          if await dialog.confirm(
+            "Delete {place.details.name}?",
+            accept: "Delete",
+            is_destructive: true,
+          ) {
+            await Server.restaurants.delete(@decision.seen)
+            router.replace("/")
+          }
+        }
+      >
+        "Delete restaurant"
+      </button>
+    }
+    <button on.click={@open = :details}><Icon name={icons.pencil}/>"Edit details"</button>
+    <button class="primary" on.click={@open = :new_dish}>
+      <Icon name={icons.plus}/>"Add dish"
+    </button>
+  </div>
+  if @open is some(open) {
+    match open {
+      :details => <RestaurantEditor place={place} on.close={@open = none}/>
+      :new_dish => <NewDish restaurant_id={place.id} on.close={@open = none}/>
+    }
   }
 }

@@ -3,6 +3,9 @@ import icons { Icon }
 import locale
 import widgets/dialog
 import ../../src/restaurants { Details }
+import ../../src/rows { Money }
+
+pub fn price_text(price: Money) -> Text { locale.number(price, decimals: 2) }
 
 pub view Modal(title: Str, on.close, children: view()) {
   <dialog.Dialog aria-label={title} on.close={on.close()}>

@@ -1,0 +1,56 @@
+// One dish on a restaurant's menu.
+import calls
+import icons { Icon }
+import widgets/dialog
+import widgets/menus
+import widgets/toasts
+import ../../src/dishes { Dish }
+import ./dish_forms { DishEditor }
+import ./parts { price_text }
+
+pub view DishRow(dish: Dish, is_organizer: Bool) {
+  live details = dish.details
+
+  <li class="dish">
+    <div class="about">
+      <div class="title">
+        <h3>{@details.name}</h3>
+        if @details.price is some(price) { <span class="price muted">{price_text(price)}</span> }
+      </div>
+      if not @details.description.is_blank() { <p class="muted">{@details.description}</p> }
+    </div>
+    if is_organizer { <DishActions dish={dish}/> }
+  </li>
+}
+
+view DishActions(dish: Dish) {
+  live name = dish.details.name
+  live decision = calls.deciding_on(dish)
+  var is_editing = false
+
+  <menus.Menu class="ghost icon actions" aria-label="Manage {@name}">
+    view label() { <Icon name={icons.ellipsis}/> }
+    <menus.MenuItem on.click={set_served(dish, not dish.is_served)}>
+      if dish.is_served { "Take off the menu" } else { "Put back on the menu" }
+    </menus.MenuItem>
+    <menus.MenuItem on.click={@is_editing = true}>"Edit…"</menus.MenuItem>
+    <menus.MenuItem
+      on.click={
+        if await dialog.confirm("Delete {@name}?", accept: "Delete", is_destructive: true) {
+          await Server.dishes.delete(@decision.seen)
+        }
+      }
+    >
+      "Delete…"
+    </menus.MenuItem>
+  </menus.Menu>
+  if @is_editing { <DishEditor dish={dish} on.close={@is_editing = false}/> }
+}
+
+// The row moves to another list, which may be out of sight, so a toast says where it went.
+action set_served(dish: Dish, is_served: Bool) {
+  queue if running
+
+  await Server.dishes.set_served(dish.id, is_served)
+  toasts.show("{dish.details.name} is {if is_served { "back on" } else { "off" }} the menu.")
+}

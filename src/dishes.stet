@@ -1,0 +1,83 @@
+// What organizers do to keep a menu current.
+import calls { Edit, Seen }
+import unicode
+import server/backend { Staff, Tx }
+import ./restaurants
+import ./rows { Name, Price, Remark }
+import ./state { State }
+
+pub data DishDetails { name: Name, description: Remark = "", price: Price? = none }
+pub data Dish { key id: Text, details: DishDetails, is_served: Bool }
+
+pub fn Dish.new(id: Str, saved: rows.Dish) -> Dish {
+  details = DishDetails { name: saved.name, description: saved.description, price: saved.price }
+  Dish { id, details, is_served: saved.is_served }
+}
+
+pub fn find(db: State, id: Str) -> rows.Dish {
+  db.dishes.get(id) else fail calls.not_found("That dish has been deleted.")
+}
+
+export mutation add(
+  _: Staff,
+  edit db: State,
+  edit tx: Tx,
+  restaurant_id: Text,
+  details: DishDetails,
+) -> Text {
+  _ = restaurants.find(db, restaurant_id)
+  id = tx.new_id()
+  db.dishes.insert(id, checked_row(db, id, restaurant_id, details, is_served: true))
+  id
+}
+
+export mutation update(
+  _: Staff,
+  edit db: State,
+  id: Text,
+  details: Edit<DishDetails>,
+) -> DishDetails {
+  saved = find(db, id)
+  typed = details.over(Dish(id, saved).details)
+  row = checked_row(db, id, saved.restaurant_id, typed, is_served: saved.is_served)
+  db.dishes.put(id, row)
+  Dish(id, row).details
+}
+
+// Takes a dish off the menu, or puts it back.
+export mutation set_served(_: Staff, edit db: State, id: Text, is_served: Bool) {
+  db.dishes.put(id, rows.Dish { ..find(db, id), is_served })
+}
+
+// This is for a dish that was added by mistake.
+export mutation delete(_: Staff, edit db: State, seen: Seen<Dish>) {
+  id = seen.value.id
+  saved = db.dishes.get(id) else return
+  seen.check_unchanged(Dish(id, saved))
+  db.dishes.remove(id)
+}
+
+// Tidies what was typed, and refuses a name that another of the restaurant's dishes has.
+fn checked_row(
+  db: State,
+  id: Str,
+  restaurant_id: Str,
+  details: DishDetails,
+  is_served: Bool,
+) -> rows.Dish {
+  name = Name.of(unicode.trim(details.name)) else fail calls.invalid("Enter a name.")
+  if db.dish_named(restaurant_id, name) is some((other_id, other)) and other_id != id {
+    if other.is_served { fail calls.invalid("{other.name} is already on the menu.") }
+    fail calls.invalid(
+      "{other.name} was taken off this menu. Put it back, and it keeps its ratings."
+    )
+  }
+
+  rows.Dish {
+    restaurant_id,
+    name,
+    description: details.description,
+    price: details.price,
+    is_served,
+  }
+}

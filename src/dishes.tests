@@ -1,0 +1,103 @@
+import test_tabs { css }
+import server/scenarios { TestClient, wait }
+import ./account { joined, signed_in }
+import ./guide
+import ./main { play }
+import ./restaurants { add_place }
+
+with scenarios
+
+pub fn add_dish(organizer: TestClient, place_id: Str, name: Str, price: Price? = none) -> Text {
+  organizer.send(Server.dishes.add(place_id, DishDetails { name, price }))
+}
+
+pub fn first_dish(client: TestClient, place_id: Str) -> Dish {
+  copy client.send(Server.guide.menu(place_id))[0]
+}
+
+test "an organizer adds a dish once, whatever the network does" with test_tabs {
+  play(() => {
+    admin = signed_in("admin")
+    tab = admin.open_tab("/restaurants/{add_place(admin, "Zuni")}")
+    tab.click("Add dish")
+    tab.type("Name", "Soup")
+    tab.type("Price", "7.5")
+    tab.set_network(each(:ok, :lost_reply(1), :repeat(5s)))
+    tab.click("Add")
+    wait(45s)
+    expect tab.texts(css(".served h3")) == ["Soup"] and tab.texts(css(".price")) == ["7.50"]
+    expect not tab.is_visible("Add a dish")
+  })
+}
+
+test "an organizer edits a dish, takes it off, puts it back and deletes it" with test_tabs {
+  play(() => {
+    admin = signed_in("admin")
+    zuni = add_place(admin, "Zuni")
+    for name in ["Suop", "Pie"] { _ = add_dish(admin, zuni, name) }
+    tab = admin.open_tab("/restaurants/{zuni}")
+
+    tab.click("Manage Suop")
+    tab.click("Take off the menu")
+    tab.click("Manage Suop")
+    tab.click("Edit…")
+    tab.type("Name", "Soup")
+    tab.click("Save")
+    expect tab.texts(css(".served h3")) == ["Pie"] and tab.texts(css(".taken-off h3")) == ["Soup"]
+
+    tab.click("Manage Soup")
+    tab.click("Put back on the menu")
+    expect tab.texts(css(".served h3")) == ["Pie", "Soup"] and not tab.is_visible("Off the menu")
+
+    tab.click("Manage Soup")
+    tab.click("Delete…")
+    tab.click("Delete")
+    expect tab.texts(css(".dish h3")) == ["Pie"]
+  })
+}
+
+test "a menu can't have a name twice, though two menus can share one" {
+  play(() => {
+    admin = signed_in("admin")
+    (zuni, bao) = (add_place(admin, "Zuni"), add_place(admin, "Bao"))
+    (soup, _) = (add_dish(admin, zuni, "Soup"), add_dish(admin, bao, "Soup"))
+    expect add_dish(admin, zuni, "soup ") fails e and e.message == "Soup is already on the menu."
+    admin.send(Server.dishes.set_served(soup, false))
+    expect add_dish(admin, zuni, "Soup") fails e and e.message.contains("Put it back")
+  })
+}
+
+test "only a restaurant with no dishes can be deleted" with test_tabs {
+  play(() => {
+    admin = signed_in("admin")
+    (zuni, typo) = (add_place(admin, "Zuni"), add_place(admin, "Zuin"))
+    _ = add_dish(admin, zuni, "Soup")
+    deleting = Server.restaurants.delete(Seen.of(admin.send(Server.restaurants.one(zuni))))
+    expect admin.send(deleting) fails e and e.message.contains("Zuni has dishes")
+
+    tab = admin.open_tab("/restaurants/{typo}")
+    tab.click("Delete restaurant")
+    tab.click("Delete")
+    expect tab.texts(css(".place h2")) == ["Zuni"]
+    expect add_dish(admin, typo, "Pie") fails e
+      and e.message == "That restaurant isn't in the guide."
+  })
+}
+
+test "a coworker can't change a menu" with test_tabs {
+  play(() => {
+    (admin, ann) = (signed_in("admin"), joined("ann"))
+    zuni = add_place(admin, "Zuni")
+    _ = add_dish(admin, zuni, "Soup")
+    (soup, tab) = (first_dish(ann, zuni), ann.open_tab("/restaurants/{zuni}"))
+    expect tab.is_visible("Soup")
+      and not tab.is_visible("Add dish")
+      and not tab.is_visible("Manage Soup")
+
+    renaming = Edit.of(soup.details, DishDetails { name: "Gruel" })
+    expect add_dish(ann, zuni, "Pie") fails e and e.kind is :forbidden
+    expect ann.send(Server.dishes.update(soup.id, renaming)) fails e and e.kind is :forbidden
+    expect ann.send(Server.dishes.set_served(soup.id, false)) fails e and e.kind is :forbidden
+    expect ann.send(Server.dishes.delete(Seen.of(soup))) fails e and e.kind is :forbidden
+  })
+}
