@@ -2,8 +2,11 @@ import server/access_test { Customer }
 import server/scenarios { anonymous }
 import server/two_worlds
 import ./account { joined, signed_in }
+import ./dishes { add_dish }
 import ./main { play }
 import ./people { invited }
+import ./ratings { give_stars }
+import ./restaurants { add_place }
 
 // This fails if a user can see or change what's another's, or use what's only for staff. It finds
 // each export by itself. What the whole office is meant to share is listed here.
@@ -13,6 +16,7 @@ test "each route keeps users apart" with scenarios {
     :shared("/_calls/account/join"),
     :shared("/_calls/reset/*"),
     :shared("/_calls/guide/*"),
+    :shared_input("/_calls/ratings/rate", "dish_id"),
     :shared("/_calls/restaurants/list"),
     :shared("/_calls/restaurants/one"),
   ])
@@ -52,6 +56,7 @@ fn set_up_users(name: Str) -> Customer {
   expect signed_out.post("/_calls/sign_out", "").status() == 204
   ((clerk, _), (leaver, leaver_id)) =
     (invited("clerk-{name}", :organizer), invited("left-{name}", :organizer))
+  give_stars(user, add_dish(admin, add_place(admin, "{name}'s"), "Soup"), 3)
   Customer {
     people: [user],
     staff: [copy admin, copy clerk],  // They may see every user's data.

@@ -54,6 +54,10 @@ export mutation delete(_: Staff, edit db: State, seen: Seen<Dish>) {
   id = seen.value.id
   saved = db.dishes.get(id) else return
   seen.check_unchanged(Dish(id, saved))
+  if db.ratings.count_under(id) > 0 {
+    fail calls.invalid("Someone has rated {saved.name}, so it can only be taken off the menu.")
+  }
+
   db.dishes.remove(id)
 }
 

@@ -12,7 +12,7 @@ pub fn add_dish(organizer: TestClient, place_id: Str, name: Str, price: Price? =
 }
 
 pub fn first_dish(client: TestClient, place_id: Str) -> Dish {
-  copy client.send(Server.guide.menu(place_id))[0]
+  copy client.send(Server.guide.menu(place_id))[0].dish
 }
 
 test "an organizer adds a dish once, whatever the network does" with test_tabs {

@@ -1,12 +1,33 @@
-// The menus, as every coworker reads them.
+// The menus, with what everyone thinks of each dish.
 import extra/text_order
 import server/backend { User }
+import ./account
 import ./dishes { Dish }
+import ./rows { Stars }
 import ./state { State }
 
+pub data Opinion { key person_id: Text, name: Text, stars: Stars }
+
+// `opinions` has everyone's rating, including the viewer's, with the highest first.
+pub data RatedDish { dish: Dish, my_stars: Stars?, opinions: List<Opinion> }
+
 // Gives a restaurant's dishes in the order of their names, including those that are off the menu.
-export query menu(_: User, db: State, restaurant_id: Text) -> List<Dish> {
-  var listed = db.dishes_at(restaurant_id).map(((id, dish)) => Dish(id, dish))
-  text_order.sort_by(edit listed, dish => dish.details.name)
+export query menu(user: User, db: State, restaurant_id: Text) -> List<RatedDish> {
+  var listed = db.dishes_at(restaurant_id).map(((id, dish)) => RatedDish {
+    dish: Dish(id, dish),
+    my_stars: db.ratings.get((id, user.id))?.stars,
+    opinions: opinions_of(db, id),
+  })
+
+  text_order.sort_by(edit listed, rated => rated.dish.details.name)
   listed
+}
+
+fn opinions_of(db: State, dish_id: Str) -> List<Opinion> {
+  opinions = db.ratings.all().under(dish_id).map(row => {
+    (_, person_id) = row.key()
+    Opinion { person_id, name: account.name_of(db, person_id), stars: row.value().stars }
+  })
+
+  opinions.sorted_by(opinion => (-opinion.stars, text_order.sort_key(opinion.name)))
 }

@@ -6,6 +6,7 @@ import ./account_mail
 import ./dishes
 import ./guide
 import ./people
+import ./ratings
 import ./reset
 import ./restaurants
 import ./state { database }
@@ -23,6 +24,7 @@ pub fn add(edit router: backend.Router) {
   dishes.add_routes(edit router)
   guide.add_routes(edit router)
   people.add_routes(edit router)
+  ratings.add_routes(edit router)
   reset.add_routes(edit router)
   restaurants.add_routes(edit router)
   backend.add_sign_out(edit router, database)

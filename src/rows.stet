@@ -41,3 +41,7 @@ pub data Dish {
   price: Price? = none,
   is_served: Bool = true,
 }
+
+pub type Stars = Int where 1 <= it <= 5, "Give from one to five stars."
+
+pub data Rating { stars: Stars, rated_at: Moment }

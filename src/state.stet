@@ -5,13 +5,16 @@ import server/members
 import server/saved_state
 import server/store { InMemory, Table }
 import ./roles { Role }
-import ./rows { Dish, Restaurant, UserName }
+import ./rows { Dish, Rating, Restaurant, UserName }
 
 pub type State {
   // By user id. Show these to others, and not email addresses.
   pub names: Table<Text, UserName> = Table(),
   pub restaurants: Table<Text, Restaurant, InMemory, RestaurantIndexes> = Table(),  // by id
   pub dishes: Table<Text, Dish, InMemory, DishIndexes> = Table(),                   // by id
+
+  // By dish id and user id, so a person has at most one rating of a dish.
+  pub ratings: Table<(Text, Text), Rating> = Table(),
 }
 
 pub State is store.Tables
@@ -62,7 +65,7 @@ pub State is saved_state.Stored {
   // This runs after every change, whichever mutation, job or sign-up made it. If a rule is broken,
   // nothing is saved. `stet prove` also shows that no mutation tries to break a `keeps_rule`.
   fn rules(before: State, after: State, edit tx: saved_state.Tx) {
-    State { names, restaurants, dishes } = after
+    State { names, restaurants, dishes, ratings } = after
     is_organizer = tx.role >= Role.organizer.rank()
 
     only_own_name = names.all_changes(before.names, (member_id, _, _) => member_id == tx.user_id)
@@ -72,12 +75,16 @@ pub State is saved_state.Stored {
       and dishes.all_changes(before.dishes, (_, _, _) => false)
     kept_menus = tx.keeps_rule("only an organizer can change the menus", same_menus or is_organizer)
     proved require kept_menus
+
+    only_own_ratings = ratings.all_changes(before.ratings, (key, _, _) => key.1 == tx.user_id)
+    kept_ratings = tx.keeps_rule("people can change only their own ratings", only_own_ratings)
+    proved require kept_ratings
   }
 
   // These say how rows agree with one another. A release also tests them on the rows it starts
   // with.
   fn invariants(before: State, after: State, edit checks: saved_state.Checks) {
-    State { restaurants, dishes, .. } = after
+    State { restaurants, dishes, ratings, .. } = after
 
     has_restaurant =
       dishes.all_new_values(before.dishes, dish => dish.restaurant_id, id => restaurants.has(id))
@@ -88,5 +95,14 @@ pub State is saved_state.Stored {
     kept_dishes =
       checks.keeps_rule("every dish has a restaurant", has_restaurant and leaves_no_dishes)
     proved require kept_dishes
+
+    has_dish =
+      ratings.all_changes(before.ratings, (key, _, rating) => rating is none or dishes.has(key.0))
+    leaves_no_ratings = dishes.all_changes(before.dishes, (id, _, _) => {
+      dishes.has(id) or ratings.count_under(id) == 0
+    })
+
+    kept_ratings = checks.keeps_rule("every rating has a dish", has_dish and leaves_no_ratings)
+    proved require kept_ratings
   }
 }

@@ -3,11 +3,15 @@
 
 const zuni = Restaurant { name: "Zuni", walk_minutes: 5 }
 const soup = Dish { restaurant_id: "zuni", name: "Soup" }
+const five_stars = Rating { stars: 5, rated_at: Moment.epoch() }
+const one_star = Rating { stars: 1, rated_at: Moment.epoch() }
 
+// Zuni serves soup, which Ann loves.
 fn sample_state() -> State {
   var sample = State {}
   sample.restaurants.insert("zuni", zuni)
   sample.dishes.insert("soup", soup)
+  sample.ratings.insert(("soup", "ann"), five_stars)
   sample
 }
 
@@ -38,4 +42,18 @@ test "every dish has a restaurant" {
   stray = Dish { restaurant_id: "nowhere", name: "Pie" }
   expect not is_allowed("bo", :admin, db => db.dishes.put("pie", stray))
   expect not is_allowed("bo", :admin, db => db.restaurants.remove("zuni"))
+}
+
+test "people can change only their own ratings" {
+  role = each(Role.coworker, Role.organizer, Role.admin)
+  expect is_allowed("ann", role, db => db.ratings.put(("soup", "ann"), one_star))
+  expect is_allowed("ann", role, db => db.ratings.remove(("soup", "ann")))
+  expect not is_allowed("bo", role, db => db.ratings.put(("soup", "ann"), one_star))
+  expect not is_allowed("bo", role, db => db.ratings.put(("soup", "cy"), one_star))
+  expect not is_allowed("bo", role, db => db.ratings.remove(("soup", "ann")))
+}
+
+test "every rating has a dish" {
+  expect not is_allowed("bo", :admin, db => db.ratings.put(("pie", "bo"), one_star))
+  expect not is_allowed("bo", :admin, db => db.dishes.remove("soup"))
 }

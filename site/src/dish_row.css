@@ -4,3 +4,11 @@
 .title { display: flex; align-items: baseline; gap: 0.6rem }
 .title h3 { font-size: 1.05rem }
 .price { white-space: nowrap }
+.average { font-size: 0.85rem; white-space: nowrap }
+.opinion { display: flex; justify-content: space-between; align-items: center; gap: 1rem; padding-block: 0.2rem; white-space: normal }
+
+@media (max-width: 40rem) {
+  .dish { flex-wrap: wrap; column-gap: 0.25rem }
+  .about { flex-basis: 100% }
+  .average { flex: 1 }
+}

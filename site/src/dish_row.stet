@@ -1,15 +1,18 @@
 // One dish on a restaurant's menu.
 import calls
 import icons { Icon }
+import locale
 import widgets/dialog
 import widgets/menus
 import widgets/toasts
 import ../../src/dishes { Dish }
+import ../../src/guide { Opinion, RatedDish }
 import ./dish_forms { DishEditor }
 import ./parts { price_text }
+import ./stars { StarPicker, StarRow }
 
-pub view DishRow(dish: Dish, is_organizer: Bool) {
-  live details = dish.details
+pub view DishRow(rated: RatedDish, is_organizer: Bool) {
+  live details = rated.dish.details
 
   <li class="dish">
     <div class="about">
@@ -19,11 +22,34 @@ pub view DishRow(dish: Dish, is_organizer: Bool) {
       </div>
       if not @details.description.is_blank() { <p class="muted">{@details.description}</p> }
     </div>
-    if is_organizer { <DishActions dish={dish}/> }
+    <div class="average"><Opinions opinions={rated.opinions}/></div>
+    <StarPicker dish_id={rated.dish.id} dish_name={@details.name} saved={rated.my_stars}/>
+    if is_organizer {
+      <DishActions dish={rated.dish} may_delete={rated.opinions.is_empty()}/>
+    }
   </li>
 }
 
-view DishActions(dish: Dish) {
+// The office's average, which opens to show who gave what.
+view Opinions(opinions: [Opinion]) {
+  if opinions.is_empty() {
+    <span class="muted">"No ratings yet"</span>
+  } else {
+    average = F64(opinions.sum(opinion => opinion.stars)) / F64(opinions.size)
+    <menus.Popover class="link" popup_label="Who rated it">
+      view label() {
+        "{locale.number(average, decimals: 1)} from {opinions.size.with_noun("person", "people")}"
+      }
+      for opinion in opinions {
+        <p class="opinion">
+          <span class="name">{opinion.name}</span><StarRow stars={opinion.stars}/>
+        </p>
+      }
+    </menus.Popover>
+  }
+}
+
+view DishActions(dish: Dish, may_delete: Bool) {
   live name = dish.details.name
   live decision = calls.deciding_on(dish)
   var is_editing = false
@@ -34,15 +60,17 @@ view DishActions(dish: Dish) {
       if dish.is_served { "Take off the menu" } else { "Put back on the menu" }
     </menus.MenuItem>
     <menus.MenuItem on.click={@is_editing = true}>"Edit…"</menus.MenuItem>
-    <menus.MenuItem
-      on.click={
-        if await dialog.confirm("Delete {@name}?", accept: "Delete", is_destructive: true) {
-          await Server.dishes.delete(@decision.seen)
+    if may_delete {
+      <menus.MenuItem
+        on.click={
+          if await dialog.confirm("Delete {@name}?", accept: "Delete", is_destructive: true) {
+            await Server.dishes.delete(@decision.seen)
+          }
         }
-      }
-    >
-      "Delete…"
-    </menus.MenuItem>
+      >
+        "Delete…"
+      </menus.MenuItem>
+    }
   </menus.Menu>
   if @is_editing { <DishEditor dish={dish} on.close={@is_editing = false}/> }
 }

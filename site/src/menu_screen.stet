@@ -16,8 +16,8 @@ view MenuScreen(id: Text) at "/restaurants/{id}" in Shell {
   live place = await Server.restaurants.one(id)
   live menu = await Server.guide.menu(id)
   live is_organizer = await Server.account.is_organizer()
-  live served = @menu.filter(dish => dish.is_served)
-  live taken_off = @menu.filter(dish => not dish.is_served)
+  live served = @menu.filter(rated => rated.dish.is_served)
+  live taken_off = @menu.filter(rated => not rated.dish.is_served)
 
   <title>{@place.details.name}</title>
   <header>
@@ -34,7 +34,9 @@ view MenuScreen(id: Text) at "/restaurants/{id}" in Shell {
     <p class="empty">"There's nothing on this menu. An organizer can add dishes."</p>
   } else {
     <ul class="list served">
-      for dish in @served { <DishRow dish={dish} is_organizer={@is_organizer}/> }
+      for rated in @served key rated.dish.id {
+        <DishRow rated={rated} is_organizer={@is_organizer}/>
+      }
     </ul>
   }
 
@@ -45,7 +47,9 @@ view MenuScreen(id: Text) at "/restaurants/{id}" in Shell {
         <p>"These don't count toward any lunch. Their ratings are kept in case they come back."</p>
       </hgroup>
       <ul class="list taken-off">
-        for dish in @taken_off { <DishRow dish={dish} is_organizer={@is_organizer}/> }
+        for rated in @taken_off key rated.dish.id {
+          <DishRow rated={rated} is_organizer={@is_organizer}/>
+        }
       </ul>
     </section>
   }

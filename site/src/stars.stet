@@ -1,0 +1,61 @@
+// Stars to read, and stars to press.
+import icons { Icon }
+import ../../src/ratings
+import ../../src/rows { Stars }
+
+const scale: [Stars] = [1, 2, 3, 4, 5]
+
+// These words keep one person's three stars comparable with another's.
+pub table meaning(stars: Stars) -> Str {
+  1 => "Never again"
+  2 => "If I must"
+  3 => "Fine"
+  4 => "Really good"
+  5 => "Love it"
+}
+
+pub fn stars_text(stars: Int) -> Text { stars.with_noun("star", "stars") }
+
+pub view StarRow(stars: Stars) {
+  <span class="stars" role="img" aria-label={stars_text(stars)}>
+    for star in scale {
+      <span class="star" class.lit={star <= stars}><Icon name={icons.star}/></span>
+    }
+  </span>
+}
+
+// The viewer's own rating of a dish. A new one shows at once, and goes back if it isn't saved.
+pub view StarPicker(dish_id: Str, dish_name: Str, saved: Stars?) {
+  live chosen = if Server.ratings.rate.pending_for(dish_id) is some(call) {
+    call.stars
+  } else {
+    saved
+  }
+
+  <div class="picker">
+    <div class="stars" role="radiogroup" aria-label="Your rating of {dish_name}">
+      for star in scale {
+        <label class="star" class.lit={star <= (@chosen else 0)} data-tip={meaning(star)}>
+          <input
+            type="radio"
+            name="stars-{dish_id}"
+            aria-label="{stars_text(star)} for {dish_name}"
+            checked={@chosen == star}
+            on.change={Server.ratings.rate(dish_id, star)}
+          />
+          <Icon name={icons.star}/>
+        </label>
+      }
+    </div>
+    if @chosen is not none {
+      <button
+        class="ghost icon small"
+        aria-label="Clear your rating of {dish_name}"
+        data-tip="Clear your rating"
+        on.click={Server.ratings.rate(dish_id, none)}
+      >
+        <Icon name={icons.x}/>
+      </button>
+    }
+  </div>
+}

@@ -1,0 +1,93 @@
+import calls { Seen }
+import test_tabs { css }
+import server/scenarios { TestClient, wait }
+import ./account { joined, signed_in }
+import ./dishes { add_dish, first_dish }
+import ./guide
+import ./main { play }
+import ./restaurants { add_place }
+
+with scenarios
+
+pub fn give_stars(person: TestClient, dish_id: Str, stars: Stars?) {
+  person.send(Server.ratings.rate(dish_id, stars))
+}
+
+fn own_stars(person: TestClient, place_id: Str) -> Stars? {
+  person.send(Server.guide.menu(place_id))[0].my_stars
+}
+
+// Returns the ids of a new restaurant and of its one dish.
+fn add_soup() -> (Text, Text) {
+  admin = signed_in("admin")
+  zuni = add_place(admin, "Zuni")
+  (zuni, add_dish(admin, zuni, "Soup"))
+}
+
+test "rating, changing and clearing leave everyone else's ratings alone" with test_tabs {
+  play(() => {
+    ((zuni, soup), ann, bo) = (add_soup(), joined("ann"), joined("bo"))
+    give_stars(bo, soup, 1)
+    tab = ann.open_tab("/restaurants/{zuni}")
+    expect tab.count(css(".picker .lit")) == 0
+
+    tab.click("4 stars for Soup")
+    tab.click("3 stars for Soup")
+    expect tab.count(css(".picker .lit")) == 3
+    expect own_stars(ann, zuni) == 3 and own_stars(bo, zuni) == 1
+
+    tab.click("Clear your rating of Soup")
+    expect own_stars(ann, zuni) is none and own_stars(bo, zuni) == 1
+  })
+}
+
+test "a dish shows the office's average, and who gave what" with test_tabs {
+  play(() => {
+    ((zuni, soup), ann) = (add_soup(), joined("ann"))
+    tab = ann.open_tab("/restaurants/{zuni}")
+    expect tab.is_visible("No ratings yet")
+    give_stars(ann, soup, 2)
+    give_stars(joined("bo"), soup, 5)
+    give_stars(joined("cy"), soup, 4)
+    wait(5s)
+
+    tab.click("3.7 from 3 people")
+    expect tab.texts(css(".opinion .name")) == ["bo", "cy", "ann"]
+    expect tab.count(css(".opinion .lit")) == 11
+  })
+}
+
+test "a rating shows at once, and goes back if it can't be saved" with test_tabs {
+  play(() => {
+    (zuni, _) = add_soup()
+    tab = joined("ann").open_tab("/restaurants/{zuni}")
+    tab.set_network(:offline)
+    tab.click("5 stars for Soup")
+    expect tab.count(css(".picker .lit")) == 5
+    wait(1m)
+    expect tab.count(css(".picker .lit")) == 0 and not tab.is_checked("5 stars for Soup")
+    expect tab.has_text(css("body"), "The server can't be reached")
+  })
+}
+
+test "a rating outlasts whatever an organizer does to its dish" {
+  play(() => {
+    ((zuni, soup), admin, ann) = (add_soup(), signed_in("admin"), joined("ann"))
+    seen_unrated = Seen.of(first_dish(admin, zuni))
+    give_stars(ann, soup, 4)
+    expect admin.send(Server.dishes.delete(seen_unrated)) fails e
+      and e.message == "Someone has rated Soup, so it can only be taken off the menu."
+
+    admin.send(Server.dishes.set_served(soup, false))
+    admin.send(Server.dishes.set_served(soup, true))
+    expect own_stars(ann, zuni) == 4
+  })
+}
+
+test "a dish that has just been deleted can't be rated" {
+  play(() => {
+    ((zuni, soup), admin) = (add_soup(), signed_in("admin"))
+    admin.send(Server.dishes.delete(Seen.of(first_dish(admin, zuni))))
+    expect give_stars(joined("ann"), soup, 4) fails e and e.message == "That dish has been deleted."
+  })
+}
