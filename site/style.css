@@ -14,6 +14,8 @@ h1, h2, h3 { overflow-wrap: anywhere }
 .facts { display: flex; flex-wrap: wrap; align-items: center; gap: 0.1rem 0.9rem; color: var(--muted-foreground); font-size: 0.875rem }
 .facts > span { display: inline-flex; align-items: center; gap: 0.3rem }
 .pair { display: grid; grid-template-columns: 2fr 1fr; gap: 1rem }
+.with-aside { display: grid; grid-template-columns: minmax(0, 1fr); gap: 2rem; align-items: start }
+@media (min-width: 56rem) { .with-aside { grid-template-columns: minmax(0, 1fr) 21rem } }
 .me { display: flex; align-items: center; gap: 0.5rem; color: inherit; text-decoration: none }
 
 .sign-in { width: 100%; max-width: 24rem; margin-inline: auto }

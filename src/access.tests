@@ -7,6 +7,7 @@ import ./main { play }
 import ./people { invited }
 import ./ratings { give_stars }
 import ./restaurants { add_place }
+import ./office
 
 // This fails if a user can see or change what's another's, or use what's only for staff. It finds
 // each export by itself. What the whole office is meant to share is listed here.
@@ -40,6 +41,7 @@ test "only organizers can tell what someone's email address is" with scenarios {
 // List what a lower role may use after `except`, so that a route that's added later is refused too.
 const only_for_organizers: List<Text> = [
   "/_calls/dishes/*",
+  "/_calls/office/*",
   "/_calls/people/*",
   "/_calls/restaurants/* except /_calls/restaurants/list /_calls/restaurants/one",
 ]
@@ -56,6 +58,7 @@ fn set_up_users(name: Str) -> Customer {
   expect signed_out.post("/_calls/sign_out", "").status() == 204
   ((clerk, _), (leaver, leaver_id)) =
     (invited("clerk-{name}", :organizer), invited("left-{name}", :organizer))
+  admin.send(Server.office.set_time_zone("Europe/London"))
   give_stars(user, add_dish(admin, add_place(admin, "{name}'s"), "Soup"), 3)
   Customer {
     people: [user],

@@ -22,7 +22,7 @@ fn id_of(staff: TestClient, name: Str) -> Text {
 test "an admin invites an organizer, demotes them, and disables them" with scenarios, test_tabs {
   play(() => {
     (office, since) = (signed_in("admin").open_tab("/account"), checkpoint())
-    office.click("People")
+    office.click("Office")
     office.type("Their name", "ann")
     office.type("Their email", "ann@example.com")
     office.type("Their role", "organizer")
@@ -31,9 +31,11 @@ test "an admin invites an organizer, demotes them, and disables them" with scena
 
     ann = signed_in("ann")
     expect ann.send(Server.people.list()).size == 2
-    office.click("Make ann@example.com coworker")
+    office.click("Manage ann@example.com")
+    office.click("Make coworker")
     expect ann.send(Server.people.list()) fails e and e.kind is :forbidden
-    office.click("Disable ann@example.com")
+    office.click("Manage ann@example.com")
+    office.click("Disable")
     expect ann.send(Server.people.list()) fails e and e.kind is :signed_out
   })
 }

@@ -5,6 +5,7 @@ import ./account
 import ./account_mail
 import ./dishes
 import ./guide
+import ./office
 import ./people
 import ./ratings
 import ./reset
@@ -23,6 +24,7 @@ pub fn add(edit router: backend.Router) {
   account.add_routes(edit router)
   dishes.add_routes(edit router)
   guide.add_routes(edit router)
+  office.add_routes(edit router)
   people.add_routes(edit router)
   ratings.add_routes(edit router)
   reset.add_routes(edit router)

@@ -1,5 +1,7 @@
 // What the server saves, and the rules that it follows. Rows are held in memory, and each change is
 // synced to a log on disk before the reply is sent.
+import time
+import tzdata
 import unicode
 import server/members
 import server/saved_state
@@ -8,6 +10,8 @@ import ./roles { Role }
 import ./rows { Dish, Rating, Restaurant, UserName }
 
 pub type State {
+  pub time_zone: Text = "UTC",
+
   // By user id. Show these to others, and not email addresses.
   pub names: Table<Text, UserName> = Table(),
   pub restaurants: Table<Text, Restaurant, InMemory, RestaurantIndexes> = Table(),  // by id
@@ -34,6 +38,11 @@ pub DishIndexes is store.Indexes<Text, Dish> {
     @restaurant.add(dish.restaurant_id)
     @name.add_unique((dish.restaurant_id, unicode.name_key(dish.name)))
   }
+}
+
+// Returns the date in the office. If a later release doesn't know its zone, this goes by UTC.
+pub fn State.day_at(self, now: Moment) -> time.Date {
+  tzdata.load(@time_zone)?.to_local(now).date else time.date(now)
 }
 
 // Returns a restaurant's dishes and their ids, oldest first, whether or not they're still served.
@@ -65,11 +74,17 @@ pub State is saved_state.Stored {
   // This runs after every change, whichever mutation, job or sign-up made it. If a rule is broken,
   // nothing is saved. `stet prove` also shows that no mutation tries to break a `keeps_rule`.
   fn rules(before: State, after: State, edit tx: saved_state.Tx) {
-    State { names, restaurants, dishes, ratings } = after
+    State { time_zone, names, restaurants, dishes, ratings } = after
     is_organizer = tx.role >= Role.organizer.rank()
 
     only_own_name = names.all_changes(before.names, (member_id, _, _) => member_id == tx.user_id)
     tx.guard_rule("only an organizer can set someone else's name", only_own_name or is_organizer)
+
+    kept_zone = tx.keeps_rule(
+      "only an organizer can set the time zone",
+      time_zone == before.time_zone or is_organizer,
+    )
+    proved require kept_zone
 
     same_menus = restaurants.all_changes(before.restaurants, (_, _, _) => false)
       and dishes.all_changes(before.dishes, (_, _, _) => false)

@@ -57,3 +57,14 @@ test "every rating has a dish" {
   expect not is_allowed("bo", :admin, db => db.ratings.put(("pie", "bo"), one_star))
   expect not is_allowed("bo", :admin, db => db.dishes.remove("soup"))
 }
+
+test "only an organizer can set the time zone" {
+  role = each(Role.coworker, Role.organizer)
+  expect is_allowed("bo", role, db => { db.time_zone = "Asia/Tokyo" }) == (role is :organizer)
+}
+
+test "the day is the office's, and not UTC's" {
+  now = time.parse("2027-03-01T23:30:00Z") else never
+  expect "{State {}.day_at(now)}" == "2027-03-01"
+  expect "{State { time_zone: "Pacific/Auckland" }.day_at(now)}" == "2027-03-02"
+}

@@ -5,7 +5,7 @@ import site
 import ./layout { Layout }
 import ./account_screen
 import ./menu_screen
-import ./people_screen
+import ./office_screen
 import ./reset_screens
 import ./restaurants_screen
 import ./sign_in { SignInForm }

@@ -39,7 +39,7 @@ pub view Shell(children: view()) in Layout {
       <nav>
         <NavLink section="" href="/"><Icon name={icons.store}/>"Restaurants"</NavLink>
         if @is_organizer {
-          <NavLink section="people" href="/people"><Icon name={icons.users}/>"People"</NavLink>
+          <NavLink section="office" href="/office"><Icon name={icons.users}/>"Office"</NavLink>
         }
       </nav>
       <div class="row">

@@ -1,0 +1,33 @@
+// Where an organizer says which time zone the office is in.
+import widgets/combobox { Option }
+import widgets/toasts
+import ../../src/office
+
+pub view TimeZoneForm(saved: Str) {
+  var typed = ""
+  live found = Server.office.find_time_zones(@typed)
+
+  <form
+    class="card"
+    on.submit={
+      await Server.office.set_time_zone(form)
+      toasts.show("The time zone has been saved.", kind: :success)
+    }
+  >
+    <h2>"The office's day"</h2>
+    <p class="muted">"The list of who's coming starts afresh at midnight."</p>
+    <label>
+      "Time zone"
+      <combobox.SearchableSelect
+        name="name"
+        initial={option_for(saved)}
+        options={@found.map(names => names.map(name => option_for(name)))}
+        on.search={@typed = value}
+        required
+      />
+    </label>
+    <button>"Save time zone"</button>
+  </form>
+}
+
+fn option_for(zone: Str) -> Option { Option { value: zone, label: zone } }

@@ -1,0 +1,23 @@
+// The office's time zone, which says when one day's lunch gives way to the next.
+import calls
+import text_search
+import tzdata
+import server/backend { Staff }
+import ./state { State }
+
+export query time_zone(_: Staff, db: State) -> Text { db.time_zone }
+
+export query find_time_zones(_: Staff, typed: Text) -> List<Text> {
+  wanted = typed.trim().replace(" ", "_")
+  var found = tzdata.names().filter(name => text_search.contains(name, wanted))
+  found.truncate(20)
+  found
+}
+
+export mutation set_time_zone(_: Staff, edit db: State, name: Text) {
+  if tzdata.load(name) is none {
+    fail calls.invalid("Choose a time zone such as Europe/Berlin.")
+  }
+
+  db.time_zone = name
+}
