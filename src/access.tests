@@ -3,6 +3,7 @@ import server/scenarios { anonymous }
 import server/two_worlds
 import ./account { joined, signed_in }
 import ./dishes { add_dish }
+import ./group { tick }
 import ./main { play }
 import ./people { invited }
 import ./ratings { give_stars }
@@ -16,6 +17,7 @@ test "each route keeps users apart" with scenarios {
   access_test.run(play, set_up_users, [
     :shared("/_calls/account/join"),
     :shared("/_calls/reset/*"),
+    :shared("/_calls/group/*"),
     :shared("/_calls/guide/*"),
     :shared_input("/_calls/ratings/rate", "dish_id"),
     :shared("/_calls/restaurants/list"),
@@ -60,6 +62,7 @@ fn set_up_users(name: Str) -> Customer {
     (invited("clerk-{name}", :organizer), invited("left-{name}", :organizer))
   admin.send(Server.office.set_time_zone("Europe/London"))
   give_stars(user, add_dish(admin, add_place(admin, "{name}'s"), "Soup"), 3)
+  tick(user, [name])
   Customer {
     people: [user],
     staff: [copy admin, copy clerk],  // They may see every user's data.

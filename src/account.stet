@@ -9,16 +9,17 @@ import ./state { database, State }
 
 pub type UserName = rows.UserName
 
-pub fn name_of(db: State, user_id: Str) -> Text { db.names.get(user_id) else "" }
+pub fn name_of(db: State, user_id: Str) -> Text { db.people.get(user_id)?.name else "" }
 
 export query my_name(user: User, db: State) -> UserName {
-  db.names.get(user.id) else fail calls.not_found()
+  db.people.get(user.id)?.name else fail calls.not_found()
 }
 
 export mutation rename(user: User, edit db: State, name: Edit<UserName>) -> UserName {
-  new_name = name.over(db.names.get(user.id) else fail calls.not_found())
-  db.names.put(user.id, new_name)
-  new_name
+  var person = db.people.get(user.id) else fail calls.not_found()
+  person.name = name.over(person.name)
+  db.people.put(user.id, person)
+  person.name
 }
 
 export query is_organizer(user: User) -> Bool { user.role >= Role.organizer.rank() }
@@ -40,7 +41,7 @@ export mutation join(
   if not anyone_may_join { fail calls.forbidden("You need an invitation to join.") }
   account_mail.check_can_send()
   backend.sign_up_with_code(edit session, email, password, code, database, (draft, user) => {
-    draft.state.names.insert(user.id, name)
+    draft.state.people.insert(user.id, rows.Person { name })
   })
 }
 

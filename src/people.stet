@@ -12,6 +12,7 @@ import ./account { UserName }
 import ./account_mail
 import ./roles
 import ./roles { Role }
+import ./rows
 import ./state { database, State }
 
 // If the role went to whoever joined first, a stranger could take over a new server. If no admin
@@ -22,7 +23,9 @@ pub fn add_first_admin() {
     "ADMIN_PASSWORD",
     database,
     Role.admin.rank(),
-    (draft, admin) => { draft.state.names.insert(admin.id, "Admin") },
+    (draft, admin) => {
+      draft.state.people.insert(admin.id, rows.Person { name: "Admin" })
+    },
   )
 }
 
@@ -64,14 +67,15 @@ Invitation is backend.Change {
     if @role is not :coworker { roles.check_at_least(staff.role, :admin) }
     member = password_reset.invite(edit tx, @email, members.as_staff(staff), database)
     members.set_role(edit tx, member.id, @role.rank(), members.as_staff(staff), database)
-    db.names.put(member.id, @name)
+    db.people.put(member.id, rows.Person { name: @name, has_left: member.disabled })
   }
 }
 
 // Removes someone who hasn't accepted, which ends their link and frees their address.
 export mutation withdraw(staff: Staff, edit db: State, edit tx: Tx, id: Text) {
   members.withdraw_invitation(edit tx, id, members.as_staff(staff), database)
-  db.names.remove(id)
+  db.people.remove(id)
+  db.ticks.remove(id)
 }
 
 export mutation set_role(staff: Staff, edit _db: State, edit tx: Tx, id: Text, role: Role) {
@@ -79,17 +83,20 @@ export mutation set_role(staff: Staff, edit _db: State, edit tx: Tx, id: Text, r
   members.set_role(edit tx, id, role.rank(), members.as_staff(staff), database)
 }
 
-// For someone who has left. They're signed out and can't sign in, and their rows stay.
+// For someone who has left. They can't sign in or be ticked for lunch, and their ratings stay.
 export mutation set_disabled(
   staff: Staff,
-  edit _db: State,
+  edit db: State,
   edit tx: Tx,
   id: Text,
   is_disabled: Bool,
 ) {
   if is_disabled {
     members.disable(edit tx, id, members.as_staff(staff), database)
+    db.ticks.remove(id)
   } else {
     members.enable(edit tx, id, members.as_staff(staff), database)
   }
+
+  _ = db.people.update(id, person => { person.has_left = is_disabled })
 }

@@ -18,7 +18,7 @@ pub fn change_place(organizer: TestClient, id: Str, change: fn(edit Details)) {
 
 test "restaurants are listed by name, whatever their case or accents" with test_tabs {
   play(() => {
-    (admin, tab) = (signed_in("admin"), joined("ann").open_tab("/"))
+    (admin, tab) = (signed_in("admin"), joined("ann").open_tab("/restaurants"))
     expect tab.is_visible("There are no restaurants yet.")
     for name in ["Zuni", "Éclair", "bao bar"] { _ = add_place(admin, name) }
     tab.reload()
@@ -39,7 +39,7 @@ test "two restaurants can't have the same name" {
 test "a coworker can't add or edit a restaurant" with test_tabs {
   play(() => {
     (ann, zuni) = (joined("ann"), add_place(signed_in("admin"), "Zuni"))
-    expect not ann.open_tab("/").is_visible("Add restaurant")
+    expect not ann.open_tab("/restaurants").is_visible("Add restaurant")
     expect not ann.open_tab("/restaurants/{zuni}").is_visible("Edit details")
     expect add_place(ann, "Bao") fails e and e.kind is :forbidden
     expect change_place(ann, zuni, it => { it.is_shut = true }) fails e and e.kind is :forbidden
@@ -48,7 +48,7 @@ test "a coworker can't add or edit a restaurant" with test_tabs {
 
 test "an organizer adds a restaurant, corrects a mistake, and later closes it" with test_tabs {
   play(() => {
-    tab = signed_in("admin").open_tab("/")
+    tab = signed_in("admin").open_tab("/restaurants")
     tab.click("Add restaurant")
     tab.type("Name", "Baan Thai")
     tab.type("Kind of food", "Thai")

@@ -4,6 +4,7 @@ import server/http
 import ./account
 import ./account_mail
 import ./dishes
+import ./group
 import ./guide
 import ./office
 import ./people
@@ -23,6 +24,7 @@ pub fn config() -> http.Config {
 pub fn add(edit router: backend.Router) {
   account.add_routes(edit router)
   dishes.add_routes(edit router)
+  group.add_routes(edit router)
   guide.add_routes(edit router)
   office.add_routes(edit router)
   people.add_routes(edit router)

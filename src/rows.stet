@@ -3,6 +3,9 @@
 pub type UserName = Text
   where not it.is_blank() and it.char_count() <= 100, "Enter a name of up to 100 characters."
 
+// Someone has left while their account is disabled.
+pub data Person { name: UserName, has_left: Bool = false }
+
 // The name of a restaurant or a dish.
 pub type Name = Text
   where not it.is_blank() and it.char_count() <= 80, "Enter a name of up to 80 characters."

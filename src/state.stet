@@ -7,18 +7,20 @@ import server/members
 import server/saved_state
 import server/store { InMemory, Table }
 import ./roles { Role }
-import ./rows { Dish, Rating, Restaurant, UserName }
+import ./rows { Dish, Person, Rating, Restaurant }
 
 pub type State {
   pub time_zone: Text = "UTC",
 
-  // By user id. Show these to others, and not email addresses.
-  pub names: Table<Text, UserName> = Table(),
+  pub people: Table<Text, Person> = Table(),                                        // by user id
   pub restaurants: Table<Text, Restaurant, InMemory, RestaurantIndexes> = Table(),  // by id
   pub dishes: Table<Text, Dish, InMemory, DishIndexes> = Table(),                   // by id
 
   // By dish id and user id, so a person has at most one rating of a dish.
   pub ratings: Table<(Text, Text), Rating> = Table(),
+
+  // By user id, the day that each person was last ticked for. So a tick lapses by itself.
+  pub ticks: Table<Text, time.Date> = Table(),
 }
 
 pub State is store.Tables
@@ -44,6 +46,8 @@ pub DishIndexes is store.Indexes<Text, Dish> {
 pub fn State.day_at(self, now: Moment) -> time.Date {
   tzdata.load(@time_zone)?.to_local(now).date else time.date(now)
 }
+
+pub fn State.works_here(self, person_id: Str) -> Bool { @people.get(person_id)?.has_left == false }
 
 // Returns a restaurant's dishes and their ids, oldest first, whether or not they're still served.
 pub fn State.dishes_at(self, restaurant_id: Str) -> List<(Text, Dish)> {
@@ -74,10 +78,10 @@ pub State is saved_state.Stored {
   // This runs after every change, whichever mutation, job or sign-up made it. If a rule is broken,
   // nothing is saved. `stet prove` also shows that no mutation tries to break a `keeps_rule`.
   fn rules(before: State, after: State, edit tx: saved_state.Tx) {
-    State { time_zone, names, restaurants, dishes, ratings } = after
+    State { time_zone, people, restaurants, dishes, ratings, ticks } = after
     is_organizer = tx.role >= Role.organizer.rank()
 
-    only_own_name = names.all_changes(before.names, (member_id, _, _) => member_id == tx.user_id)
+    only_own_name = people.all_changes(before.people, (id, _, _) => id == tx.user_id)
     tx.guard_rule("only an organizer can set someone else's name", only_own_name or is_organizer)
 
     kept_zone = tx.keeps_rule(
@@ -94,6 +98,14 @@ pub State is saved_state.Stored {
     only_own_ratings = ratings.all_changes(before.ratings, (key, _, _) => key.1 == tx.user_id)
     kept_ratings = tx.keeps_rule("people can change only their own ratings", only_own_ratings)
     proved require kept_ratings
+
+    ticks_are_current = ticks.all_changes(before.ticks, (id, _, day) => {
+      day is none or (day == after.day_at(tx.now) and after.works_here(id))
+    })
+
+    kept_ticks =
+      tx.keeps_rule("only a coworker can be ticked, and only for today", ticks_are_current)
+    proved require kept_ticks
   }
 
   // These say how rows agree with one another. A release also tests them on the rows it starts

@@ -6,12 +6,14 @@ const soup = Dish { restaurant_id: "zuni", name: "Soup" }
 const five_stars = Rating { stars: 5, rated_at: Moment.epoch() }
 const one_star = Rating { stars: 1, rated_at: Moment.epoch() }
 
-// Zuni serves soup, which Ann loves.
+// Zuni serves soup, which Ann loves. Di has left.
 fn sample_state() -> State {
   var sample = State {}
   sample.restaurants.insert("zuni", zuni)
   sample.dishes.insert("soup", soup)
   sample.ratings.insert(("soup", "ann"), five_stars)
+  sample.people.insert("ann", Person { name: "Ann" })
+  sample.people.insert("di", Person { name: "Di", has_left: true })
   sample
 }
 
@@ -25,9 +27,9 @@ fn is_allowed(user_id: Str, role: Role, make_edit: fn(edit State)) -> Bool {
 }
 
 test "only an organizer can set someone else's name" {
-  expect is_allowed("ann", :coworker, db => db.names.put("ann", "Annie"))
-  expect not is_allowed("bo", :coworker, db => db.names.put("ann", "Annie"))
-  expect is_allowed("bo", :organizer, db => db.names.put("ann", "Annie"))
+  expect is_allowed("ann", :coworker, db => db.people.put("ann", Person { name: "Annie" }))
+  expect not is_allowed("bo", :coworker, db => db.people.put("ann", Person { name: "Annie" }))
+  expect is_allowed("bo", :organizer, db => db.people.put("ann", Person { name: "Annie" }))
 }
 
 test "only an organizer can change the menus" {
@@ -67,4 +69,11 @@ test "the day is the office's, and not UTC's" {
   now = time.parse("2027-03-01T23:30:00Z") else never
   expect "{State {}.day_at(now)}" == "2027-03-01"
   expect "{State { time_zone: "Pacific/Auckland" }.day_at(now)}" == "2027-03-02"
+}
+
+test "only a coworker can be ticked, and only for today" {
+  (today, tomorrow) = (time.date(Moment.epoch()), time.date(Moment.epoch() + 24h))
+  expect is_allowed("bo", :coworker, db => db.ticks.put("ann", today))
+  expect not is_allowed("bo", :admin, db => db.ticks.put("ann", tomorrow))
+  expect not is_allowed("bo", :admin, db => db.ticks.put(each("di", "nobody"), today))
 }

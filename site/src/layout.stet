@@ -37,7 +37,10 @@ pub view Shell(children: view()) in Layout {
     <header>
       <a class="brand" href="/"><Icon name={icons.utensils}/>"Something Good"</a>
       <nav>
-        <NavLink section="" href="/"><Icon name={icons.store}/>"Restaurants"</NavLink>
+        <NavLink section="" href="/"><Icon name={icons.soup}/>"Today"</NavLink>
+        <NavLink section="restaurants" href="/restaurants">
+          <Icon name={icons.store}/>"Restaurants"
+        </NavLink>
         if @is_organizer {
           <NavLink section="office" href="/office"><Icon name={icons.users}/>"Office"</NavLink>
         }

@@ -72,7 +72,7 @@ view OrganizerButtons(place: Place, may_delete: Bool) {
             is_destructive: true,
           ) {
             await Server.restaurants.delete(@decision.seen)
-            router.replace("/")
+            router.replace("/restaurants")
           }
         }
       >

@@ -6,7 +6,7 @@ import ./layout { Shell }
 import ./parts { PlaceFacts }
 import ./restaurant_forms { NewRestaurant }
 
-view RestaurantsScreen() at "/" in Shell {
+view RestaurantsScreen() at "/restaurants" in Shell {
   live places = await Server.restaurants.list()
   live is_organizer = await Server.account.is_organizer()
   var is_adding = false

@@ -1,0 +1,55 @@
+// The list where people tick who is coming.
+import avatar { Avatar }
+import ../../src/group { Coworker, Roster }
+
+pub view GroupPicker(roster: Roster) {
+  // A tick shows at once, and goes back if it isn't saved.
+  live coworkers = roster.coworkers.map(coworker => {
+    unsaved =
+      Server.group.set_coming.pending.last_where(call => call.args.person_ids.has(coworker.id))
+    Coworker { ..coworker, is_coming: unsaved?.args.is_coming else coworker.is_coming }
+  })
+
+  live coming = @coworkers.filter(it => it.is_coming).map(it => it.id)
+  live staying = @coworkers.filter(it => not it.is_coming).map(it => it.id)
+
+  <aside class="card group" aria-label="Who's coming?">
+    <header>
+      <h2>"Who's coming?"</h2>
+      <span class="count muted">"{@coming.size} of {@coworkers.size}"</span>
+    </header>
+    <div class="coworkers">
+      for coworker in @coworkers {
+        <label>
+          <input
+            type="checkbox"
+            aria-label="{coworker.name} is coming"
+            checked={coworker.is_coming}
+            on.change={Server.group.set_coming(roster.day, [coworker.id], checked)}
+          />
+          <Avatar name={coworker.name} class="face"/>
+          <span class="name">
+            {coworker.name}
+            if coworker.is_me { <span class="muted">" (you)"</span> }
+          </span>
+        </label>
+      }
+    </div>
+    <div class="row">
+      <button
+        class="small"
+        disabled={@staying.is_empty()}
+        on.click={Server.group.set_coming(roster.day, @staying, true)}
+      >
+        "Everyone"
+      </button>
+      <button
+        class="small"
+        disabled={@coming.is_empty()}
+        on.click={Server.group.set_coming(roster.day, @coming, false)}
+      >
+        "Nobody"
+      </button>
+    </div>
+  </aside>
+}
