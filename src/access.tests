@@ -8,7 +8,7 @@ import ./main { play }
 import ./people { invited }
 import ./ratings { give_stars }
 import ./restaurants { add_place }
-import ./office
+import ./office { move_office }
 
 // This fails if a user can see or change what's another's, or use what's only for staff. It finds
 // each export by itself. What the whole office is meant to share is listed here.
@@ -60,7 +60,7 @@ fn set_up_users(name: Str) -> Customer {
   expect signed_out.post("/_calls/sign_out", "").status() == 204
   ((clerk, _), (leaver, leaver_id)) =
     (invited("clerk-{name}", :organizer), invited("left-{name}", :organizer))
-  admin.send(Server.office.set_time_zone("Europe/London"))
+  move_office(admin, "Europe/London")
   give_stars(user, add_dish(admin, add_place(admin, "{name}'s"), "Soup"), 3)
   tick(user, [name])
   Customer {

@@ -3,7 +3,7 @@ import test_tabs { css }
 import server/scenarios { TestClient, wait }
 import ./account { joined, signed_in }
 import ./main { play }
-import ./office
+import ./office { move_office }
 import ./people { invited }
 
 with scenarios
@@ -50,7 +50,7 @@ test "people who tick at the same time don't undo each other" {
 test "ticks lapse at the office's midnight, even on a screen that's left open" with test_tabs {
   play(() => {
     admin = signed_in("admin")
-    admin.send(Server.office.set_time_zone("Pacific/Auckland"))  // It's 22:00 there.
+    move_office(admin, "Pacific/Auckland")  // It's 22:00 there.
     tab = admin.open_tab("/")
     tab.click("Admin is coming")
     wait(110m)

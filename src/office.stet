@@ -1,5 +1,5 @@
 // The office's time zone, which says when one day's lunch gives way to the next.
-import calls
+import calls { Edit }
 import text_search
 import tzdata
 import server/backend { Staff }
@@ -14,10 +14,13 @@ export query find_time_zones(_: Staff, typed: Text) -> List<Text> {
   found
 }
 
-export mutation set_time_zone(_: Staff, edit db: State, name: Text) {
+// The name is none if its field was cleared.
+export mutation set_time_zone(_: Staff, edit db: State, change: Edit<Text?>) -> Text? {
+  name = change.over(db.time_zone) else ""
   if tzdata.load(name) is none {
     fail calls.invalid("Choose a time zone such as Europe/Berlin.")
   }
 
   db.time_zone = name
+  name
 }

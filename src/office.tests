@@ -1,9 +1,14 @@
 import test_tabs
-import server/scenarios
+import server/scenarios { TestClient }
 import ./account { joined, signed_in }
 import ./main { play }
 
 with scenarios
+
+pub fn move_office(client: TestClient, zone: Text) {
+  seen = signed_in("admin").send(Server.office.time_zone())
+  _ = client.send(Server.office.set_time_zone(Edit<Text?>.of(seen, zone)))
+}
 
 test "an organizer finds the office's time zone by its city" with test_tabs {
   play(() => {
@@ -19,9 +24,8 @@ test "an organizer finds the office's time zone by its city" with test_tabs {
 
 test "the time zone has to be a real one, and a coworker can't set it" {
   play(() => {
-    expect signed_in("admin").send(Server.office.set_time_zone("Mars/Olympus")) fails e
+    expect move_office(signed_in("admin"), "Mars/Olympus") fails e
       and e.message == "Choose a time zone such as Europe/Berlin."
-    expect joined("ann").send(Server.office.set_time_zone("Asia/Tokyo")) fails e
-      and e.kind is :forbidden
+    expect move_office(joined("ann"), "Asia/Tokyo") fails e and e.kind is :forbidden
   })
 }

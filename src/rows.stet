@@ -1,4 +1,5 @@
 // The kinds of row that the server saves. A form shows the message that follows each `where`.
+import time
 
 pub type UserName = Text
   where not it.is_blank() and it.char_count() <= 100, "Enter a name of up to 100 characters."
@@ -35,6 +36,10 @@ pub data Restaurant {
   walk_minutes: WalkMinutes,
   closed_on: List<Weekday> = [],
   is_shut: Bool = false,  // It's closed every day, until further notice.
+}
+
+pub fn Restaurant.is_open_on(self, day: time.Date) -> Bool {
+  not @is_shut and not @closed_on.has(Weekday.all[day.weekday() - 1])
 }
 
 pub data Dish {

@@ -42,9 +42,12 @@ pub DishIndexes is store.Indexes<Text, Dish> {
   }
 }
 
-// Returns the date in the office. If a later release doesn't know its zone, this goes by UTC.
-pub fn State.day_at(self, now: Moment) -> time.Date {
-  tzdata.load(@time_zone)?.to_local(now).date else time.date(now)
+// Returns the date in the office.
+pub fn State.day_at(self, now: Moment) -> time.Date { day_in(@time_zone, now) }
+
+// If a later release doesn't know the zone that was saved, this goes by UTC.
+fn day_in(time_zone: Str, now: Moment) -> time.Date {
+  tzdata.load(time_zone)?.to_local(now).date else time.date(now)
 }
 
 pub fn State.works_here(self, person_id: Str) -> Bool { @people.get(person_id)?.has_left == false }
@@ -99,12 +102,14 @@ pub State is saved_state.Stored {
     kept_ratings = tx.keeps_rule("people can change only their own ratings", only_own_ratings)
     proved require kept_ratings
 
-    ticks_are_current = ticks.all_changes(before.ticks, (id, _, day) => {
-      day is none or (day == after.day_at(tx.now) and after.works_here(id))
-    })
+    is_coworker =
+      ticks.all_changes(before.ticks, (id, _, day) => day is none or after.works_here(id))
+    kept_coworkers = tx.keeps_rule("only a coworker can be ticked", is_coworker)
+    proved require kept_coworkers
 
-    kept_ticks =
-      tx.keeps_rule("only a coworker can be ticked, and only for today", ticks_are_current)
+    today = day_in(time_zone, tx.now)
+    is_for_today = ticks.all_new_values(before.ticks, day => day, day => day == today)
+    kept_ticks = tx.keeps_rule("a tick can only be made for today", is_for_today)
     proved require kept_ticks
   }
 

@@ -71,9 +71,13 @@ test "the day is the office's, and not UTC's" {
   expect "{State { time_zone: "Pacific/Auckland" }.day_at(now)}" == "2027-03-02"
 }
 
-test "only a coworker can be ticked, and only for today" {
-  (today, tomorrow) = (time.date(Moment.epoch()), time.date(Moment.epoch() + 24h))
+test "only a coworker can be ticked" {
+  today = time.date(Moment.epoch())
   expect is_allowed("bo", :coworker, db => db.ticks.put("ann", today))
-  expect not is_allowed("bo", :admin, db => db.ticks.put("ann", tomorrow))
   expect not is_allowed("bo", :admin, db => db.ticks.put(each("di", "nobody"), today))
+}
+
+test "a tick can only be made for today" {
+  other_day = time.date(Moment.epoch()).plus_days(each(-1, 1)) else never
+  expect not is_allowed("bo", :admin, db => db.ticks.put("ann", other_day))
 }

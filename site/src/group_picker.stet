@@ -5,9 +5,12 @@ import ../../src/group { Coworker, Roster }
 pub view GroupPicker(roster: Roster) {
   // A tick shows at once, and goes back if it isn't saved.
   live coworkers = roster.coworkers.map(coworker => {
-    unsaved =
-      Server.group.set_coming.pending.last_where(call => call.args.person_ids.has(coworker.id))
-    Coworker { ..coworker, is_coming: unsaved?.args.is_coming else coworker.is_coming }
+    var shown = copy coworker
+    for call in Server.group.set_coming.pending {
+      if call.args.person_ids.has(coworker.id) { shown.is_coming = call.args.is_coming }
+    }
+
+    shown
   })
 
   live coming = @coworkers.filter(it => it.is_coming).map(it => it.id)

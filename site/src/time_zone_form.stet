@@ -1,14 +1,18 @@
 // Where an organizer says which time zone the office is in.
+import editing { Draft }
 import widgets/combobox { Option }
 import widgets/toasts
 import ../../src/office
 
-pub view TimeZoneForm(saved: Str) {
+pub view TimeZoneForm(saved: Text) {
+  var draft = Draft.of(some(saved))
   var typed = ""
   live found = Server.office.find_time_zones(@typed)
 
   <form
     class="card"
+    edits={edit @draft}
+    key={1}
     on.submit={
       await Server.office.set_time_zone(form)
       toasts.show("The time zone has been saved.", kind: :success)
@@ -18,9 +22,9 @@ pub view TimeZoneForm(saved: Str) {
     <p class="muted">"The list of who's coming starts afresh at midnight."</p>
     <label>
       "Time zone"
-      <combobox.SearchableSelect
-        name="name"
-        initial={option_for(saved)}
+      <combobox.SelectField
+        value={edit @draft}
+        saved={option_for(saved)}
         options={@found.map(names => names.map(name => option_for(name)))}
         on.search={@typed = value}
         required
