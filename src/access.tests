@@ -22,6 +22,7 @@ test "each route keeps users apart" with scenarios {
     :shared_input("/_calls/ratings/rate", "dish_id"),
     :shared("/_calls/restaurants/list"),
     :shared("/_calls/restaurants/one"),
+    :shared("/_calls/suggestions/today"),
   ])
 }
 
@@ -37,6 +38,9 @@ test "only organizers can tell what someone's email address is" with scenarios {
       () => admin.post_call(Server.people.invite("Ann", "ann@example.com", :coworker)),
       () => admin.post_call(Server.people.invite("Ann", "amy@example.com", :coworker)),
     )
+
+    // The test can't make up this call's arguments by itself.
+    for outsider in [bo, anonymous()] { expect move_office(outsider, "Asia/Tokyo") fails _ }
   })
 }
 

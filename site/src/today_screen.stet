@@ -1,11 +1,16 @@
 // The first screen: who is coming, and where they should go.
+import icons { Icon }
 import locale
 import ../../src/group
+import ../../src/suggestions { Suggestions }
 import ./group_picker { GroupPicker }
 import ./layout { Shell }
+import ./ranked_places { BestPlace, RunnerUp }
+import ./unranked_places { UnrankedPlaces }
 
 view TodayScreen() at "/" in Shell {
   live roster = await Server.group.roster()
+  live suggested = await Server.suggestions.today()
 
   // Nothing is saved at midnight, so a screen that's left open has to ask whether it's a new day.
   task notice_new_day {
@@ -24,5 +29,47 @@ view TodayScreen() at "/" in Shell {
   </header>
   <div class="today">
     <GroupPicker roster={@roster}/>
+    <div class="stack results">
+      if @roster.coworkers.any(it => it.is_coming) {
+        <Ranking suggested={@suggested}/>
+      } else {
+        <NoRanking title="Tick who's coming">
+          "You'll see the place where the worst-served person still eats well."
+        </NoRanking>
+      }
+    </div>
+  </div>
+}
+
+view Ranking(suggested: Suggestions) {
+  if suggested.ranked.first() is some(best) {
+    <BestPlace ranked={best}/>
+  } else {
+    <NoRanking title="No open place has something for everyone">
+      "A place is ranked once each of you has rated a dish on its menu."
+    </NoRanking>
+  }
+
+  if suggested.ranked.size > 1 {
+    <div>
+      <h2>"Next best"</h2>
+      for i, ranked in suggested.ranked[1..] key ranked.place.id {
+        <RunnerUp position={i + 2} ranked={ranked}/>
+      }
+    </div>
+  }
+
+  if not suggested.unranked.is_empty() { <UnrankedPlaces places={suggested.unranked}/> }
+  if not suggested.closed.is_empty() {
+    <p class="muted">"Closed today: {locale.list(suggested.closed.map(it => it.details.name))}."</p>
+  }
+}
+
+view NoRanking(title: Str, children: view()) {
+  <div class="empty">
+    <Icon name={icons.soup}/>
+    <h2>{title}</h2>
+    <p>children()</p>
+    <a href="/restaurants">"See the restaurants"</a>
   </div>
 }

@@ -1,0 +1,97 @@
+// These read the first screen back. The answers are worked out by hand from sample.tests.
+import test_tabs { BrowserTab, css }
+import server/scenarios { kill, start, wait }
+import ./group { tick }
+import ./main { play }
+import ./restaurants { change_place }
+import ./sample { sample_office }
+
+with scenarios, test_tabs
+
+fn ranked_names(tab: BrowserTab) -> List<Text> { tab.texts(css(".place-name")) }
+
+fn stars_in(tab: BrowserTab, selector: Str) -> Int { tab.count(css("{selector} .lit")) }
+
+test "the first screen shows the ranking, everyone's order and what's untried" {
+  play(() => {
+    office = sample_office()
+    tick(office.ann, ["ann", "bo", "cy"])
+    tab = office.ann.open_tab("/")
+    expect ranked_names(tab) == ["Deli", "Grill"] and tab.texts(css(".position")) == ["2"]
+    expect stars_in(tab, ".best .lowest") == 4 and stars_in(tab, ".runner-up .lowest") == 2
+    expect tab.texts(css(".score small")) == ["Lowest favorite: ann and bo", "Lowest favorite: cy"]
+
+    expect tab.texts(css(".best .person")) == ["ann", "bo", "cy"]
+    expect tab.texts(css(".best .dish")) == ["Soup", "Wrap", "Wrap"]
+    expect tab.texts(css(".best .price")) == ["6.50", "9.00", "9.00"]
+    expect [1, 2, 3].map(n => stars_in(tab, ".best li:nth-child({n})")) == [4, 4, 5]
+    expect tab.texts(css(".best .total")) == ["Total 24.50"] and tab.count(css(".best .alert")) == 0
+
+    expect tab.texts(css(".unranked h3")) == ["Sushi"]
+    expect tab.texts(css(".reason")) == ["bo and cy haven't tried anything here."]
+
+    tab.click(css(".runner-up summary"))
+    expect tab.texts(css(".runner-up .dish")) == ["Steak", "Steak", "Salad"]
+    tab.click("Copy the order for Grill")
+    expect tab.copied() == "Grill\n2 × Steak (ann, bo)\n1 × Salad (cy)"
+  })
+}
+
+test "the ranking follows the group" {
+  play(() => {
+    tab = sample_office().cy.open_tab("/")
+    expect ranked_names(tab).is_empty() and tab.is_visible("Tick who's coming")
+    tab.click("ann is coming")
+    expect ranked_names(tab) == ["Grill", "Sushi", "Deli"] and not tab.is_visible("New to someone")
+    tab.click("bo is coming")
+    expect ranked_names(tab) == ["Grill", "Deli"]
+    tab.click("Admin is coming")
+    expect ranked_names(tab).is_empty()
+      and tab.is_visible("No open place has something for everyone")
+    expect tab.texts(css(".unranked h3")) == ["Grill", "Deli", "Sushi"]
+  })
+}
+
+test "a dish that's taken off the menu leaves the orders on an open screen" {
+  play(() => {
+    office = sample_office()
+    tick(office.ann, ["ann", "bo", "cy"])
+    tab = office.ann.open_tab("/")
+
+    office.take_off("Wrap")
+    wait(2s)
+    expect tab.texts(css(".best .dish")) == ["Soup", "Pie", "Soup"]
+    expect stars_in(tab, ".best .lowest") == 3
+      and tab.texts(css(".best .total")) == ["At least 13.00"]
+
+    office.take_off("Pie")
+    wait(2s)
+    expect ranked_names(tab) == ["Grill"] and tab.has_text(css(".best .alert"), "only “If I must”")
+    expect tab.texts(css(".reason"))
+      == ["All that bo rated here is off the menu.", "bo and cy haven't tried anything here."]
+  })
+}
+
+test "a place that's closed today is only named as closed" {
+  play(() => {
+    office = sample_office()
+    tick(office.ann, ["ann", "bo", "cy"])
+    change_place(office.admin, office.id("Deli"), it => it.closed_on.push(:monday))
+    change_place(office.admin, office.id("Grill"), it => it.closed_on.push(:tuesday))
+    change_place(office.admin, office.id("Sushi"), it => { it.is_shut = true })
+    tab = office.ann.open_tab("/")
+    expect ranked_names(tab) == ["Grill"] and not tab.is_visible("New to someone")
+    expect tab.is_visible("Closed today: Deli and Sushi.")
+  })
+}
+
+test "the menus, ratings and ticks are all there after a crash" {
+  play(() => {
+    office = sample_office()
+    tick(office.ann, ["ann", "bo", "cy"])
+    earlier = office.ann.send(Server.suggestions.today())
+    kill()
+    start([])
+    expect earlier.ranked.size == 2 and office.ann.send(Server.suggestions.today()) == earlier
+  })
+}
