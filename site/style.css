@@ -9,11 +9,17 @@
   --radius: 10px;
 }
 
-h1, h2, h3 { overflow-wrap: anywhere }
+h1, h2, h3 { font-family: var(--font-heading); overflow-wrap: anywhere }
+h1 { font-size: 2.1rem }
+h2 { margin: 0; font-size: 1.4rem }
+h3 { margin: 0; font-size: 1.2rem }
+.list > li { align-items: center; column-gap: 0.85rem }
+.list > li > div { overflow-wrap: anywhere }
 
-.facts { display: flex; flex-wrap: wrap; align-items: center; gap: 0.1rem 0.9rem; color: var(--muted-foreground); font-size: 0.875rem }
+.facts { display: flex; margin: 0; flex-wrap: wrap; align-items: center; gap: 0.1rem 0.9rem; color: var(--muted-foreground); font-size: 0.875rem }
 .facts > span { display: inline-flex; align-items: center; gap: 0.3rem }
 .pair { display: grid; grid-template-columns: 2fr 1fr; gap: 1rem }
+.weekdays { display: grid; grid-template-columns: repeat(auto-fill, minmax(7rem, 1fr)); gap: 0.4rem }
 .with-aside { display: grid; grid-template-columns: minmax(0, 1fr); gap: 2rem; align-items: start }
 @media (min-width: 56rem) { .with-aside { grid-template-columns: minmax(0, 1fr) 21rem } }
 .me { display: flex; align-items: center; gap: 0.5rem; color: inherit; text-decoration: none }

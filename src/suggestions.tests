@@ -19,7 +19,7 @@ test "the first screen shows the ranking, everyone's order and what's untried" {
     tab = office.ann.open_tab("/")
     expect ranked_names(tab) == ["Deli", "Grill"] and tab.texts(css(".position")) == ["2"]
     expect stars_in(tab, ".best .lowest") == 4 and stars_in(tab, ".runner-up .lowest") == 2
-    expect tab.texts(css(".score small")) == ["Lowest favorite: ann and bo", "Lowest favorite: cy"]
+    expect tab.texts(css(".score small")) == ["Worst served: ann and bo", "Worst served: cy"]
 
     expect tab.texts(css(".best .person")) == ["ann", "bo", "cy"]
     expect tab.texts(css(".best .dish")) == ["Soup", "Wrap", "Wrap"]
@@ -45,6 +45,7 @@ test "the ranking follows the group" {
     expect ranked_names(tab) == ["Grill", "Sushi", "Deli"] and not tab.is_visible("New to someone")
     tab.click("bo is coming")
     expect ranked_names(tab) == ["Grill", "Deli"]
+    expect tab.texts(css(".best .score small")) == ["Everyone eats this well"]
     tab.click("Admin is coming")
     expect ranked_names(tab).is_empty()
       and tab.is_visible("No open place has something for everyone")

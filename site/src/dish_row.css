@@ -1,10 +1,9 @@
 .dish { display: flex; align-items: center; gap: 0.5rem 1.25rem }
 .about { flex: 1 1 0; min-width: 0; overflow-wrap: anywhere }
-.about p { font-size: 0.875rem }
+.about p { margin: 0; font-size: 0.875rem }
 .title { display: flex; align-items: baseline; gap: 0.6rem }
-.title h3 { font-size: 1.05rem }
 .price { white-space: nowrap }
-.average { font-size: 0.85rem; white-space: nowrap }
+.average { flex: none; font-size: 0.85rem; white-space: nowrap }
 .opinion { display: flex; justify-content: space-between; align-items: center; gap: 1rem; padding-block: 0.2rem; white-space: normal }
 
 @media (max-width: 40rem) {

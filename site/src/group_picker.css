@@ -1,6 +1,6 @@
-.group { display: grid; grid-template-columns: minmax(0, 1fr); gap: 0.85rem; padding: 1rem; background: var(--sidebar) }
+.group { display: grid; grid-template-columns: minmax(0, 1fr); gap: 0.85rem; padding: 1rem }
 header { display: flex; justify-content: space-between; align-items: baseline }
-h2 { font-size: 1.2rem }
+.group > * { margin: 0 }
 
 /* People are chips above the ranking, or a list beside it if there's room. */
 .coworkers { display: flex; flex-wrap: wrap; gap: 0.35rem }
@@ -12,6 +12,7 @@ input { margin: 0 }
 .name { overflow: hidden; text-overflow: ellipsis; white-space: nowrap }
 
 @media (min-width: 56rem) {
+  .group { position: sticky; top: 4.5rem }
   .coworkers { display: grid; grid-template-columns: minmax(0, 1fr); gap: 0.2rem; max-height: 62vh; overflow-y: auto }
   label { border-color: transparent }
   .face { display: inline-grid }

@@ -8,9 +8,11 @@ import ../../src/guide
 import ../../src/restaurants { Place }
 import ./dish_forms { NewDish }
 import ./dish_row { DishRow }
+import ./food_tile { FoodTile }
 import ./layout { Shell }
 import ./parts { PlaceFacts }
 import ./restaurant_forms { RestaurantEditor }
+import ./stars
 
 view MenuScreen(id: Text) at "/restaurants/{id}" in Shell {
   live place = await Server.restaurants.one(id)
@@ -21,10 +23,13 @@ view MenuScreen(id: Text) at "/restaurants/{id}" in Shell {
 
   <title>{@place.details.name}</title>
   <header>
-    <hgroup>
-      <h1>{@place.details.name}</h1>
-      <PlaceFacts details={@place.details}/>
-    </hgroup>
+    <div class="heading">
+      <FoodTile details={@place.details}/>
+      <hgroup>
+        <h1>{@place.details.name}</h1>
+        <PlaceFacts details={@place.details}/>
+      </hgroup>
+    </div>
     if @is_organizer {
       <OrganizerButtons place={@place} may_delete={@menu.is_empty()}/>
     }
@@ -33,26 +38,32 @@ view MenuScreen(id: Text) at "/restaurants/{id}" in Shell {
   if @served.is_empty() {
     <p class="empty">"There's nothing on this menu. An organizer can add dishes."</p>
   } else {
-    <ul class="list served">
-      for rated in @served key rated.dish.id {
-        <DishRow rated={rated} is_organizer={@is_organizer}/>
-      }
-    </ul>
+    <div class="card stack served">
+      <p class="legend">
+        <strong>"Rate what you've eaten"</strong>
+        for count in stars.scale {
+          <span class="muted">"{count} ★ {stars.meaning(count)}"</span>
+        }
+      </p>
+      <DishList dishes={@served} is_organizer={@is_organizer}/>
+    </div>
   }
 
   if not @taken_off.is_empty() {
-    <section>
+    <div class="card stack taken-off">
       <hgroup>
         <h2>"Off the menu"</h2>
         <p>"These don't count toward any lunch. Their ratings are kept in case they come back."</p>
       </hgroup>
-      <ul class="list taken-off">
-        for rated in @taken_off key rated.dish.id {
-          <DishRow rated={rated} is_organizer={@is_organizer}/>
-        }
-      </ul>
-    </section>
+      <DishList dishes={@taken_off} is_organizer={@is_organizer}/>
+    </div>
   }
+}
+
+view DishList(dishes: [guide.RatedDish], is_organizer: Bool) {
+  <ul class="list">
+    for rated in dishes key rated.dish.id { <DishRow rated={rated} is_organizer={is_organizer}/> }
+  </ul>
 }
 
 type OpenDialog = details | new_dish

@@ -4,12 +4,14 @@ import icons { Icon }
 import locale
 import widgets/toasts
 import ../../src/suggestions { Plate, RankedPlace }
+import ./food_tile { FoodTile }
 import ./parts { PlaceFacts, price_text }
 import ./stars { StarRow, meaning }
 
 pub view BestPlace(ranked: RankedPlace) {
   <article class="card best">
     <header>
+      <FoodTile details={ranked.place.details}/>
       <div class="about">
         <p class="eyebrow">"Best for this group"</p>
         <h2 class="place-name">{ranked.place.details.name}</h2>
@@ -32,6 +34,7 @@ pub view RunnerUp(position: Int, ranked: RankedPlace) {
   <details class="runner-up">
     <summary>
       <span class="position">{position}</span>
+      <FoodTile details={ranked.place.details}/>
       <div class="about">
         <h3 class="place-name">{ranked.place.details.name}</h3>
         <PlaceFacts details={ranked.place.details}/>
@@ -44,17 +47,16 @@ pub view RunnerUp(position: Int, ranked: RankedPlace) {
 
 // The figure that a place is ranked by, and whose it is.
 view Score(ranked: RankedPlace) {
-  live worst_served = ranked.plates.filter(it => it.stars == ranked.lowest).map(it => it.person)
-  live whose = if @worst_served.size <= 2 {
-    locale.list(@worst_served)
-  } else {
-    "{@worst_served.size} people"
-  }
-
   <div class="score">
     <span class="lowest"><StarRow stars={ranked.lowest}/></span>
-    <small class="muted">"Lowest favorite: {@whose}"</small>
+    <small class="muted">{worst_served_text(ranked)}</small>
   </div>
+}
+
+fn worst_served_text(ranked: RankedPlace) -> Text {
+  names = ranked.plates.filter(it => it.stars == ranked.lowest).map(it => it.person)
+  if names.size == ranked.plates.size { return "Everyone eats this well" }
+  "Worst served: {if names.size <= 2 { locale.list(names) } else { "{names.size} people" }}"
 }
 
 view GroupOrder(ranked: RankedPlace) {

@@ -51,7 +51,7 @@ view RestaurantFields(edit details: Draft<Details>) {
     <Field label="Kind of food" value={edit @details.cuisine} placeholder="Thai, pizza…"/>
     <Field label="Minutes' walk" value={edit @details.walk_minutes} inputmode="numeric" required/>
   </div>
-  <fieldset class="row">
+  <fieldset class="weekdays">
     <legend>"Closed for lunch every"</legend>
     for day in Weekday.all {
       <label>

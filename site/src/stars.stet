@@ -3,7 +3,7 @@ import icons { Icon }
 import ../../src/ratings
 import ../../src/rows { Stars }
 
-const scale: [Stars] = [1, 2, 3, 4, 5]
+pub const scale: [Stars] = [1, 2, 3, 4, 5]
 
 // These words keep one person's three stars comparable with another's.
 pub table meaning(stars: Stars) -> Str {

@@ -1,10 +1,11 @@
 // The places where someone in the group has nothing to order.
 import locale
 import ../../src/suggestions { UnrankedPlace }
+import ./food_tile { FoodTile }
 import ./parts { PlaceFacts }
 
 pub view UnrankedPlaces(places: [UnrankedPlace]) {
-  <div class="unranked">
+  <div class="stack unranked">
     <hgroup>
       <h2>"New to someone"</h2>
       <p>"These are ranked once everyone who's coming has rated a dish that's still served."</p>
@@ -19,6 +20,7 @@ view UnrankedRow(unranked: UnrankedPlace) {
   live place = unranked.place
 
   <li>
+    <FoodTile details={@place.details}/>
     <div>
       <h3><a href="/restaurants/{@place.id}">{@place.details.name}</a></h3>
       <PlaceFacts details={@place.details}/>
