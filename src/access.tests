@@ -4,6 +4,7 @@ import server/two_worlds
 import ./account { joined, signed_in }
 import ./dishes { add_dish }
 import ./group { tick }
+import ./lunches { go_to }
 import ./main { play }
 import ./people { invited }
 import ./ratings { give_stars }
@@ -19,6 +20,7 @@ test "each route keeps users apart" with scenarios {
     :shared("/_calls/reset/*"),
     :shared("/_calls/group/*"),
     :shared("/_calls/guide/*"),
+    :shared("/_calls/lunches/*"),
     :shared_input("/_calls/ratings/rate", "dish_id"),
     :shared("/_calls/restaurants/list"),
     :shared("/_calls/restaurants/one"),
@@ -65,7 +67,10 @@ fn set_up_users(name: Str) -> Customer {
   ((clerk, _), (leaver, leaver_id)) =
     (invited("clerk-{name}", :organizer), invited("left-{name}", :organizer))
   move_office(admin, "Europe/London")
-  give_stars(user, add_dish(admin, add_place(admin, "{name}'s"), "Soup"), 3)
+  place_id = add_place(admin, "{name}'s")
+  give_stars(user, add_dish(admin, place_id, "Soup"), 3)
+  go_to(user, place_id)
+  go_to(user, none)  // Each user has to find the day undecided.
   tick(user, [name])
   Customer {
     people: [user],

@@ -30,9 +30,11 @@ pub fn all(db: State) -> List<Place> {
   places
 }
 
-pub fn find(db: State, id: Str) -> Place {
-  Place(id, db.restaurants.get(id) else fail calls.not_found("That restaurant isn't in the guide."))
+pub fn saved_row(db: State, id: Str) -> Restaurant {
+  db.restaurants.get(id) else fail calls.not_found("That restaurant isn't in the guide.")
 }
+
+pub fn find(db: State, id: Str) -> Place { Place(id, saved_row(db, id)) }
 
 export query list(_: User, db: State) -> List<Place> { all(db) }
 
@@ -59,6 +61,10 @@ export mutation delete(_: Staff, edit db: State, seen: Seen<Place>) {
     fail calls.invalid(
       "{saved.name} has dishes, so it can't be deleted. Mark it as closed instead."
     )
+  }
+
+  if db.lunches.count_by(it => it.restaurant, id) > 0 {
+    fail calls.invalid("{saved.name} has been chosen for a lunch. Mark it as closed instead.")
   }
 
   db.restaurants.remove(id)

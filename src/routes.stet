@@ -6,6 +6,7 @@ import ./account_mail
 import ./dishes
 import ./group
 import ./guide
+import ./lunches
 import ./office
 import ./people
 import ./ratings
@@ -27,6 +28,7 @@ pub fn add(edit router: backend.Router) {
   dishes.add_routes(edit router)
   group.add_routes(edit router)
   guide.add_routes(edit router)
+  lunches.add_routes(edit router)
   office.add_routes(edit router)
   people.add_routes(edit router)
   ratings.add_routes(edit router)

@@ -7,7 +7,7 @@ import server/members
 import server/saved_state
 import server/store { InMemory, Table }
 import ./roles { Role }
-import ./rows { Dish, Person, Rating, Restaurant }
+import ./rows { Dish, Lunch, Person, Rating, Restaurant }
 
 pub type State {
   pub time_zone: Text = "UTC",
@@ -21,6 +21,7 @@ pub type State {
 
   // By user id, the day that each person was last ticked for. So a tick lapses by itself.
   pub ticks: Table<Text, time.Date> = Table(),
+  pub lunches: Table<time.Date, Lunch, InMemory, LunchIndexes> = Table(),
 }
 
 pub State is store.Tables
@@ -40,6 +41,12 @@ pub DishIndexes is store.Indexes<Text, Dish> {
     @restaurant.add(dish.restaurant_id)
     @name.add_unique((dish.restaurant_id, unicode.name_key(dish.name)))
   }
+}
+
+pub data LunchIndexes { restaurant: store.Index<Text> }
+
+pub LunchIndexes is store.Indexes<time.Date, Lunch> {
+  fn add_keys(edit self, _day: time.Date, lunch: Lunch) { @restaurant.add(lunch.restaurant_id) }
 }
 
 // Returns the date in the office.
@@ -81,7 +88,7 @@ pub State is saved_state.Stored {
   // This runs after every change, whichever mutation, job or sign-up made it. If a rule is broken,
   // nothing is saved. `stet prove` also shows that no mutation tries to break a `keeps_rule`.
   fn rules(before: State, after: State, edit tx: saved_state.Tx) {
-    State { time_zone, people, restaurants, dishes, ratings, ticks } = after
+    State { time_zone, people, restaurants, dishes, ratings, ticks, lunches } = after
     is_organizer = tx.role >= Role.organizer.rank()
 
     only_own_name = people.all_changes(before.people, (id, _, _) => id == tx.user_id)
@@ -111,12 +118,16 @@ pub State is saved_state.Stored {
     is_for_today = ticks.all_new_values(before.ticks, day => day, day => day == today)
     kept_ticks = tx.keeps_rule("a tick can only be made for today", is_for_today)
     proved require kept_ticks
+
+    only_today = lunches.all_changes(before.lunches, (day, _, _) => day == today)
+    kept_lunches = tx.keeps_rule("only today's lunch can be changed", only_today)
+    proved require kept_lunches
   }
 
   // These say how rows agree with one another. A release also tests them on the rows it starts
   // with.
   fn invariants(before: State, after: State, edit checks: saved_state.Checks) {
-    State { restaurants, dishes, ratings, .. } = after
+    State { restaurants, dishes, ratings, lunches, .. } = after
 
     has_restaurant =
       dishes.all_new_values(before.dishes, dish => dish.restaurant_id, id => restaurants.has(id))
@@ -127,6 +138,19 @@ pub State is saved_state.Stored {
     kept_dishes =
       checks.keeps_rule("every dish has a restaurant", has_restaurant and leaves_no_dishes)
     proved require kept_dishes
+
+    has_place = lunches.all_new_values(
+      before.lunches,
+      lunch => lunch.restaurant_id,
+      id => restaurants.has(id),
+    )
+    leaves_no_lunches = restaurants.all_changes(before.restaurants, (id, _, _) => {
+      restaurants.has(id) or lunches.count_by(it => it.restaurant, id) == 0
+    })
+
+    kept_lunches =
+      checks.keeps_rule("every lunch has a restaurant", has_place and leaves_no_lunches)
+    proved require kept_lunches
 
     has_dish =
       ratings.all_changes(before.ratings, (key, _, rating) => rating is none or dishes.has(key.0))

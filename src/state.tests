@@ -81,3 +81,15 @@ test "a tick can only be made for today" {
   other_day = time.date(Moment.epoch()).plus_days(each(-1, 1)) else never
   expect not is_allowed("bo", :admin, db => db.ticks.put("ann", other_day))
 }
+
+test "only today's lunch can be changed" {
+  days = each(-1, 0, 1)
+  day = time.date(Moment.epoch()).plus_days(days) else never
+  lunch = Lunch { restaurant_id: "zuni", chosen_by: "bo" }
+  expect is_allowed("bo", :admin, db => db.lunches.put(day, lunch)) == (days == 0)
+}
+
+test "every lunch has a restaurant" {
+  stray = Lunch { restaurant_id: "nowhere", chosen_by: "bo" }
+  expect not is_allowed("bo", :admin, db => db.lunches.put(time.date(Moment.epoch()), stray))
+}

@@ -3,12 +3,14 @@ import avatar { Avatar }
 import icons { Icon }
 import locale
 import widgets/toasts
+import ../../src/lunches { Decision }
 import ../../src/suggestions { Plate, RankedPlace }
 import ./food_tile { FoodTile }
+import ./lunch_plans { ChooseButton }
 import ./parts { PlaceFacts, price_text }
 import ./stars { StarRow, meaning }
 
-pub view BestPlace(ranked: RankedPlace) {
+pub view BestPlace(ranked: RankedPlace, decision: Decision) {
   <article class="card best">
     <header>
       <FoodTile details={ranked.place.details}/>
@@ -25,12 +27,14 @@ pub view BestPlace(ranked: RankedPlace) {
           "Even here, someone's favorite is only “{meaning(ranked.lowest)}”. It may be a day to try something new."
         </p>
       }
-      <GroupOrder ranked={ranked}/>
+      <GroupOrder ranked={ranked}>
+        <ChooseButton class="primary" place={ranked.place} decision={decision}/>
+      </GroupOrder>
     </div>
   </article>
 }
 
-pub view RunnerUp(position: Int, ranked: RankedPlace) {
+pub view RunnerUp(position: Int, ranked: RankedPlace, decision: Decision) {
   <details class="runner-up">
     <summary>
       <span class="position">{position}</span>
@@ -41,7 +45,11 @@ pub view RunnerUp(position: Int, ranked: RankedPlace) {
       </div>
       <Score ranked={ranked}/>
     </summary>
-    <div class="stack"><GroupOrder ranked={ranked}/></div>
+    <div class="stack">
+      <GroupOrder ranked={ranked}>
+        <ChooseButton place={ranked.place} decision={decision}/>
+      </GroupOrder>
+    </div>
   </details>
 }
 
@@ -59,12 +67,15 @@ fn worst_served_text(ranked: RankedPlace) -> Text {
   "Worst served: {if names.size <= 2 { locale.list(names) } else { "{names.size} people" }}"
 }
 
-view GroupOrder(ranked: RankedPlace) {
+// `children` goes first among the buttons.
+view GroupOrder(ranked: RankedPlace, children: view()) {
   <ul class="plates" aria-label="What everyone would order at {ranked.place.details.name}">
     for plate in ranked.plates { <PlateRow plate={plate}/> }
   </ul>
   <div class="row">
+    children()
     <button
+      class="ghost"
       aria-label="Copy the order for {ranked.place.details.name}"
       on.click={await copy_order(ranked)}
     >

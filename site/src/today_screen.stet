@@ -2,15 +2,18 @@
 import icons { Icon }
 import locale
 import ../../src/group
+import ../../src/lunches { Decision }
 import ../../src/suggestions { Suggestions }
 import ./group_picker { GroupPicker }
 import ./layout { Shell }
+import ./lunch_plans { ChosenBanner, RecentLunches }
 import ./ranked_places { BestPlace, RunnerUp }
 import ./unranked_places { UnrankedPlaces }
 
 view TodayScreen() at "/" in Shell {
   live roster = await Server.group.roster()
   live suggested = await Server.suggestions.today()
+  live plans = await Server.lunches.plans()
 
   // Nothing is saved at midnight, so a screen that's left open has to ask whether it's a new day.
   task notice_new_day {
@@ -30,20 +33,24 @@ view TodayScreen() at "/" in Shell {
   <div class="today">
     <GroupPicker roster={@roster}/>
     <div class="stack results">
+      if @plans.today is some(lunch) {
+        <ChosenBanner lunch={lunch} decision={@plans.decision} suggested={@suggested}/>
+      }
       if @roster.coworkers.any(it => it.is_coming) {
-        <Ranking suggested={@suggested}/>
+        <Ranking suggested={@suggested} decision={@plans.decision}/>
       } else {
         <NoRanking title="Tick who's coming">
           "You'll see the place where the worst-served person still eats well."
         </NoRanking>
       }
+      if not @plans.recent.is_empty() { <RecentLunches recent={@plans.recent}/> }
     </div>
   </div>
 }
 
-view Ranking(suggested: Suggestions) {
+view Ranking(suggested: Suggestions, decision: Decision) {
   if suggested.ranked.first() is some(best) {
-    <BestPlace ranked={best}/>
+    <BestPlace ranked={best} decision={decision}/>
   } else {
     <NoRanking title="No open place has something for everyone">
       "A place is ranked once each of you has rated a dish on its menu."
@@ -54,12 +61,14 @@ view Ranking(suggested: Suggestions) {
     <div>
       <h2>"Next best"</h2>
       for i, ranked in suggested.ranked[1..] key ranked.place.id {
-        <RunnerUp position={i + 2} ranked={ranked}/>
+        <RunnerUp position={i + 2} ranked={ranked} decision={decision}/>
       }
     </div>
   }
 
-  if not suggested.unranked.is_empty() { <UnrankedPlaces places={suggested.unranked}/> }
+  if not suggested.unranked.is_empty() {
+    <UnrankedPlaces places={suggested.unranked} decision={decision}/>
+  }
   if not suggested.closed.is_empty() {
     <p class="muted">"Closed today: {locale.list(suggested.closed.map(it => it.details.name))}."</p>
   }

@@ -1,22 +1,26 @@
 // The places where someone in the group has nothing to order.
 import locale
+import ../../src/lunches { Decision }
 import ../../src/suggestions { UnrankedPlace }
 import ./food_tile { FoodTile }
+import ./lunch_plans { ChooseButton }
 import ./parts { PlaceFacts }
 
-pub view UnrankedPlaces(places: [UnrankedPlace]) {
+pub view UnrankedPlaces(places: [UnrankedPlace], decision: Decision) {
   <div class="stack unranked">
     <hgroup>
       <h2>"New to someone"</h2>
       <p>"These are ranked once everyone who's coming has rated a dish that's still served."</p>
     </hgroup>
     <ul class="list">
-      for unranked in places key unranked.place.id { <UnrankedRow unranked={unranked}/> }
+      for unranked in places key unranked.place.id {
+        <UnrankedRow unranked={unranked} decision={decision}/>
+      }
     </ul>
   </div>
 }
 
-view UnrankedRow(unranked: UnrankedPlace) {
+view UnrankedRow(unranked: UnrankedPlace, decision: Decision) {
   live place = unranked.place
 
   <li>
@@ -34,5 +38,6 @@ view UnrankedRow(unranked: UnrankedPlace) {
         </p>
       }
     </div>
+    <ChooseButton class="small" label="Try it anyway" place={@place} decision={decision}/>
   </li>
 }

@@ -1,0 +1,70 @@
+// Settling on a place, and the places that the group went to lately.
+import calls
+import icons { Icon }
+import locale
+import ../../src/lunches { Decision, Lunch }
+import ../../src/restaurants { Place }
+import ../../src/suggestions { Suggestions }
+import ./food_tile { FoodTile }
+
+pub view ChooseButton(place: Place, decision: Decision, label: Str = "Let's go here", ...button) {
+  live deciding = calls.deciding_on(decision)
+
+  if decision.restaurant_id == place.id {
+    <span class="badge success"><Icon name={icons.check}/>"Today's choice"</span>
+  } else {
+    <button
+      aria-label="{label}: {place.details.name}"
+      on.click={await Server.lunches.choose(@deciding.seen, place.id)}
+      ...
+    >
+      {label}
+    </button>
+  }
+}
+
+pub view ChosenBanner(lunch: Lunch, decision: Decision, suggested: Suggestions) {
+  live deciding = calls.deciding_on(decision)
+  live caution = caution_for(lunch.place, suggested)
+
+  <div class="chosen" class.doubtful={@caution is not none} role="status">
+    <FoodTile details={lunch.place.details}/>
+    <div class="about">
+      <h2>"We're going to {lunch.place.details.name}"</h2>
+      <p>"Chosen by {lunch.chosen_by}."</p>
+      if @caution is some(caution) { <p class="caution">{caution}</p> }
+    </div>
+    <div class="row">
+      <a class="button" href="/restaurants/{lunch.place.id}">"Rate what you ate"</a>
+      <button class="ghost" on.click={await Server.lunches.choose(@deciding.seen, none)}>
+        "Undo"
+      </button>
+    </div>
+  </div>
+}
+
+// The group, the menu or the opening days may have changed since the choice was made.
+fn caution_for(place: Place, suggested: Suggestions) -> Text? {
+  if suggested.closed.any(it => it.id == place.id) { return "But it's closed today." }
+  if suggested.unranked.any(it => it.place.id == place.id) {
+    return "Someone who's coming hasn't rated anything that it serves."
+  }
+
+  none
+}
+
+pub view RecentLunches(recent: [Lunch]) {
+  <div class="stack">
+    <h2>"Where we went lately"</h2>
+    <div class="recent">
+      for lunch in recent {
+        <a href="/restaurants/{lunch.place.id}">
+          <small class="muted">
+            "{locale.date(lunch.day, :short_weekday)}, {locale.date(lunch.day, :month_and_day)}"
+          </small>
+          <strong>{lunch.place.details.name}</strong>
+        </a>
+      }
+    </div>
+  </div>
+}

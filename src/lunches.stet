@@ -1,0 +1,58 @@
+// Where the group has decided to go. The ranking only advises, so any open place can be chosen.
+import calls { Seen }
+import time
+import server/backend { Now, Tx, User }
+import ./account
+import ./group
+import ./restaurants { Place }
+import ./rows
+import ./state { State }
+
+// What someone has to have seen before they change the day's choice.
+pub data Decision { day: time.Date, restaurant_id: Text? }
+
+pub data Lunch { key day: time.Date, place: Place, chosen_by: Text }
+
+// `recent` has the lunches before today's, latest first.
+pub data Plans { decision: Decision, today: Lunch?, recent: List<Lunch> }
+
+const recent_count = 5
+
+export query plans(_: User, db: State, now: Now) -> Plans {
+  day = db.day_at(now)
+  earlier = db.lunches.all().before(day).reversed().limit(recent_count).to_list()
+  Plans {
+    decision: decision_on(db, day),
+    today: db.lunches.get(day).map(saved => describe(db, day, saved)),
+    recent: earlier.map(((earlier_day, saved)) => describe(db, earlier_day, saved)),
+  }
+}
+
+// Passing none takes back the day's choice.
+export mutation choose(edit db: State, edit tx: Tx, seen: Seen<Decision>, restaurant_id: Text?) {
+  day = seen.value.day
+  group.check_is_today(db, tx.now, day)
+  current = decision_on(db, day)
+  if current.restaurant_id == restaurant_id { return }
+  seen.check_unchanged(
+    current,
+    message: "Someone has just changed the plan. Have a look, and try again.",
+  )
+
+  id = restaurant_id else return db.lunches.remove(day)
+  restaurant = restaurants.saved_row(db, id)
+  if not restaurant.is_open_on(day) { fail calls.invalid("{restaurant.name} is closed today.") }
+  db.lunches.put(day, rows.Lunch { restaurant_id: id, chosen_by: tx.user_id })
+}
+
+fn decision_on(db: State, day: time.Date) -> Decision {
+  Decision { day, restaurant_id: db.lunches.get(day)?.restaurant_id }
+}
+
+fn describe(db: State, day: time.Date, saved: rows.Lunch) -> Lunch {
+  Lunch {
+    day,
+    place: restaurants.find(db, saved.restaurant_id),
+    chosen_by: account.name_of(db, saved.chosen_by),
+  }
+}
