@@ -1,3 +1,4 @@
+import calls { Edit }
 import server/access_test { Customer }
 import server/scenarios { anonymous }
 import server/two_worlds
@@ -9,6 +10,7 @@ import ./main { play }
 import ./people { invited }
 import ./ratings { give_stars }
 import ./restaurants { add_place }
+import ./sample { sample_office }
 import ./office { move_office }
 
 // This fails if a user can see or change what's another's, or use what's only for staff. It finds
@@ -21,7 +23,7 @@ test "each route keeps users apart" with scenarios {
     :shared("/_calls/group/*"),
     :shared("/_calls/guide/*"),
     :shared("/_calls/lunches/*"),
-    :shared_input("/_calls/ratings/rate", "dish_id"),
+    :shared_input("/_calls/ratings/*", "dish_id"),
     :shared("/_calls/restaurants/list"),
     :shared("/_calls/restaurants/one"),
     :shared("/_calls/suggestions/today"),
@@ -43,6 +45,23 @@ test "only organizers can tell what someone's email address is" with scenarios {
 
     // The test can't make up this call's arguments by itself.
     for outsider in [bo, anonymous()] { expect move_office(outsider, "Asia/Tokyo") fails _ }
+  })
+}
+
+test "nobody, not even an admin, can tell that someone has written a note" with scenarios {
+  set_time_limit(5m)
+  two_worlds.run(play, worlds => {
+    office = sample_office()
+    tick(office.ann, ["ann", "bo"])
+    noting = Server.ratings.set_note(office.id("Steak"), Edit.of("", "Medium rare"))
+    _ = worlds.secretly(
+      owner: office.ann,
+      outsiders: [office.bo, office.admin, anonymous()],
+      () => office.ann.post_call(noting),
+    )
+
+    move_office(office.admin, "Europe/London")
+    for outsider in [office.bo, anonymous()] { expect move_office(outsider, "Asia/Tokyo") fails _ }
   })
 }
 

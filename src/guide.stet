@@ -1,21 +1,23 @@
 // The menus, with what everyone thinks of each dish.
 import extra/text_order
 import server/backend { User }
+import ./access
 import ./account
 import ./dishes { Dish }
-import ./rows { Stars }
+import ./rows { Remark, Stars }
 import ./state { State }
 
 pub data Opinion { key person_id: Text, name: Text, stars: Stars }
 
 // `opinions` has everyone's rating, including the viewer's, with the highest first.
-pub data RatedDish { dish: Dish, my_stars: Stars?, opinions: List<Opinion> }
+pub data RatedDish { dish: Dish, my_stars: Stars?, my_note: Remark, opinions: List<Opinion> }
 
 // Gives a restaurant's dishes in the order of their names, including those that are off the menu.
 export query menu(user: User, db: State, restaurant_id: Text) -> List<RatedDish> {
   var listed = db.dishes_at(restaurant_id).map(((id, dish)) => RatedDish {
     dish: Dish(id, dish),
     my_stars: db.ratings.get((id, user.id))?.stars,
+    my_note: access.own_note(db, user, id),
     opinions: opinions_of(db, id),
   })
 

@@ -3,9 +3,11 @@ import test_tabs { css }
 import server/scenarios { TestClient, wait }
 import ./account { joined, signed_in }
 import ./dishes { add_dish, first_dish }
+import ./group { tick }
 import ./guide
 import ./main { play }
 import ./restaurants { add_place }
+import ./sample { sample_office }
 
 with scenarios
 
@@ -89,5 +91,24 @@ test "a dish that has just been deleted can't be rated" {
     ((zuni, soup), admin) = (add_soup(), signed_in("admin"))
     admin.send(Server.dishes.delete(Seen.of(first_dish(admin, zuni))))
     expect give_stars(joined("ann"), soup, 4) fails e and e.message == "That dish has been deleted."
+  })
+}
+
+test "a note shows on its writer's menu and plate, and on nobody else's" with test_tabs {
+  play(() => {
+    office = sample_office()
+    tick(office.ann, ["ann", "bo"])  // They'd both have the steak.
+    tab = office.ann.open_tab("/restaurants/{office.id("Grill")}")
+    tab.click("Your note about Steak")
+    tab.type("A note that only you can see", "Medium rare")
+    tab.click("Save")
+    expect tab.texts(css(".note")) == ["Medium rare"]
+    expect office.ann.open_tab("/").texts(css(".note")) == ["Medium rare"]
+    expect office.bo.open_tab("/").count(css(".note")) == 0
+
+    tab.click("Your note about Steak")
+    tab.type("A note that only you can see", " ")
+    tab.click("Save")
+    expect tab.count(css(".note")) == 0
   })
 }

@@ -53,5 +53,5 @@ pub data Dish {
 pub type Stars = Int where 1 <= it <= 5, "Give from one to five stars."
 
 pub data Rating { stars: Stars, rated_at: Moment }
-
+pub data Note { text: Remark }
 pub data Lunch { restaurant_id: Text, chosen_by: Text }

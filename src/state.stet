@@ -4,10 +4,11 @@ import time
 import tzdata
 import unicode
 import server/members
+import server/private_rows { Private }
 import server/saved_state
 import server/store { InMemory, Table }
 import ./roles { Role }
-import ./rows { Dish, Lunch, Person, Rating, Restaurant }
+import ./rows { Dish, Lunch, Note, Person, Rating, Restaurant }
 
 pub type State {
   pub time_zone: Text = "UTC",
@@ -16,8 +17,9 @@ pub type State {
   pub restaurants: Table<Text, Restaurant, InMemory, RestaurantIndexes> = Table(),  // by id
   pub dishes: Table<Text, Dish, InMemory, DishIndexes> = Table(),                   // by id
 
-  // By dish id and user id, so a person has at most one rating of a dish.
+  // By dish id and user id, so a person has at most one of each for a dish.
   pub ratings: Table<(Text, Text), Rating> = Table(),
+  pub notes: Table<(Text, Text), Private<Note>> = Table(),
 
   // By user id, the day that each person was last ticked for. So a tick lapses by itself.
   pub ticks: Table<Text, time.Date> = Table(),
@@ -88,7 +90,7 @@ pub State is saved_state.Stored {
   // This runs after every change, whichever mutation, job or sign-up made it. If a rule is broken,
   // nothing is saved. `stet prove` also shows that no mutation tries to break a `keeps_rule`.
   fn rules(before: State, after: State, edit tx: saved_state.Tx) {
-    State { time_zone, people, restaurants, dishes, ratings, ticks, lunches } = after
+    State { time_zone, people, restaurants, dishes, ratings, notes, ticks, lunches } = after
     is_organizer = tx.role >= Role.organizer.rank()
 
     only_own_name = people.all_changes(before.people, (id, _, _) => id == tx.user_id)
@@ -108,6 +110,15 @@ pub State is saved_state.Stored {
     only_own_ratings = ratings.all_changes(before.ratings, (key, _, _) => key.1 == tx.user_id)
     kept_ratings = tx.keeps_rule("people can change only their own ratings", only_own_ratings)
     proved require kept_ratings
+
+    only_own_notes = notes.all_changes(before.notes, (key, _, note) => match note {
+      some(saved) => key.1 == tx.user_id and saved.owner == tx.user_id
+      none => key.1 == tx.user_id or not dishes.has(key.0)
+    })
+
+    kept_notes =
+      tx.keeps_rule("only its writer can change a note while its dish exists", only_own_notes)
+    proved require kept_notes
 
     is_coworker =
       ticks.all_changes(before.ticks, (id, _, day) => day is none or after.works_here(id))

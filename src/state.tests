@@ -6,12 +6,15 @@ const soup = Dish { restaurant_id: "zuni", name: "Soup" }
 const five_stars = Rating { stars: 5, rated_at: Moment.epoch() }
 const one_star = Rating { stars: 1, rated_at: Moment.epoch() }
 
+fn note_by(owner: Str, text: Str) -> Private<Note> { Private(owner, Note { text }) }
+
 // Zuni serves soup, which Ann loves. Di has left.
 fn sample_state() -> State {
   var sample = State {}
   sample.restaurants.insert("zuni", zuni)
   sample.dishes.insert("soup", soup)
   sample.ratings.insert(("soup", "ann"), five_stars)
+  sample.notes.insert(("soup", "ann"), note_by("ann", "No salt"))
   sample.people.insert("ann", Person { name: "Ann" })
   sample.people.insert("di", Person { name: "Di", has_left: true })
   sample
@@ -92,4 +95,11 @@ test "only today's lunch can be changed" {
 test "every lunch has a restaurant" {
   stray = Lunch { restaurant_id: "nowhere", chosen_by: "bo" }
   expect not is_allowed("bo", :admin, db => db.lunches.put(time.date(Moment.epoch()), stray))
+}
+
+test "only its writer can change a note while its dish exists" {
+  expect is_allowed("ann", :coworker, db => db.notes.put(("soup", "ann"), note_by("ann", "Hot")))
+  forged = note_by(each("ann", "bo"), "Cold")
+  expect not is_allowed("bo", :admin, db => db.notes.put(("soup", "ann"), forged))
+  expect not is_allowed("bo", :admin, db => db.notes.remove(("soup", "ann")))
 }

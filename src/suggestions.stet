@@ -1,5 +1,6 @@
 // Today's ranking, with the names and prices that the page shows.
 import server/backend { Now, User }
+import ./access
 import ./account
 import ./dishes
 import ./group
@@ -8,7 +9,16 @@ import ./restaurants { Place }
 import ./rows { Price, Stars }
 import ./state { State }
 
-pub data Plate { key person_id: Text, person: Text, dish: Text, price: Price?, stars: Stars }
+// Only the viewer's own plate has a note.
+pub data Plate {
+  key person_id: Text,
+  person: Text,
+  dish: Text,
+  price: Price?,
+  stars: Stars,
+  note: Text,
+}
+
 pub data RankedPlace { place: Place, lowest: Stars, plates: List<Plate> }
 
 // Both lists are of names. Those in `lost_their_dishes` have only rated what's off the menu.
@@ -24,26 +34,26 @@ pub data Suggestions {
   closed: List<Place>,
 }
 
-export query today(_: User, db: State, now: Now) -> Suggestions {
+export query today(user: User, db: State, now: Now) -> Suggestions {
   day = db.day_at(now)
   coming = group.coming_on(db, day)
   Suggestions {
-    ranked: ranking.rank(db, day, coming).map(meal => describe_meal(db, meal)),
+    ranked: ranking.rank(db, day, coming).map(meal => describe_meal(db, user, meal)),
     unranked: ranking.gaps(db, day, coming).map(gap => describe_gap(db, gap)),
     closed: restaurants.all(db)
       .filter(place => db.restaurants.get(place.id)?.is_open_on(day) == false),
   }
 }
 
-fn describe_meal(db: State, meal: Meal) -> RankedPlace {
+fn describe_meal(db: State, user: User, meal: Meal) -> RankedPlace {
   RankedPlace {
     place: restaurants.find(db, meal.restaurant_id),
     lowest: meal.lowest,
-    plates: meal.orders.map(order => describe_order(db, order)),
+    plates: meal.orders.map(order => describe_order(db, user, order)),
   }
 }
 
-fn describe_order(db: State, order: Order) -> Plate {
+fn describe_order(db: State, user: User, order: Order) -> Plate {
   dish = dishes.find(db, order.dish_id)
   Plate {
     person_id: order.person_id,
@@ -51,6 +61,7 @@ fn describe_order(db: State, order: Order) -> Plate {
     dish: dish.name,
     price: dish.price,
     stars: order.stars,
+    note: if order.person_id == user.id { access.own_note(db, user, order.dish_id) } else { "" },
   }
 }
 

@@ -8,6 +8,7 @@ import widgets/toasts
 import ../../src/dishes { Dish }
 import ../../src/guide { Opinion, RatedDish }
 import ./dish_forms { DishEditor }
+import ./dish_note { NoteButton, NoteText }
 import ./parts { price_text }
 import ./stars { StarPicker, StarRow }
 
@@ -21,9 +22,11 @@ pub view DishRow(rated: RatedDish, is_organizer: Bool) {
         if @details.price is some(price) { <span class="price muted">{price_text(price)}</span> }
       </div>
       if not @details.description.is_blank() { <p class="muted">{@details.description}</p> }
+      <NoteText note={rated.my_note}/>
     </div>
     <div class="average"><Opinions opinions={rated.opinions}/></div>
     <StarPicker dish_id={rated.dish.id} dish_name={@details.name} saved={rated.my_stars}/>
+    <NoteButton dish_id={rated.dish.id} dish_name={@details.name} note={rated.my_note}/>
     if is_organizer {
       <DishActions dish={rated.dish} may_delete={rated.opinions.is_empty()}/>
     }

@@ -5,6 +5,7 @@ import locale
 import widgets/toasts
 import ../../src/lunches { Decision }
 import ../../src/suggestions { Plate, RankedPlace }
+import ./dish_note { NoteText }
 import ./food_tile { FoodTile }
 import ./lunch_plans { ChooseButton }
 import ./parts { PlaceFacts, price_text }
@@ -92,7 +93,10 @@ view PlateRow(plate: Plate) {
     <Avatar name={plate.person}/>
     <div class="who-and-what">
       <span class="person muted">{plate.person}</span>
-      <span class="dish">{plate.dish}</span>
+      <div>
+        <span class="dish">{plate.dish}</span>
+        <NoteText note={plate.note}/>
+      </div>
     </div>
     if plate.price is some(price) {
       <span class="price muted number">{price_text(price)}</span>
