@@ -24,7 +24,6 @@ test "each route keeps users apart" with scenarios {
     :shared("/_calls/guide/*"),
     :shared("/_calls/lunches/*"),
     :shared_input("/_calls/ratings/*", "dish_id"),
-    :shared("/_calls/restaurants/list"),
     :shared("/_calls/restaurants/one"),
     :shared("/_calls/suggestions/today"),
   ])
@@ -70,7 +69,7 @@ const only_for_organizers: List<Text> = [
   "/_calls/dishes/*",
   "/_calls/office/*",
   "/_calls/people/*",
-  "/_calls/restaurants/* except /_calls/restaurants/list /_calls/restaurants/one",
+  "/_calls/restaurants/* except /_calls/restaurants/one",
 ]
 
 const only_for_admins = """

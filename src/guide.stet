@@ -4,6 +4,8 @@ import server/backend { User }
 import ./access
 import ./account
 import ./dishes { Dish }
+import ./ranking
+import ./restaurants { Place }
 import ./rows { Remark, Stars }
 import ./state { State }
 
@@ -11,6 +13,25 @@ pub data Opinion { key person_id: Text, name: Text, stars: Stars }
 
 // `opinions` has everyone's rating, including the viewer's, with the highest first.
 pub data RatedDish { dish: Dish, my_stars: Stars?, my_note: Remark, opinions: List<Opinion> }
+
+pub data Favorite { dish: Text, stars: Stars }
+
+// A restaurant as the viewer knows it. `served` names its dishes, and `rated_count` is among those.
+pub data Overview { place: Place, served: List<Text>, rated_count: Int, favorite: Favorite? }
+
+export query overviews(user: User, db: State) -> List<Overview> {
+  restaurants.all(db).map(place => {
+    served = db.dishes_at(place.id).filter(((_, dish)) => dish.is_served)
+    Overview {
+      place,
+      served: served.map(((_, dish)) => Text(dish.name)),
+      rated_count: served.count(((id, _)) => db.ratings.has((id, user.id))),
+      favorite: ranking.favorite(db, place.id, user.id).map(order => {
+        Favorite { dish: dishes.find(db, order.dish_id).name, stars: order.stars }
+      }),
+    }
+  })
+}
 
 // Gives a restaurant's dishes in the order of their names, including those that are off the menu.
 export query menu(user: User, db: State, restaurant_id: Text) -> List<RatedDish> {

@@ -112,3 +112,21 @@ test "a note shows on its writer's menu and plate, and on nobody else's" with te
     expect tab.count(css(".note")) == 0
   })
 }
+
+test "My ratings lists only your own, and marks what you'd order" with test_tabs {
+  play(() => {
+    office = sample_office()
+    office.take_off("Steak")
+    tab = office.cy.open_tab("/my-ratings")
+    expect tab.texts(css(".dish")) == ["Soup", "Wrap", "Salad", "Steak"]
+    expect tab.texts(css("td a")) == ["Deli", "Deli", "Grill", "Grill"]
+    expect tab.texts(css("td .badge")) == ["Your order", "Your order", "Off the menu"]
+    expect tab.is_checked("3 stars for Soup")
+    expect tab.texts(css(".dish.favorite")) == ["Wrap", "Salad"]
+
+    tab.click("2 stars for Wrap")
+    expect tab.texts(css(".dish.favorite")) == ["Soup", "Salad"]
+    expect office.admin.open_tab("/my-ratings")
+      .has_text(css("main"), "You haven't rated a dish yet.")
+  })
+}

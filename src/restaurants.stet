@@ -36,8 +36,6 @@ pub fn saved_row(db: State, id: Str) -> Restaurant {
 
 pub fn find(db: State, id: Str) -> Place { Place(id, saved_row(db, id)) }
 
-export query list(_: User, db: State) -> List<Place> { all(db) }
-
 export query one(_: User, db: State, id: Text) -> Place { find(db, id) }
 
 export mutation add(_: Staff, edit db: State, edit tx: Tx, details: Details) -> Text {

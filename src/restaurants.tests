@@ -19,7 +19,7 @@ pub fn change_place(organizer: TestClient, id: Str, change: fn(edit Details)) {
 test "restaurants are listed by name, whatever their case or accents" with test_tabs {
   play(() => {
     (admin, tab) = (signed_in("admin"), joined("ann").open_tab("/restaurants"))
-    expect tab.is_visible("There are no restaurants yet.")
+    expect tab.is_visible("There are no restaurants yet. An organizer can add them.")
     for name in ["Zuni", "Éclair", "bao bar"] { _ = add_place(admin, name) }
     tab.reload()
     expect tab.texts(css(".place h2")) == ["bao bar", "Éclair", "Zuni"]

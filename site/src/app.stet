@@ -5,6 +5,7 @@ import site
 import ./layout { Layout }
 import ./account_screen
 import ./menu_screen
+import ./my_ratings_screen
 import ./office_screen
 import ./reset_screens
 import ./restaurants_screen

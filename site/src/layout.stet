@@ -41,6 +41,9 @@ pub view Shell(children: view()) in Layout {
         <NavLink section="restaurants" href="/restaurants">
           <Icon name={icons.store}/>"Restaurants"
         </NavLink>
+        <NavLink section="my-ratings" href="/my-ratings">
+          <Icon name={icons.star}/>"My ratings"
+        </NavLink>
         if @is_organizer {
           <NavLink section="office" href="/office"><Icon name={icons.users}/>"Office"</NavLink>
         }
