@@ -19,6 +19,7 @@ h3 { margin: 0; font-size: 1.2rem }
 .facts { display: flex; margin: 0; flex-wrap: wrap; align-items: center; gap: 0.1rem 0.9rem; color: var(--muted-foreground); font-size: 0.875rem }
 .facts > span { display: inline-flex; align-items: center; gap: 0.3rem }
 .pair { display: grid; grid-template-columns: 2fr 1fr; gap: 1rem }
+.menu-text { min-height: 12rem }
 .weekdays { display: grid; grid-template-columns: repeat(auto-fill, minmax(7rem, 1fr)); gap: 0.4rem }
 .with-aside { display: grid; grid-template-columns: minmax(0, 1fr); gap: 2rem; align-items: start }
 @media (min-width: 56rem) { .with-aside { grid-template-columns: minmax(0, 1fr) 21rem } }

@@ -68,6 +68,7 @@ test "nobody, not even an admin, can tell that someone has written a note" with 
 const only_for_organizers: List<Text> = [
   "/_calls/dishes/*",
   "/_calls/office/*",
+  "/_calls/pasted_menu/*",
   "/_calls/people/*",
   "/_calls/restaurants/* except /_calls/restaurants/one",
 ]

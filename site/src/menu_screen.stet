@@ -6,7 +6,7 @@ import widgets/dialog
 import ../../src/account
 import ../../src/guide
 import ../../src/restaurants { Place }
-import ./dish_forms { NewDish }
+import ./dish_forms { NewDish, PasteMenu }
 import ./dish_row { DishRow }
 import ./food_tile { FoodTile }
 import ./layout { Shell }
@@ -66,7 +66,7 @@ view DishList(dishes: [guide.RatedDish], is_organizer: Bool) {
   </ul>
 }
 
-type OpenDialog = details | new_dish
+type OpenDialog = details | new_dish | paste
 
 view OrganizerButtons(place: Place, may_delete: Bool) {
   live decision = calls.deciding_on(place)
@@ -91,6 +91,7 @@ view OrganizerButtons(place: Place, may_delete: Bool) {
       </button>
     }
     <button on.click={@open = :details}><Icon name={icons.pencil}/>"Edit details"</button>
+    <button on.click={@open = :paste}><Icon name={icons.clipboard_paste}/>"Paste a menu"</button>
     <button class="primary" on.click={@open = :new_dish}>
       <Icon name={icons.plus}/>"Add dish"
     </button>
@@ -98,6 +99,7 @@ view OrganizerButtons(place: Place, may_delete: Bool) {
   if @open is some(open) {
     match open {
       :details => <RestaurantEditor place={place} on.close={@open = none}/>
+      :paste => <PasteMenu restaurant_id={place.id} on.close={@open = none}/>
       :new_dish => <NewDish restaurant_id={place.id} on.close={@open = none}/>
     }
   }

@@ -1,0 +1,49 @@
+import test_tabs { css }
+import server/scenarios
+import ./account { joined, signed_in }
+import ./dishes { add_dish }
+import ./guide
+import ./main { play }
+import ./restaurants { add_place }
+
+test "a line's last word is its price, if it looks like one" {
+  line = each("Pad Thai 12.00", "Pad Thai $12", " Pad Thai\t12,00€\r", "Pad Thai   £12.00")
+  (name, price) = split_price(line)
+  expect name == "Pad Thai" and price == 12.00
+}
+
+test "any other number is part of the name" {
+  line = each("Soup", "Chicken 65", "Burger 2.0", "Feast $1,200", "Refund -3.00", "12.50", "Tip $")
+  (name, price) = split_price(line)
+  expect name == line and price is none
+}
+
+test "a pasted menu adds only the dishes that are new" with scenarios, test_tabs {
+  play(() => {
+    admin = signed_in("admin")
+    zuni = add_place(admin, "Zuni")
+    _ = add_dish(admin, zuni, "Soup", price: 5.00)
+    admin.send(Server.dishes.set_served(add_dish(admin, zuni, "Pie"), false))
+
+    tab = admin.open_tab("/restaurants/{zuni}")
+    tab.click("Paste a menu")
+    tab.type("One dish on each line", "Wrap 9.50\n\nsoup 6.00\nPie\nChicken 65\nwrap")
+    tab.click("Add these")
+    expect tab.texts(css(".served h3")) == ["Chicken 65", "Soup", "Wrap"]
+    expect tab.texts(css(".price")) == ["5.00", "9.50"]
+    expect tab.is_visible(
+      "Added 2 dishes. Skipped 2 that the menu already had. Still off the menu: Pie."
+    )
+  })
+}
+
+test "a bad line saves nothing, and nor does a coworker's paste" with scenarios {
+  play(() => {
+    admin = signed_in("admin")
+    zuni = add_place(admin, "Zuni")
+    expect admin.send(Server.pasted_menu.add(zuni, "Soup\n{"x".repeat(81)}")) fails e
+      and e.message.starts_with("Line 2 needs")
+    expect joined("ann").send(Server.pasted_menu.add(zuni, "Soup")) fails e and e.kind is :forbidden
+    expect admin.send(Server.guide.menu(zuni)).is_empty()
+  })
+}
