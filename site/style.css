@@ -26,6 +26,8 @@ h3 { margin: 0; font-size: 1.2rem }
 .me { display: flex; align-items: center; gap: 0.5rem; color: inherit; text-decoration: none }
 
 .sign-in { width: 100%; max-width: 24rem; margin-inline: auto }
+.sign-in hgroup { text-align: center }
+.sign-in .spread { margin-bottom: 0.5rem; font-size: 2.2rem }
 .signed-out { visibility: hidden }
 .sign-in-again { width: 26rem; border: 0; background: none; box-shadow: none }
 .sign-in-again[open] { display: grid; gap: 1rem }

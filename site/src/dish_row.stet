@@ -23,8 +23,8 @@ pub view DishRow(rated: RatedDish, is_organizer: Bool) {
       </div>
       if not @details.description.is_blank() { <p class="muted">{@details.description}</p> }
       <NoteText note={rated.my_note}/>
+      <div class="average"><Opinions opinions={rated.opinions}/></div>
     </div>
-    <div class="average"><Opinions opinions={rated.opinions}/></div>
     <StarPicker dish_id={rated.dish.id} dish_name={@details.name} saved={rated.my_stars}/>
     <NoteButton dish_id={rated.dish.id} dish_name={@details.name} note={rated.my_note}/>
     if is_organizer {

@@ -39,12 +39,12 @@ view MenuScreen(id: Text) at "/restaurants/{id}" in Shell {
     <p class="empty">"There's nothing on this menu. An organizer can add dishes."</p>
   } else {
     <div class="card stack served">
-      <p class="legend">
+      <div class="legend">
         <strong>"Rate what you've eaten"</strong>
         for count in stars.scale {
           <span class="muted">"{count} ★ {stars.meaning(count)}"</span>
         }
-      </p>
+      </div>
       <DishList dishes={@served} is_organizer={@is_organizer}/>
     </div>
   }
@@ -90,8 +90,8 @@ view OrganizerButtons(place: Place, may_delete: Bool) {
         "Delete restaurant"
       </button>
     }
-    <button on.click={@open = :details}><Icon name={icons.pencil}/>"Edit details"</button>
-    <button on.click={@open = :paste}><Icon name={icons.clipboard_paste}/>"Paste a menu"</button>
+    <button on.click={@open = :details}>"Edit details"</button>
+    <button on.click={@open = :paste}>"Paste a menu"</button>
     <button class="primary" on.click={@open = :new_dish}>
       <Icon name={icons.plus}/>"Add dish"
     </button>

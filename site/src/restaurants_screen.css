@@ -11,3 +11,5 @@
 .heading { display: flex; flex: 1; align-items: start; gap: 0.85rem }
 .favorite { display: flex; justify-content: space-between; align-items: center; gap: 0.75rem; padding: 0.55rem 0.75rem; border: 1px solid transparent; border-radius: var(--radius); background: var(--muted); font-size: 0.9rem; overflow-wrap: anywhere }
 .favorite.missing { border: 1px dashed var(--input); background: none; color: var(--muted-foreground) }
+
+input[type=search] { width: min(100%, 23rem) }
