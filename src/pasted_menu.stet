@@ -46,12 +46,26 @@ export mutation add(
 // Returns a line's name, and the price that it ends with, if it has one.
 fn split_price(line: Str) -> (Text, Price?) {
   tidy = unicode.trim(line).replace("\t", " ")
-  (name, last_word) = tidy.cut_last(' ')
+  joined = tidy.strip_suffix(" €").map(start => "{start}€") else tidy
+  (name, last_word) = joined.cut_last(' ')
   if last_word is some(word) and read_price(word) is some(price) {
-    return (unicode.trim(name), price)
+    return (without_leader(name), price)
   }
 
   (tidy, none)
+}
+
+// Drops the dots or the dash that lead from a name to its price.
+fn without_leader(name: Str) -> Text {
+  var kept: Text = "", leader: Text = ""
+  for letter in name.chars {
+    leader.push_char(letter)
+    if letter is ' ' | '.' | '…' | ':' | '-' | '–' | '—' { continue }
+    kept += leader
+    leader.clear()
+  }
+
+  kept
 }
 
 // A price needs a currency sign or two decimals, so that "Chicken 65" stays a name.

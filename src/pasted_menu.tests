@@ -12,6 +12,12 @@ test "a line's last word is its price, if it looks like one" {
   expect name == "Pad Thai" and price == 12.00
 }
 
+test "what a printed menu puts around a price is dropped" {
+  line = each("Stir-fry No. 2 .... 12.00", "Stir-fry No. 2 – 12 €", "Stir-fry No. 2: €12")
+  (name, price) = split_price(line)
+  expect name == "Stir-fry No. 2" and price == 12.00
+}
+
 test "any other number is part of the name" {
   line = each("Soup", "Chicken 65", "Burger 2.0", "Feast $1,200", "Refund -3.00", "12.50", "Tip $")
   (name, price) = split_price(line)
