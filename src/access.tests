@@ -64,6 +64,17 @@ test "nobody, not even an admin, can tell that someone has written a note" with 
   })
 }
 
+test "a visitor can't see or change anything that the office shares" with scenarios {
+  play(() => {
+    for call in [
+      "group/roster", "group/set_coming", "guide/menu", "guide/overviews", "lunches/choose",
+      "lunches/plans", "ratings/mine", "restaurants/one", "suggestions/today",
+    ] {
+      expect anonymous().post("/_calls/{call}", "\{\}").status() == 401
+    }
+  })
+}
+
 // List what a lower role may use after `except`, so that a route that's added later is refused too.
 const only_for_organizers: List<Text> = [
   "/_calls/dishes/*",

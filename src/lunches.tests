@@ -28,6 +28,11 @@ test "a choice shows on everyone's screen, and anyone can take it back" with tes
     bo.click("Undo")
     wait(2s)
     expect ann.count(css(".chosen")) == 0
+
+    bo.click("Let's go here: Deli")
+    wait(2s)
+    ann.click("Go here instead: Sushi")
+    expect ann.is_visible("We're going to Sushi")
   })
 }
 

@@ -22,6 +22,17 @@ pub fn rank(db: State, day: time.Date, group: [Text]) -> List<Meal> {
     every j in i..result.size { result[i].lowest >= result[j].lowest }
   }
 
+  // The harm to rule out: someone gets to the counter, and there's nothing there for them.
+  claim every meal in result {
+    every i in 0..group.size {
+      meal.orders.get(i) is some(order)
+        and db.ratings.row((order.dish_id, group[i])) is not none
+        and db.dishes.row(order.dish_id) is some(dish)
+        and dish.is_served
+        and dish.restaurant_id == meal.restaurant_id
+    }
+  }
+
   // No open place is left out if everyone could eat there.
   claim every id: Text {
     if is_open(db, id, day) and can_feed(db, id, group) {
@@ -123,7 +134,7 @@ pub fn favorite(db: State, restaurant_id: Str, person_id: Str) -> Order? {
   }
 
   choices =
-    dish_ids.filter(id => db.dishes.get(id)?.is_served == true and db.ratings.has((id, person_id)))
+    dish_ids.filter(id => db.ratings.has((id, person_id)) and db.dishes.get(id)?.is_served == true)
   prove every id: Text {
     choices.has(id) == (counted_stars(db, restaurant_id, person_id, id) is not none)
   }

@@ -1,6 +1,7 @@
 import calls { Seen }
+import tasks
 import test_tabs { css }
-import server/scenarios { TestClient, wait }
+import server/scenarios { TestClient, anonymous, wait }
 import ./account { joined, signed_in }
 import ./dishes { add_dish, first_dish }
 import ./group { tick }
@@ -91,6 +92,58 @@ test "a dish that has just been deleted can't be rated" {
     ((zuni, soup), admin) = (add_soup(), signed_in("admin"))
     admin.send(Server.dishes.delete(Seen.of(first_dish(admin, zuni))))
     expect give_stars(joined("ann"), soup, 4) fails e and e.message == "That dish has been deleted."
+  })
+}
+
+test "if a dish is rated and deleted at once, exactly one of the two happens" {
+  play(() => {
+    ((zuni, soup), admin, ann) = (add_soup(), signed_in("admin"), joined("ann"))
+    deleting = Server.dishes.delete(Seen.of(first_dish(admin, zuni)))
+    simulate(only: [], () => {
+      replies = tasks.map_index(2, i => {
+        if i == 0 { ann.post_call(Server.ratings.rate(soup, 4)) } else { admin.post_call(deleting) }
+      })
+
+      is_rated = replies[0].status() == 200
+      expect is_rated != (replies[1].status() == 200)
+      expect is_rated != ann.send(Server.ratings.mine()).is_empty()
+    })
+  })
+}
+
+test "a rating that was confirmed is kept, even if the server crashes or its disk fails" {
+  play(() => {
+    ((zuni, soup), ann) = (add_soup(), joined("ann"))
+    give_stars(ann, soup, 2)
+    is_unconfirmed = simulate(() => give_stars(ann, soup, 5) fails _)
+    saved = own_stars(ann, zuni)
+    expect saved == 5 or (saved == 2 and is_unconfirmed)
+  })
+}
+
+test "a slow rating doesn't overwrite the one that was given after it" with test_tabs {
+  play(() => {
+    ((zuni, _), ann) = (add_soup(), joined("ann"))
+    tab = ann.open_tab("/restaurants/{zuni}")
+    tab.set_network(each(:late_request(5s), :lost_reply(1), :repeat(5s)))
+    tab.click("2 stars for Soup")
+    tab.set_network(:ok)
+    tab.click("5 stars for Soup")
+    wait(1m)
+    expect own_stars(ann, zuni) == 5 and tab.count(css(".picker .lit")) == 5
+  })
+}
+
+test "a direct call can't rate as a visitor, or give stars that aren't on the scale" {
+  play(() => {
+    ((zuni, soup), ann) = (add_soup(), joined("ann"))
+    expect give_stars(anonymous(), soup, 1) fails e and e.kind is :signed_out
+    for stars in [0, 6] {
+      reply = ann.post("/_calls/ratings/rate", "\{\"dish_id\":\"{soup}\",\"stars\":{stars}\}")
+      expect reply.contains("Give from one to five stars.")
+    }
+
+    expect own_stars(ann, zuni) is none
   })
 }
 

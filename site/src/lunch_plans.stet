@@ -1,5 +1,5 @@
 // Settling on a place, and the places that the group went to lately.
-import calls
+import calls { Seen }
 import icons { Icon }
 import locale
 import ../../src/lunches { Decision, Lunch }
@@ -7,24 +7,25 @@ import ../../src/restaurants { Place }
 import ../../src/suggestions { Suggestions }
 import ./food_tile { FoodTile }
 
+// The plan is meant to change as people watch. So the button's words say when it would replace one,
+// and the server only refuses a press that was made without seeing the latest.
 pub view ChooseButton(place: Place, decision: Decision, label: Str = "Let's go here", ...button) {
-  live deciding = calls.deciding_on(decision)
+  live words: Text = if decision.restaurant_id is none { label } else { "Go here instead" }
 
   if decision.restaurant_id == place.id {
     <span class="badge success"><Icon name={icons.check}/>"Today's choice"</span>
   } else {
     <button
-      aria-label="{label}: {place.details.name}"
-      on.click={await Server.lunches.choose(@deciding.seen, place.id)}
+      aria-label="{@words}: {place.details.name}"
+      on.click={await Server.lunches.choose(Seen.of(decision), place.id)}
       ...
     >
-      {label}
+      {@words}
     </button>
   }
 }
 
 pub view ChosenBanner(lunch: Lunch, decision: Decision, suggested: Suggestions) {
-  live deciding = calls.deciding_on(decision)
   live caution = caution_for(lunch.place, suggested)
 
   <div class="chosen" class.doubtful={@caution is not none} role="status">
@@ -36,7 +37,7 @@ pub view ChosenBanner(lunch: Lunch, decision: Decision, suggested: Suggestions) 
     </div>
     <div class="row">
       <a class="button" href="/restaurants/{lunch.place.id}">"Rate what you ate"</a>
-      <button class="ghost" on.click={await Server.lunches.choose(@deciding.seen, none)}>
+      <button class="ghost" on.click={await Server.lunches.choose(Seen.of(decision), none)}>
         "Undo"
       </button>
     </div>
