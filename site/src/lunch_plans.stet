@@ -7,8 +7,6 @@ import ../../src/restaurants { Place }
 import ../../src/suggestions { Suggestions }
 import ./food_tile { FoodTile }
 
-// The plan is meant to change as people watch. So the button's words say when it would replace one,
-// and the server only refuses a press that was made without seeing the latest.
 pub view ChooseButton(place: Place, decision: Decision, label: Str = "Let's go here", ...button) {
   live words: Text = if decision.restaurant_id is none { label } else { "Go here instead" }
 
@@ -17,6 +15,7 @@ pub view ChooseButton(place: Place, decision: Decision, label: Str = "Let's go h
   } else {
     <button
       aria-label="{@words}: {place.details.name}"
+      // allow(unchecked-edit): The plan changes as people watch, and this button's words follow it.
       on.click={await Server.lunches.choose(Seen.of(decision), place.id)}
       ...
     >
@@ -37,6 +36,7 @@ pub view ChosenBanner(lunch: Lunch, decision: Decision, suggested: Suggestions) 
     </div>
     <div class="row">
       <a class="button" href="/restaurants/{lunch.place.id}">"Rate what you ate"</a>
+      // allow(unchecked-edit): This button is beside the plan that it takes back.
       <button class="ghost" on.click={await Server.lunches.choose(Seen.of(decision), none)}>
         "Undo"
       </button>
