@@ -101,3 +101,17 @@ test "a coworker can't change a menu" with test_tabs {
     expect ann.send(Server.dishes.delete(Seen.of(soup))) fails e and e.kind is :forbidden
   })
 }
+
+test "a dish that has changed since it was seen isn't deleted" {
+  play(() => {
+    admin = signed_in("admin")
+    zuni = add_place(admin, "Zuni")
+    _ = add_dish(admin, zuni, "Suop")
+    seen = first_dish(admin, zuni)
+    _ = admin.send(Server.dishes.update(seen.id, Edit.of(seen.details, DishDetails {
+      name: "Soup",
+    })))
+
+    expect admin.send(Server.dishes.delete(Seen.of(seen))) fails e and e.code == "changed_elsewhere"
+  })
+}

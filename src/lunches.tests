@@ -100,3 +100,16 @@ test "earlier lunches are listed latest first, and their places can't be deleted
     expect admin.send(deleting) fails e and e.message.starts_with("Bao has been chosen for a lunch")
   })
 }
+
+test "only the last five lunches are listed" {
+  play(() => {
+    admin = signed_in("admin")
+    zuni = add_place(admin, "Zuni")
+    for _ in 0..6 {
+      go_to(admin, zuni)
+      wait(24h)
+    }
+
+    expect admin.send(Server.lunches.plans()).recent.map(it => Int(it.day.day)) == [6, 5, 4, 3, 2]
+  })
+}

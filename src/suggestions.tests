@@ -3,6 +3,7 @@ import test_tabs { BrowserTab, css }
 import server/scenarios { kill, start, wait }
 import ./group { tick }
 import ./main { play }
+import ./ratings { give_stars }
 import ./restaurants { change_place }
 import ./sample { sample_office }
 
@@ -64,6 +65,7 @@ test "a dish that's taken off the menu leaves the orders on an open screen" {
     expect tab.texts(css(".best .dish")) == ["Soup", "Pie", "Soup"]
     expect stars_in(tab, ".best .lowest") == 3
       and tab.texts(css(".best .total")) == ["At least 13.00"]
+    expect tab.count(css(".best .alert")) == 0
 
     office.take_off("Pie")
     wait(2s)
@@ -94,5 +96,26 @@ test "the menus, ratings and ticks are all there after a crash" {
     kill()
     start([])
     expect earlier.ranked.size == 2 and office.ann.send(Server.suggestions.today()) == earlier
+  })
+}
+
+test "yesterday's group plays no part in today's ranking" {
+  play(() => {
+    office = sample_office()
+    tick(office.ann, ["bo", "cy"])
+    wait(24h)
+    tick(office.ann, ["ann"])
+    tab = office.ann.open_tab("/")
+    expect ranked_names(tab) == ["Grill", "Sushi", "Deli"]
+      and tab.texts(css(".best .person")) == ["ann"]
+  })
+}
+
+test "if three or more are served worst, they're counted and not named" {
+  play(() => {
+    office = sample_office()
+    give_stars(office.admin, office.id("Pie"), 4)
+    tick(office.ann, ["Admin", "ann", "bo", "cy"])
+    expect office.ann.open_tab("/").texts(css(".score small")) == ["Worst served: 3 people"]
   })
 }

@@ -13,9 +13,9 @@ pub view ChooseButton(place: Place, decision: Decision, label: Str = "Let's go h
   if decision.restaurant_id == place.id {
     <span class="badge success"><Icon name={icons.check}/>"Today's choice"</span>
   } else {
+    // allow(unchecked-edit): The plan changes as people watch, and this button's words follow it.
     <button
       aria-label="{@words}: {place.details.name}"
-      // allow(unchecked-edit): The plan changes as people watch, and this button's words follow it.
       on.click={await Server.lunches.choose(Seen.of(decision), place.id)}
       ...
     >
