@@ -31,3 +31,14 @@ Days:
 - Only today's lunch can be changed.
 
 ## Other rules that a user would notice
+- The office has one group and one lunch a day. Both start afresh at midnight in the office's time zone, which is UTC until an organizer sets it. If setting it changes the date, they start afresh then too.
+- With nobody ticked, nothing is ranked.
+- Of several dishes that someone likes equally, they'd order the one that they rated last.
+- A dish that's off the menu can still be rated. Its ratings count again when it's put back, and stay with it when it's renamed.
+- Someone who has been invited can be ticked before they've accepted. Someone who is disabled leaves the group, and their stars stay in each dish's average.
+- The group can choose any open place, ranked or not. If a choice no longer suits the group, or its place closes, it stays and gets a warning. If two people choose at once, the first stands and the second is told.
+- A restaurant can be closed on certain weekdays, or until further notice. It can be deleted only if it has no dishes and isn't any day's choice.
+- Deleting an unrated dish deletes any notes about it.
+- No two restaurants share a name, and nor do two dishes on one menu, whatever their capitals.
+- Pasting a menu only adds dishes. It doesn't change a price, or put back a dish that was taken off.
+- Prices are optional, and have no currency. An order's total says "At least" if a price is missing.
