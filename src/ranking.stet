@@ -151,7 +151,7 @@ fn preference(db: State, person_id: Str, dish_id: Str) -> (Stars, Moment) {
 // ## What the claims mean
 
 spec fn is_open(db: State, restaurant_id: Str, day: time.Date) -> Bool {
-  db.restaurants.row(restaurant_id)?.is_open_on(day) == true
+  db.restaurants.row(restaurant_id)?.serves_lunch_on(day) == true
 }
 
 // A person's stars for a dish, if they've rated it and this restaurant still serves it.

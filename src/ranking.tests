@@ -1,4 +1,4 @@
-import ./rows { Dish, Rating }
+import ./rows { Dish, Rating, Weekday }
 
 const monday = time.Date.parse("2027-03-01") else never
 const trio: List<Text> = ["ann", "bo", "cy"]
@@ -66,6 +66,30 @@ test "a place isn't ranked while it's closed" {
   serve(edit db, "Grill", "steak", [5, 5, 5])
   expect ranked(db).is_empty()
   expect ranked(db, day: monday.plus_days(each(1..7)) else never) == ["Deli 3"]
+}
+
+// These are from a calendar. They include a leap day, a year's end, and dates far off either way.
+const known_days: List<(Text, Weekday)> = [
+  ("2027-03-01", :monday),
+  ("2028-02-29", :tuesday),
+  ("1969-12-31", :wednesday),
+  ("2026-12-31", :thursday),
+  ("2027-01-01", :friday),
+  ("2400-01-01", :saturday),
+  ("2100-02-28", :sunday),
+]
+
+test "a closing day keeps a place out of both lists on that weekday, and on no other" {
+  (closed, (date, weekday)) = (Weekday.all[each(0..7)], known_days[each(0..7)])
+  var db = State {}
+  for name in ["Deli", "Grill"] {
+    db.restaurants.put(name, Restaurant { name, walk_minutes: 5, closed_on: [closed] })
+  }
+
+  serve(edit db, "Deli", "soup", [3, 3, 3])
+  day = time.Date.parse(date) else never
+  listed = if closed == weekday { 0 } else { 1 }
+  expect rank(db, day, trio).size == listed and gaps(db, day, trio).size == listed
 }
 
 type Given = Int where 0 <= it <= 5

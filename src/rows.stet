@@ -39,7 +39,26 @@ pub data Restaurant {
 }
 
 pub fn Restaurant.is_open_on(self, day: time.Date) -> Bool {
+  claim result == @serves_lunch_on(day)
+
   not @is_shut and not @closed_on.has(Weekday.all[day.weekday() - 1])
+}
+
+// What claims mean by open. It names each day, so it doesn't rest on the order of Weekday's cases.
+pub spec fn Restaurant.serves_lunch_on(self, day: time.Date) -> Bool {
+  not @is_shut and every closed in @closed_on { iso_number(closed) != day.weekday() }
+}
+
+spec fn iso_number(weekday: Weekday) -> Int {
+  match weekday {
+    :monday => 1
+    :tuesday => 2
+    :wednesday => 3
+    :thursday => 4
+    :friday => 5
+    :saturday => 6
+    :sunday => 7
+  }
 }
 
 pub data Dish {
