@@ -17,6 +17,7 @@ pub data Gap { restaurant_id: Text, missing: List<Text> }
 pub fn rank(db: State, day: time.Date, group: [Text]) -> List<Meal> {
   claim every meal in result { is_best_meal(db, group, meal) }
   claim every meal in result { is_open(db, meal.restaurant_id, day) }
+  claim result.all_distinct(meal => meal.restaurant_id)
 
   claim every i in 0..result.size {
     every j in i..result.size { result[i].lowest >= result[j].lowest }
@@ -43,6 +44,8 @@ pub fn rank(db: State, day: time.Date, group: [Text]) -> List<Meal> {
   var meals = List<Meal>()
   open = open_places(db, day)
   for done, id in open {
+    invariant meals.all_distinct(meal => meal.restaurant_id)
+    invariant every meal in meals { open[..done].has(meal.restaurant_id) }
     invariant every i in 0..done {
       if can_feed(db, open[i], group) {
         any meal in meals { meal.restaurant_id == open[i] }
@@ -57,6 +60,7 @@ pub fn rank(db: State, day: time.Date, group: [Text]) -> List<Meal> {
 
 // Returns the open places that can't be ranked, starting with those that lack the fewest people.
 pub fn gaps(db: State, day: time.Date, group: [Text]) -> List<Gap> {
+  claim result.all_distinct(gap => gap.restaurant_id)
   claim every gap in result {
     is_open(db, gap.restaurant_id, day) and not gap.missing.is_empty()
   }
@@ -91,11 +95,17 @@ pub fn gaps(db: State, day: time.Date, group: [Text]) -> List<Gap> {
 
 fn open_places(db: State, day: time.Date) -> List<Text> {
   claim every id: Text { result.has(id) == is_open(db, id, day) }
+  claim result.all_distinct(id => id)
 
   db.restaurants.all().keys().filter(id => db.restaurants.get(id)?.is_open_on(day) == true)
 }
 
 fn best_first(db: State, meals: [Meal]) -> List<Meal> {
+  claim is_permutation(result, meals)
+  claim every i in 0..result.size {
+    every j in i..result.size { result[i].lowest >= result[j].lowest }
+  }
+
   // Sorts are stable, so the first one only settles the second one's ties.
   meals.sorted_by(meal => tie_break(db, meal)).sorted_by(meal => -meal.lowest)
 }
