@@ -28,6 +28,7 @@ Recommendations:
 
 Days:
 - A tick counts only on the day that it was made for.
+- Nobody who has left has a tick. Disabling someone, or withdrawing their invitation, unticks them.
 - Only today's lunch can be changed.
 
 ## Other rules that a user would notice

@@ -96,3 +96,18 @@ test "someone who is disabled or uninvited drops out, and can't be ticked" {
     expect names_coming(admin) == ["Admin", "ann"]
   })
 }
+
+test "inviting someone again keeps their tick, and doesn't bring back someone who is disabled" {
+  play(() => {
+    admin = signed_in("admin")
+    inviting = Server.people.invite("bo", "bo@example.com", :coworker)
+    admin.send(inviting)
+    tick(admin, ["bo"])
+    admin.send(inviting)
+    expect names_coming(admin) == ["bo"]
+
+    admin.send(Server.people.set_disabled(admin.send(Server.group.roster()).coworkers[1].id, true))
+    expect admin.send(inviting) fails e and e.code == "taken"
+    expect admin.send(Server.group.roster()).coworkers.map(it => it.name) == ["Admin"]
+  })
+}

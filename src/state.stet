@@ -120,11 +120,6 @@ pub State is saved_state.Stored {
       tx.keeps_rule("only its writer can change a note while its dish exists", only_own_notes)
     proved require kept_notes
 
-    is_coworker =
-      ticks.all_changes(before.ticks, (id, _, day) => day is none or after.works_here(id))
-    kept_coworkers = tx.keeps_rule("only a coworker can be ticked", is_coworker)
-    proved require kept_coworkers
-
     today = day_in(time_zone, tx.now)
     is_for_today = ticks.all_new_values(before.ticks, day => day, day => day == today)
     kept_ticks = tx.keeps_rule("a tick can only be made for today", is_for_today)
@@ -138,7 +133,7 @@ pub State is saved_state.Stored {
   // These say how rows agree with one another. A release also tests them on the rows it starts
   // with.
   fn invariants(before: State, after: State, edit checks: saved_state.Checks) {
-    State { restaurants, dishes, ratings, lunches, .. } = after
+    State { people, restaurants, dishes, ratings, ticks, lunches, .. } = after
 
     has_restaurant =
       dishes.all_new_values(before.dishes, dish => dish.restaurant_id, id => restaurants.has(id))
@@ -171,5 +166,28 @@ pub State is saved_state.Stored {
 
     kept_ratings = checks.keeps_rule("every rating has a dish", has_dish and leaves_no_ratings)
     proved require kept_ratings
+
+    is_coworker =
+      ticks.all_changes(before.ticks, (id, _, day) => day is none or after.works_here(id))
+    leaves_no_tick = people.all_changes(before.people, (id, _, _) => {
+      is_leaving = before.works_here(id) and not after.works_here(id)
+      not is_leaving or not ticks.has(id)
+    })
+
+    kept_ticks = checks.keeps_rule("only a coworker has a tick", is_coworker and leaves_no_tick)
+    proved require kept_ticks
+
+    // So looking at the rows that changed is enough for that to hold of every tick.
+    proved require if before.only_coworkers_are_ticked() and checks.have_passed() {
+      after.only_coworkers_are_ticked()
+    }
   }
 }
+
+spec fn State.only_coworkers_are_ticked(self) -> Bool {
+  every id: Text {
+    if @ticks.row(id) is not none { @people.row(id) is some(person) and not person.has_left }
+  }
+}
+
+pub proof fn a_new_office_has_no_stray_tick() { claim State {}.only_coworkers_are_ticked() }

@@ -8,7 +8,7 @@ const one_star = Rating { stars: 1, rated_at: Moment.epoch() }
 
 fn note_by(owner: Str, text: Str) -> Private<Note> { Private(owner, Note { text }) }
 
-// Zuni serves soup, which Ann loves. Di has left.
+// Zuni serves soup, which Ann loves. Cy is ticked, and Di has left.
 fn sample_state() -> State {
   var sample = State {}
   sample.restaurants.insert("zuni", zuni)
@@ -16,6 +16,8 @@ fn sample_state() -> State {
   sample.ratings.insert(("soup", "ann"), five_stars)
   sample.notes.insert(("soup", "ann"), note_by("ann", "No salt"))
   sample.people.insert("ann", Person { name: "Ann" })
+  sample.people.insert("cy", Person { name: "Cy" })
+  sample.ticks.insert("cy", time.date(Moment.epoch()))
   sample.people.insert("di", Person { name: "Di", has_left: true })
   sample
 }
@@ -78,6 +80,17 @@ test "only a coworker can be ticked" {
   today = time.date(Moment.epoch())
   expect is_allowed("bo", :coworker, db => db.ticks.put("ann", today))
   expect not is_allowed("bo", :admin, db => db.ticks.put(each("di", "nobody"), today))
+}
+
+test "someone who leaves can't keep their tick" {
+  (is_withdrawn, is_unticked) = (each(false, true), each(false, true))
+  is_saved = is_allowed("bo", :admin, db => {
+    db.people.put("cy", Person { name: "Cy", has_left: true })
+    if is_withdrawn { db.people.remove("cy") }
+    if is_unticked { db.ticks.remove("cy") }
+  })
+
+  expect is_saved == is_unticked
 }
 
 test "a tick can only be made for today" {
