@@ -18,6 +18,17 @@ fn names_coming(client: TestClient) -> List<Text> {
   client.send(Server.group.roster()).coworkers.filter(it => it.is_coming).map(it => it.name)
 }
 
+test "the group is in the order of its names, and keeps both of two namesakes" {
+  day = time.date(Moment.epoch())
+  var db = State {}
+  for (id, name) in [("1", "Zoe"), ("2", "bo"), ("3", "Émile"), ("4", "bo"), ("5", "Ann")] {
+    db.people.insert(id, rows.Person { name })
+    db.ticks.insert(id, day)
+  }
+
+  expect coming_on(db, day) == ["5", "2", "4", "3", "1"]
+}
+
 test "a tick shows on everyone's screen" with test_tabs {
   play(() => {
     (ann, bo) = (joined("ann").open_tab("/"), joined("bo").open_tab("/"))
