@@ -160,29 +160,29 @@ fn preference(db: State, person_id: Str, dish_id: Str) -> (Stars, Moment) {
 
 // ## What the claims mean
 
-spec fn is_open(db: State, restaurant_id: Str, day: time.Date) -> Bool {
+pub spec fn is_open(db: State, restaurant_id: Str, day: time.Date) -> Bool {
   db.restaurants.row(restaurant_id)?.serves_lunch_on(day) == true
 }
 
 // A person's stars for a dish, if they've rated it and this restaurant still serves it.
-spec fn counted_stars(db: State, restaurant_id: Str, person_id: Str, dish_id: Str) -> Stars? {
+pub spec fn counted_stars(db: State, restaurant_id: Str, person_id: Str, dish_id: Str) -> Stars? {
   dish = try db.dishes.row(dish_id)
   if dish.restaurant_id != restaurant_id or not dish.is_served { return none }
   db.ratings.row((dish_id, person_id))?.stars
 }
 
-spec fn has_a_choice(db: State, restaurant_id: Str, person_id: Str) -> Bool {
+pub spec fn has_a_choice(db: State, restaurant_id: Str, person_id: Str) -> Bool {
   any dish_id: Text {
     counted_stars(db, restaurant_id, person_id, dish_id) is not none
   }
 }
 
-spec fn can_feed(db: State, restaurant_id: Str, group: [Text]) -> Bool {
+pub spec fn can_feed(db: State, restaurant_id: Str, group: [Text]) -> Bool {
   group.size > 0 and every person_id in group { has_a_choice(db, restaurant_id, person_id) }
 }
 
 // The dish is served here, the stars are the person's own, and they like nothing here better.
-spec fn is_best_order(db: State, restaurant_id: Str, order: Order) -> Bool {
+pub spec fn is_best_order(db: State, restaurant_id: Str, order: Order) -> Bool {
   counted_stars(db, restaurant_id, order.person_id, order.dish_id) == order.stars
     and every dish_id: Text {
       (counted_stars(db, restaurant_id, order.person_id, dish_id) else 0) <= order.stars
@@ -190,7 +190,7 @@ spec fn is_best_order(db: State, restaurant_id: Str, order: Order) -> Bool {
 }
 
 // Everyone has their best order, and `lowest` is the worst of those.
-spec fn is_best_meal(db: State, group: [Text], meal: Meal) -> Bool {
+pub spec fn is_best_meal(db: State, group: [Text], meal: Meal) -> Bool {
   meal.orders.map(order => order.person_id) == group
     and (every order in meal.orders { is_best_order(db, meal.restaurant_id, order) })
     and (every order in meal.orders { order.stars >= meal.lowest })

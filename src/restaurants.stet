@@ -23,11 +23,27 @@ pub fn Place.new(id: Str, saved: Restaurant) -> Place {
   Place { id, details: Details { name, cuisine, walk_minutes, closed_on, is_shut } }
 }
 
+pub spec fn Place.is_as_saved(self, db: State) -> Bool {
+  db.restaurants.row(@id) is some(saved)
+    and @details.name == saved.name
+    and @details.cuisine == saved.cuisine
+    and @details.walk_minutes == saved.walk_minutes
+    and @details.closed_on == saved.closed_on
+    and @details.is_shut == saved.is_shut
+}
+
 // Returns every place, in the order of their names.
 pub fn all(db: State) -> List<Place> {
-  var places = db.restaurants.all().map(row => Place(row.key(), row.value()))
-  text_order.sort_by(edit places, place => place.details.name)
-  places
+  claim result.all_distinct(place => place.id)
+  claim every place in result { place.is_as_saved(db) }
+  claim every id: Text {
+    if db.restaurants.row(id) is not none {
+      any place in result { place.id == id }
+    }
+  }
+
+  places = db.restaurants.all().to_list().map(((id, saved)) => Place(id, saved))
+  places.sorted_by(place => text_order.sort_key(place.details.name))
 }
 
 pub fn saved_row(db: State, id: Str) -> Restaurant {

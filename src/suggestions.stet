@@ -1,10 +1,12 @@
-// Today's ranking, with the names and prices that the page shows.
+// Today's ranking, with the names and prices that the page shows. The claims here carry those of
+// ranking.stet and group.stet through to the reply.
+import time
 import server/backend { Now, User }
 import ./access
 import ./account
 import ./dishes
-import ./group
-import ./ranking { Gap, Meal, Order }
+import ./group { is_going, is_group_on }
+import ./ranking { Gap, Meal, Order, counted_stars, has_a_choice, is_open }
 import ./restaurants { Place }
 import ./rows { Price, Stars }
 import ./state { State }
@@ -35,17 +37,48 @@ pub data Suggestions {
 }
 
 export query today(user: User, db: State, now: Now) -> Suggestions {
+  claim succeeds and is_true_ranking(db, db.day_at(now), result.ranked)
+
+  // The harm to rule out: someone who was ticked follows the group, and there's nothing for them.
+  claim succeeds and every ranked in result.ranked {
+    every id: Text {
+      if is_going(db, id, db.day_at(now)) { has_a_choice(db, ranked.place.id, id) }
+    }
+  }
+
   day = db.day_at(now)
   coming = group.coming_on(db, day)
   Suggestions {
-    ranked: ranking.rank(db, day, coming).map(meal => describe_meal(db, user, meal)),
+    ranked: ranked_places(db, user, day, coming),
     unranked: ranking.gaps(db, day, coming).map(gap => describe_gap(db, gap)),
     closed: restaurants.all(db)
       .filter(place => db.restaurants.get(place.id)?.is_open_on(day) == false),
   }
 }
 
+fn ranked_places(db: State, user: User, day: time.Date, coming: [Text]) -> List<RankedPlace> {
+  proved require is_group_on(db, day, coming)
+  claim succeeds and is_true_ranking(db, day, result)
+
+  meals = ranking.rank(db, day, coming)
+  ranked = meals.map(meal => describe_meal(db, user, meal))
+  prove every i in 0..meals.size { shows_meal(db, ranked[i], meals[i]) }
+  prove every i in 0..meals.size { is_true_meal(db, day, ranked[i]) } by {
+    shown_meal_is_true(db, day, coming, meals[i], ranked[i])
+  }
+
+  prove every id: Text {
+    if feeds_everyone(db, day, id) { ranking.can_feed(db, id, coming) }
+  }
+
+  ranked
+}
+
 fn describe_meal(db: State, user: User, meal: Meal) -> RankedPlace {
+  proved require db.restaurants.row(meal.restaurant_id) is not none
+  proved require every order in meal.orders { ranking.is_best_order(db, meal.restaurant_id, order) }
+  claim succeeds and shows_meal(db, result, meal)
+
   RankedPlace {
     place: restaurants.find(db, meal.restaurant_id),
     lowest: meal.lowest,
@@ -54,6 +87,13 @@ fn describe_meal(db: State, user: User, meal: Meal) -> RankedPlace {
 }
 
 fn describe_order(db: State, user: User, order: Order) -> Plate {
+  proved require db.dishes.row(order.dish_id) is not none
+  claim succeeds
+    and result.person_id == order.person_id
+    and result.stars == order.stars
+    and shows_dish(db, result, order.dish_id)
+    and saved_name(db, order.person_id) == result.person
+
   dish = dishes.find(db, order.dish_id)
   Plate {
     person_id: order.person_id,
@@ -78,4 +118,79 @@ fn describe_gap(db: State, gap: Gap) -> UnrankedPlace {
   }
 
   unranked
+}
+
+// ## What the claims mean
+
+// It has each open place that can feed the whole group, once, and the best are first.
+spec fn is_true_ranking(db: State, day: time.Date, ranked: [RankedPlace]) -> Bool {
+  ranked.all_distinct(it => it.place.id)
+    and (every it in ranked { is_open(db, it.place.id, day) and is_true_meal(db, day, it) })
+    and (every id: Text {
+      if is_open(db, id, day) and feeds_everyone(db, day, id) {
+        any it in ranked { it.place.id == id }
+      }
+    })
+    and every i in 0..ranked.size {
+      every j in i..ranked.size { ranked[i].lowest >= ranked[j].lowest }
+    }
+}
+
+spec fn feeds_everyone(db: State, day: time.Date, restaurant_id: Str) -> Bool {
+  (any id: Text { is_going(db, id, day) }) and every id: Text {
+    if is_going(db, id, day) { has_a_choice(db, restaurant_id, id) }
+  }
+}
+
+// Everyone who is going has one plate, nobody else has any, and `lowest` is the worst of them.
+spec fn is_true_meal(db: State, day: time.Date, ranked: RankedPlace) -> Bool {
+  ranked.place.is_as_saved(db)
+    and is_group_on(db, day, ranked.plates.map(plate => plate.person_id))
+    and (every plate in ranked.plates { is_best_plate(db, ranked.place.id, plate) })
+    and (every plate in ranked.plates { plate.stars >= ranked.lowest })
+    and (any plate in ranked.plates { plate.stars == ranked.lowest })
+}
+
+// It shows a dish that's served here with the person's stars for it, and they like none better.
+spec fn is_best_plate(db: State, restaurant_id: Str, plate: Plate) -> Bool {
+  plate.person == saved_name(db, plate.person_id)
+    and (any dish_id: Text {
+      shows_dish(db, plate, dish_id)
+        and counted_stars(db, restaurant_id, plate.person_id, dish_id) == plate.stars
+    })
+    and every dish_id: Text {
+      (counted_stars(db, restaurant_id, plate.person_id, dish_id) else 0) <= plate.stars
+    }
+}
+
+spec fn shows_meal(db: State, ranked: RankedPlace, meal: Meal) -> Bool {
+  ranked.place.id == meal.restaurant_id
+    and ranked.place.is_as_saved(db)
+    and ranked.lowest == meal.lowest
+    and ranked.plates.size == meal.orders.size
+    and every i, plate in ranked.plates {
+      plate.person_id == meal.orders[i].person_id
+        and plate.stars == meal.orders[i].stars
+        and is_best_plate(db, meal.restaurant_id, plate)
+    }
+}
+
+spec fn shows_dish(db: State, plate: Plate, dish_id: Str) -> Bool {
+  db.dishes.row(dish_id) is some(dish) and plate.dish == dish.name and plate.price == dish.price
+}
+
+spec fn saved_name(db: State, person_id: Str) -> Text { db.people.row(person_id)?.name else "" }
+
+proof fn shown_meal_is_true(
+  db: State,
+  day: time.Date,
+  coming: [Text],
+  meal: Meal,
+  ranked: RankedPlace,
+) {
+  require is_group_on(db, day, coming), ranking.is_best_meal(db, coming, meal)
+  require shows_meal(db, ranked, meal)
+  claim is_true_meal(db, day, ranked)
+
+  prove ranked.plates.map(plate => plate.person_id) == coming
 }
