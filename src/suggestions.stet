@@ -38,6 +38,8 @@ pub data Suggestions {
 
 export query today(user: User, db: State, now: Now) -> Suggestions {
   claim succeeds and is_true_ranking(db, db.day_at(now), result.ranked)
+  claim succeeds and is_true_unranked(db, db.day_at(now), result.unranked)
+  claim succeeds and is_true_closed(db, db.day_at(now), result.closed)
 
   // The harm to rule out: someone who was ticked follows the group, and there's nothing for them.
   claim succeeds and every ranked in result.ranked {
@@ -50,9 +52,8 @@ export query today(user: User, db: State, now: Now) -> Suggestions {
   coming = group.coming_on(db, day)
   Suggestions {
     ranked: ranked_places(db, user, day, coming),
-    unranked: ranking.gaps(db, day, coming).map(gap => describe_gap(db, gap)),
-    closed: restaurants.all(db)
-      .filter(place => db.restaurants.get(place.id)?.is_open_on(day) == false),
+    unranked: unranked_places(db, day, coming),
+    closed: closed_places(db, day),
   }
 }
 
@@ -105,19 +106,48 @@ fn describe_order(db: State, user: User, order: Order) -> Plate {
   }
 }
 
-fn describe_gap(db: State, gap: Gap) -> UnrankedPlace {
-  var unranked = UnrankedPlace { place: restaurants.find(db, gap.restaurant_id) }
-  menu = db.dishes_at(gap.restaurant_id)
-  for person_id in gap.missing {
-    name = account.name_of(db, person_id)
-    if menu.any(((dish_id, _)) => db.ratings.has((dish_id, person_id))) {
-      unranked.lost_their_dishes.push(name)
-    } else {
-      unranked.never_tried.push(name)
-    }
+fn unranked_places(db: State, day: time.Date, coming: [Text]) -> List<UnrankedPlace> {
+  proved require is_group_on(db, day, coming)
+  claim succeeds and is_true_unranked(db, day, result)
+
+  gaps = ranking.gaps(db, day, coming)
+  prove every gap in gaps { db.restaurants.row(gap.restaurant_id) is not none }
+  unranked = gaps.map(gap => describe_gap(db, gap))
+  prove every i in 0..gaps.size { shows_gap(db, unranked[i], gaps[i]) }
+  prove every i in 0..gaps.size { is_true_gap(db, day, unranked[i]) } by {
+    shown_gap_is_true(db, day, coming, gaps[i], unranked[i])
   }
 
   unranked
+}
+
+fn describe_gap(db: State, gap: Gap) -> UnrankedPlace {
+  claim succeeds == (db.restaurants.row(gap.restaurant_id) is not none)
+  claim if succeeds { shows_gap(db, result, gap) }
+
+  var unranked = UnrankedPlace { place: restaurants.find(db, gap.restaurant_id) }
+  menu = db.dishes.all_with_key(it => it.restaurant, gap.restaurant_id).keys()
+  prove every id: Text {
+    menu.has(id) == (db.dishes.row(id)?.restaurant_id == gap.restaurant_id)
+  }
+
+  for done, person_id in gap.missing {
+    invariant unranked.place.id == gap.restaurant_id and unranked.place.is_as_saved(db)
+    invariant names_just(db, unranked, gap.missing[..done])
+
+    name = account.name_of(db, person_id)
+    has_rated = menu.any(dish_id => db.ratings.has((dish_id, person_id)))
+    prove has_rated == has_tried(db, gap.restaurant_id, person_id)
+    if has_rated { unranked.lost_their_dishes.push(name) } else { unranked.never_tried.push(name) }
+  }
+
+  unranked
+}
+
+fn closed_places(db: State, day: time.Date) -> List<Place> {
+  claim is_true_closed(db, day, result)
+
+  restaurants.all(db).filter(place => db.restaurants.get(place.id)?.is_open_on(day) == false)
 }
 
 // ## What the claims mean
@@ -179,6 +209,70 @@ spec fn shows_dish(db: State, plate: Plate, dish_id: Str) -> Bool {
   db.dishes.row(dish_id) is some(dish) and plate.dish == dish.name and plate.price == dish.price
 }
 
+// It has each open place where someone who is going has nothing to order, once.
+spec fn is_true_unranked(db: State, day: time.Date, unranked: [UnrankedPlace]) -> Bool {
+  unranked.all_distinct(it => it.place.id)
+    and (every it in unranked { is_open(db, it.place.id, day) and is_true_gap(db, day, it) })
+    and every id: Text {
+      if is_open(db, id, day) and (any person_id: Text { is_left_out(db, day, id, person_id) }) {
+        any it in unranked { it.place.id == id }
+      }
+    }
+}
+
+// It names everyone who would be left out here, and nobody else.
+spec fn is_true_gap(db: State, day: time.Date, unranked: UnrankedPlace) -> Bool {
+  unranked.place.is_as_saved(db) and any ids: List<Text> {
+    not ids.is_empty()
+      and are_left_out(db, day, unranked.place.id, ids)
+      and names_just(db, unranked, ids)
+  }
+}
+
+spec fn is_left_out(db: State, day: time.Date, restaurant_id: Str, person_id: Str) -> Bool {
+  is_going(db, person_id, day) and not has_a_choice(db, restaurant_id, person_id)
+}
+
+spec fn are_left_out(db: State, day: time.Date, restaurant_id: Str, ids: [Text]) -> Bool {
+  ids.all_distinct(id => id)
+    and every id: Text { ids.has(id) == is_left_out(db, day, restaurant_id, id) }
+}
+
+spec fn shows_gap(db: State, unranked: UnrankedPlace, gap: Gap) -> Bool {
+  unranked.place.id == gap.restaurant_id
+    and unranked.place.is_as_saved(db)
+    and names_just(db, unranked, gap.missing)
+}
+
+spec fn names_just(db: State, unranked: UnrankedPlace, ids: [Text]) -> Bool {
+  opaque
+
+  place_id = unranked.place.id
+  unranked.never_tried
+      == ids.filter(id => not has_tried(db, place_id, id)).map(id => saved_name(db, id))
+    and unranked.lost_their_dishes
+      == ids.filter(id => has_tried(db, place_id, id)).map(id => saved_name(db, id))
+}
+
+// They've rated one of its dishes, whether or not that's still served.
+spec fn has_tried(db: State, restaurant_id: Str, person_id: Str) -> Bool {
+  any dish_id: Text {
+    db.dishes.row(dish_id)?.restaurant_id == restaurant_id
+      and db.ratings.row((dish_id, person_id)) is not none
+  }
+}
+
+// It has each place that isn't open, once.
+spec fn is_true_closed(db: State, day: time.Date, closed: [Place]) -> Bool {
+  closed.all_distinct(place => place.id)
+    and (every place in closed { place.is_as_saved(db) and not is_open(db, place.id, day) })
+    and every id: Text {
+      if db.restaurants.row(id) is not none and not is_open(db, id, day) {
+        any place in closed { place.id == id }
+      }
+    }
+}
+
 spec fn saved_name(db: State, person_id: Str) -> Text { db.people.row(person_id)?.name else "" }
 
 proof fn shown_meal_is_true(
@@ -193,4 +287,19 @@ proof fn shown_meal_is_true(
   claim is_true_meal(db, day, ranked)
 
   prove ranked.plates.map(plate => plate.person_id) == coming
+}
+
+proof fn shown_gap_is_true(
+  db: State,
+  day: time.Date,
+  coming: [Text],
+  gap: Gap,
+  unranked: UnrankedPlace,
+) {
+  require is_group_on(db, day, coming), not gap.missing.is_empty()
+  require gap.missing == coming.filter(id => not has_a_choice(db, gap.restaurant_id, id))
+  require shows_gap(db, unranked, gap)
+  claim is_true_gap(db, day, unranked)
+
+  prove are_left_out(db, day, gap.restaurant_id, gap.missing)
 }
