@@ -37,6 +37,11 @@ export mutation update(
   id: Text,
   details: Edit<DishDetails>,
 ) -> DishDetails {
+  // Correcting a dish doesn't put it back on the menu, or take it off.
+  claim every dish_id: Text {
+    db.dishes.row(dish_id)?.is_served == (old db).dishes.row(dish_id)?.is_served
+  }
+
   saved = find(db, id)
   typed = details.over(Dish(id, saved).details)
   row = checked_row(db, id, saved.restaurant_id, typed, is_served: saved.is_served)
@@ -46,6 +51,12 @@ export mutation update(
 
 // Takes a dish off the menu, or puts it back.
 export mutation set_served(_: Staff, edit db: State, id: Text, is_served: Bool) {
+  claim if (old db).dishes.row(id) is some(dish) {
+    succeeds
+      and db.dishes.row(id) == rows.Dish { ..dish, is_served }
+      and db.dishes.differs_only_at(old db.dishes, id)
+  }
+
   db.dishes.put(id, rows.Dish { ..find(db, id), is_served })
 }
 

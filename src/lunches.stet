@@ -4,6 +4,7 @@ import time
 import server/backend { Now, Tx, User }
 import ./account
 import ./group
+import ./ranking
 import ./restaurants { Place }
 import ./rows
 import ./state { State }
@@ -30,6 +31,24 @@ export query plans(_: User, db: State, now: Now) -> Plans {
 
 // Passing none takes back the day's choice.
 export mutation choose(edit db: State, edit tx: Tx, seen: Seen<Decision>, restaurant_id: Text?) {
+  spec planned = (old db).lunches.row(seen.value.day)?.restaurant_id
+  spec is_today = seen.value.day == old db.day_at(tx.now)
+  spec is_possible = if restaurant_id is some(id) {
+    ranking.is_open(old db, id, seen.value.day)
+  } else {
+    true
+  }
+
+  claim succeeds
+    == (is_today
+      and (planned == restaurant_id or (planned == seen.value.restaurant_id and is_possible)))
+  claim if succeeds {
+    db.lunches.row(seen.value.day)?.restaurant_id == restaurant_id
+  }
+
+  // The harm to rule out: the plan is changed by someone who hasn't seen it.
+  claim if planned != seen.value.restaurant_id { identical(db.lunches, old db.lunches) }
+
   day = seen.value.day
   group.check_is_today(db, tx.now, day)
   current = decision_on(db, day)

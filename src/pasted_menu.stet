@@ -20,6 +20,10 @@ export mutation add(
   restaurant_id: Text,
   text: MenuText,
 ) -> Pasted {
+  claim every id: Text {
+    if (old db).dishes.row(id) is some(dish) { db.dishes.row(id) == dish }
+  }
+
   _ = restaurants.saved_row(db, restaurant_id)
   var pasted = Pasted {}
   for i, line in text.lines() {

@@ -73,6 +73,8 @@ Invitation is backend.Change {
 
 // Removes someone who hasn't accepted, which ends their link and frees their address.
 export mutation withdraw(staff: Staff, edit db: State, edit tx: Tx, id: Text) {
+  claim if succeeds { db.people.row(id) is none }
+
   members.withdraw_invitation(edit tx, id, members.as_staff(staff), database)
   db.people.remove(id)
   db.ticks.remove(id)
@@ -91,6 +93,8 @@ export mutation set_disabled(
   id: Text,
   is_disabled: Bool,
 ) {
+  claim if succeeds and db.people.row(id) is some(person) { person.has_left == is_disabled }
+
   if is_disabled {
     members.disable(edit tx, id, members.as_staff(staff), database)
     db.ticks.remove(id)

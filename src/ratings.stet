@@ -53,6 +53,12 @@ export query mine(user: User, db: State) -> List<OwnRating> {
 
 // A dish that's off the menu can be rated too, since it may have gone just after it was eaten.
 export mutation rate(edit db: State, edit tx: Tx, dish_id: Text, stars: Stars?) {
+  spec key = (dish_id, old tx.user_id)
+  claim succeeds == ((old db).dishes.row(dish_id) is not none)
+  claim if succeeds {
+    db.ratings.row(key)?.stars == stars and db.ratings.differs_only_at(old db.ratings, key)
+  }
+
   _ = dishes.find(db, dish_id)
   if stars is some(given) {
     db.ratings.put((dish_id, tx.user_id), Rating { stars: given, rated_at: tx.now })
