@@ -17,6 +17,7 @@ Ratings:
 - People can change only their own ratings. That goes for organizers and admins too.
 - A person has at most one rating of a dish, from one to five stars.
 - No change to a menu loses a rating. A dish that someone has rated can be taken off the menu, but can't be deleted.
+- A dish never moves to another restaurant, so a rating only counts where it was given.
 - A note that you keep about a dish is seen only by you.
 
 Recommendations:

@@ -166,6 +166,20 @@ test "a note shows on its writer's menu and plate, and on nobody else's" with te
   })
 }
 
+test "deleting a dish takes its notes with it, and no others" {
+  play(() => {
+    ((zuni, soup), admin, ann) = (add_soup(), signed_in("admin"), joined("ann"))
+    for dish_id in [add_dish(admin, zuni, "Pie"), copy soup] {
+      _ = ann.send(Server.ratings.set_note(dish_id, Edit.of("", "Ask for it hot")))
+    }
+
+    admin.send(Server.dishes.delete(Seen.of(first_dish(admin, zuni))))
+    expect ann.send(Server.guide.menu(zuni)).map(it => "{it.dish.details.name}: {it.my_note}")
+      == ["Soup: Ask for it hot"]
+    expect scenarios.stored_rows("notes").size == 1
+  })
+}
+
 test "My ratings lists only your own, and marks what you'd order" with test_tabs {
   play(() => {
     office = sample_office()

@@ -94,7 +94,17 @@ pub State is saved_state.Stored {
     is_organizer = tx.role >= Role.organizer.rank()
 
     only_own_name = people.all_changes(before.people, (id, _, _) => id == tx.user_id)
-    tx.guard_rule("only an organizer can set someone else's name", only_own_name or is_organizer)
+    kept_names =
+      tx.keeps_rule("only an organizer can set someone else's name", only_own_name or is_organizer)
+    proved require kept_names
+
+    same_office = people.all_changes(before.people, (_, was, now) => {
+      was is none or was?.has_left == now?.has_left
+    })
+
+    kept_office =
+      tx.keeps_rule("only an organizer can say who has left", same_office or is_organizer)
+    proved require kept_office
 
     kept_zone = tx.keeps_rule(
       "only an organizer can set the time zone",
@@ -106,6 +116,14 @@ pub State is saved_state.Stored {
       and dishes.all_changes(before.dishes, (_, _, _) => false)
     kept_menus = tx.keeps_rule("only an organizer can change the menus", same_menus or is_organizer)
     proved require kept_menus
+
+    // Its ratings would go with it, and recommend a place where nobody had eaten it.
+    stays_put = dishes.all_changes(before.dishes, (_, was, now) => {
+      was is none or now is none or was?.restaurant_id == now?.restaurant_id
+    })
+
+    kept_places = tx.keeps_rule("a dish never moves to another restaurant", stays_put)
+    proved require kept_places
 
     only_own_ratings = ratings.all_changes(before.ratings, (key, _, _) => key.1 == tx.user_id)
     kept_ratings = tx.keeps_rule("people can change only their own ratings", only_own_ratings)
@@ -133,7 +151,7 @@ pub State is saved_state.Stored {
   // These say how rows agree with one another. A release also tests them on the rows it starts
   // with.
   fn invariants(before: State, after: State, edit checks: saved_state.Checks) {
-    State { people, restaurants, dishes, ratings, ticks, lunches, .. } = after
+    State { people, restaurants, dishes, ratings, notes, ticks, lunches, .. } = after
 
     has_restaurant =
       dishes.all_new_values(before.dishes, dish => dish.restaurant_id, id => restaurants.has(id))
@@ -166,6 +184,15 @@ pub State is saved_state.Stored {
 
     kept_ratings = checks.keeps_rule("every rating has a dish", has_dish and leaves_no_ratings)
     proved require kept_ratings
+
+    is_about_a_dish =
+      notes.all_changes(before.notes, (key, _, note) => note is none or dishes.has(key.0))
+    leaves_no_notes = dishes.all_changes(before.dishes, (id, _, _) => {
+      dishes.has(id) or notes.count_under(id) == 0
+    })
+
+    kept_notes = checks.keeps_rule("every note has a dish", is_about_a_dish and leaves_no_notes)
+    proved require kept_notes
 
     is_coworker =
       ticks.all_changes(before.ticks, (id, _, day) => day is none or after.works_here(id))

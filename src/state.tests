@@ -8,10 +8,12 @@ const one_star = Rating { stars: 1, rated_at: Moment.epoch() }
 
 fn note_by(owner: Str, text: Str) -> Private<Note> { Private(owner, Note { text }) }
 
-// Zuni serves soup, which Ann loves. Cy is ticked, and Di has left.
+// Zuni serves soup, which Ann loves. Cy is ticked, Di has left, and lunch is at the cafe.
 fn sample_state() -> State {
   var sample = State {}
   sample.restaurants.insert("zuni", zuni)
+  sample.restaurants.insert("cafe", Restaurant { name: "Cafe", walk_minutes: 2 })
+  sample.lunches.insert(time.date(Moment.epoch()), Lunch { restaurant_id: "cafe", chosen_by: "cy" })
   sample.dishes.insert("soup", soup)
   sample.ratings.insert(("soup", "ann"), five_stars)
   sample.notes.insert(("soup", "ann"), note_by("ann", "No salt"))
@@ -37,6 +39,14 @@ test "only an organizer can set someone else's name" {
   expect is_allowed("bo", :organizer, db => db.people.put("ann", Person { name: "Annie" }))
 }
 
+test "only an organizer can say who has left" {
+  role = each(Role.coworker, Role.organizer)
+  (gone, back) = (Person { name: "Ann", has_left: true }, Person { name: "Di" })
+  expect is_allowed("ann", role, db => db.people.put("ann", gone)) == (role is :organizer)
+  expect is_allowed("ann", role, db => db.people.remove("ann")) == (role is :organizer)
+  expect is_allowed("di", role, db => db.people.put("di", back)) == (role is :organizer)
+}
+
 test "only an organizer can change the menus" {
   role = each(Role.coworker, Role.organizer)
   (id, other) = (each("zuni", "new"), Restaurant { name: "Bao", walk_minutes: 1 })
@@ -51,6 +61,12 @@ test "every dish has a restaurant" {
   expect not is_allowed("bo", :admin, db => db.restaurants.remove("zuni"))
 }
 
+test "a dish never moves to another restaurant" {
+  moved = Dish { ..soup, restaurant_id: "cafe" }
+  expect not is_allowed("bo", :admin, db => db.dishes.put("soup", moved))
+  expect is_allowed("bo", :admin, db => db.dishes.put("another soup", moved))
+}
+
 test "people can change only their own ratings" {
   role = each(Role.coworker, Role.organizer, Role.admin)
   expect is_allowed("ann", role, db => db.ratings.put(("soup", "ann"), one_star))
@@ -62,7 +78,10 @@ test "people can change only their own ratings" {
 
 test "every rating has a dish" {
   expect not is_allowed("bo", :admin, db => db.ratings.put(("pie", "bo"), one_star))
-  expect not is_allowed("bo", :admin, db => db.dishes.remove("soup"))
+  expect not is_allowed("bo", :admin, db => {
+    db.notes.remove(("soup", "ann"))  // so that only the rating is in the way
+    db.dishes.remove("soup")
+  })
 }
 
 test "only an organizer can set the time zone" {
@@ -108,6 +127,7 @@ test "only today's lunch can be changed" {
 test "every lunch has a restaurant" {
   stray = Lunch { restaurant_id: "nowhere", chosen_by: "bo" }
   expect not is_allowed("bo", :admin, db => db.lunches.put(time.date(Moment.epoch()), stray))
+  expect not is_allowed("bo", :admin, db => db.restaurants.remove("cafe"))
 }
 
 test "only its writer can change a note while its dish exists" {
@@ -115,4 +135,16 @@ test "only its writer can change a note while its dish exists" {
   forged = note_by(each("ann", "bo"), "Cold")
   expect not is_allowed("bo", :admin, db => db.notes.put(("soup", "ann"), forged))
   expect not is_allowed("bo", :admin, db => db.notes.remove(("soup", "ann")))
+}
+
+test "every note has a dish" {
+  expect not is_allowed("ann", :admin, db => db.notes.put(("pie", "ann"), note_by("ann", "Hot")))
+  is_note_removed = each(false, true)
+  is_saved = is_allowed("ann", :admin, db => {
+    db.ratings.remove(("soup", "ann"))
+    db.dishes.remove("soup")
+    if is_note_removed { db.notes.remove(("soup", "ann")) }
+  })
+
+  expect is_saved == is_note_removed
 }
