@@ -70,7 +70,7 @@ export mutation delete(_: Staff, edit db: State, seen: Seen<Dish>) {
   }
 
   db.dishes.remove(id)
-  _ = db.notes.remove_range(:under(id))
+  db.remove_notes_about(id)
 }
 
 // Tidies what was typed, and refuses a name that another of the restaurant's dishes has.

@@ -5,6 +5,7 @@ import ./account { joined, signed_in }
 import ./main { play }
 import ./office { move_office }
 import ./people { invited }
+import ./state { empty_state }
 
 with scenarios
 
@@ -20,7 +21,7 @@ fn names_coming(client: TestClient) -> List<Text> {
 
 test "the group is in the order of its names, and keeps both of two namesakes" {
   day = time.date(Moment.epoch())
-  var db = State {}
+  var db = empty_state()
   for (id, name) in [("1", "Zoe"), ("2", "bo"), ("3", "Émile"), ("4", "bo"), ("5", "Ann")] {
     db.people.insert(id, rows.Person { name })
     db.ticks.insert(id, day)

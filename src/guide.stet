@@ -1,7 +1,6 @@
 // The menus, with what everyone thinks of each dish.
 import extra/text_order
 import server/backend { User }
-import ./access
 import ./account
 import ./dishes { Dish }
 import ./ranking
@@ -38,7 +37,7 @@ export query menu(user: User, db: State, restaurant_id: Text) -> List<RatedDish>
   var listed = db.dishes_at(restaurant_id).map(((id, dish)) => RatedDish {
     dish: Dish(id, dish),
     my_stars: db.ratings.get((id, user.id))?.stars,
-    my_note: access.own_note(db, user, id),
+    my_note: db.own_note(user, id),
     opinions: opinions_of(db, id),
   })
 

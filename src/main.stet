@@ -12,13 +12,12 @@ import server/earlier_pages
 import server/http
 import server/private_rows
 import server/saved_state
-import ./access
 import ./people
 import ./routes
 import ./state { database }
 
-// Only access.own_note can look inside a saved note.
-claim never uses private_rows.read_as except [access.own_note]
+// Only State.own_note can look inside a saved note.
+claim never uses private_rows.read_as except [state.State.own_note]
 
 fn main() {
   system.private_file_modes()  // so that this machine's other users can't read what it saves

@@ -1,4 +1,5 @@
 import ./rows { Dish, Rating, Weekday }
+import ./state { empty_state }
 
 const monday = time.Date.parse("2027-03-01") else never
 const trio: List<Text> = ["ann", "bo", "cy"]
@@ -23,7 +24,7 @@ fn ranked(db: State, group: [Text] = trio, day: time.Date = monday) -> List<Text
 }
 
 test "the worst-served person decides, and not the average" {
-  var db = State {}
+  var db = empty_state()
   serve(edit db, "Grill", "steak", [5, 5, 2])
   serve(edit db, "Deli", "soup", [3, 3, 3])
   expect ranked(db) == ["Deli 3", "Grill 2"]
@@ -32,7 +33,7 @@ test "the worst-served person decides, and not the average" {
 }
 
 test "each person orders their own favorite, and the latest of equals" {
-  var db = State {}
+  var db = empty_state()
   serve(edit db, "Deli", "soup", [5, 1, 4])
   serve(edit db, "Deli", "wrap", [1, 5, 4])
   serve(edit db, "Deli", "pie", [1, 1, 3])
@@ -41,7 +42,7 @@ test "each person orders their own favorite, and the latest of equals" {
 }
 
 test "a dish that's off the menu counts for nothing" {
-  var db = State {}
+  var db = empty_state()
   serve(edit db, "Deli", "pie", [5, 5, 5], is_served: false)
   serve(edit db, "Deli", "soup", [2, 3, 0])
   expect ranked(db).is_empty()
@@ -50,7 +51,7 @@ test "a dish that's off the menu counts for nothing" {
 }
 
 test "a tie goes to the next worst-served person, then the shorter walk, then the name" {
-  var db = State {}
+  var db = empty_state()
   serve(edit db, "Grill", "steak", [3, 3, 5])
   for place in ["Cafe", "bar", "Near"] { serve(edit db, place, "{place} soup", [4, 3, 4]) }
   db.restaurants.put("Grill", Restaurant { name: "Grill", walk_minutes: 0 })
@@ -59,7 +60,7 @@ test "a tie goes to the next worst-served person, then the shorter walk, then th
 }
 
 test "a place isn't ranked while it's closed" {
-  var db = State {}
+  var db = empty_state()
   db.restaurants.put("Deli", Restaurant { name: "Deli", walk_minutes: 5, closed_on: [:monday] })
   db.restaurants.put("Grill", Restaurant { name: "Grill", walk_minutes: 5, is_shut: true })
   serve(edit db, "Deli", "soup", [3, 3, 3])
@@ -81,7 +82,7 @@ const known_days: List<(Text, Weekday)> = [
 
 test "a closing day keeps a place out of both lists on that weekday, and on no other" {
   (closed, (date, weekday)) = (Weekday.all[each(0..7)], known_days[each(0..7)])
-  var db = State {}
+  var db = empty_state()
   for name in ["Deli", "Grill"] {
     db.restaurants.put(name, Restaurant { name, walk_minutes: 5, closed_on: [closed] })
   }
@@ -96,7 +97,7 @@ type Given = Int where 0 <= it <= 5
 data DrawnDish { place: Given, stars: [Given; 3], is_served: Bool }
 
 test "the ranking matches a plain model" (drawn: List<DrawnDish>) {
-  var db = State {}, best = List.filled(6, List.filled(3, 0))
+  var db = empty_state(), best = List.filled(6, List.filled(3, 0))
   for i, dish in drawn {
     serve(
       edit db,

@@ -4,12 +4,10 @@ import calls { Edit }
 import fields
 import extra/text_order
 import server/backend { Tx, User }
-import server/private_rows { Private }
-import ./access
 import ./dishes
 import ./ranking
 import ./restaurants
-import ./rows { Note, Rating, Remark, Stars }
+import ./rows { Rating, Remark, Stars }
 import ./state { State }
 
 // `is_favorite` says that this is what they'd order at that restaurant.
@@ -40,7 +38,7 @@ export query mine(user: User, db: State) -> List<OwnRating> {
         restaurant: place.details.name,
         stars: rating.stars,
         rated_at: rating.rated_at,
-        note: access.own_note(db, user, dish_id),
+        note: db.own_note(user, dish_id),
         is_served: dish.is_served,
         is_favorite: favorite_id == dish_id,
       })
@@ -70,12 +68,6 @@ export mutation rate(edit db: State, edit tx: Tx, dish_id: Text, stars: Stars?) 
 // A blank note is removed.
 export mutation set_note(user: User, edit db: State, dish_id: Text, note: Edit<Remark>) -> Remark {
   _ = dishes.find(db, dish_id)
-  text = note.over(access.own_note(db, user, dish_id))
-  if text.is_blank() {
-    db.notes.remove((dish_id, user.id))
-    return ""
-  }
-
-  db.notes.put((dish_id, user.id), Private(user.id, Note { text }))
-  text
+  db.set_own_note(user, dish_id, note.over(db.own_note(user, dish_id)))
+  db.own_note(user, dish_id)
 }

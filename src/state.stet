@@ -1,14 +1,17 @@
 // What the server saves, and the rules that it follows. Rows are held in memory, and each change is
 // synced to a log on disk before the reply is sent.
+part access
+
 import time
 import tzdata
 import unicode
+import server/backend { User }
 import server/members
 import server/private_rows { Private }
 import server/saved_state
 import server/store { InMemory, Table }
 import ./roles { Role }
-import ./rows { Dish, Lunch, Note, Person, Rating, Restaurant }
+import ./rows { Dish, Lunch, Note, Person, Rating, Remark, Restaurant }
 
 pub type State {
   pub time_zone: Text = "UTC",
@@ -19,7 +22,7 @@ pub type State {
 
   // By dish id and user id, so a person has at most one of each for a dish.
   pub ratings: Table<(Text, Text), Rating> = Table(),
-  pub notes: Table<(Text, Text), Private<Note>> = Table(),
+  notes: Table<(Text, Text), Private<Note>> = Table(),  // private: see access.stet
 
   // By user id, the day that each person was last ticked for. So a tick lapses by itself.
   pub ticks: Table<Text, time.Date> = Table(),

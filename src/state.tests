@@ -8,6 +8,9 @@ const one_star = Rating { stars: 1, rated_at: Moment.epoch() }
 
 fn note_by(owner: Str, text: Str) -> Private<Note> { Private(owner, Note { text }) }
 
+// Other modules' tests can't build one, since its notes are private.
+pub fn empty_state() -> State { State {} }
+
 // Zuni serves soup, which Ann loves. Cy is ticked, Di has left, and lunch is at the cafe.
 fn sample_state() -> State {
   var sample = State {}

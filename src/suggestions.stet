@@ -2,7 +2,6 @@
 // ranking.stet and group.stet through to the reply.
 import time
 import server/backend { Now, User }
-import ./access
 import ./account
 import ./dishes
 import ./group { is_going, is_group_on }
@@ -102,7 +101,7 @@ fn describe_order(db: State, user: User, order: Order) -> Plate {
     dish: dish.name,
     price: dish.price,
     stars: order.stars,
-    note: if order.person_id == user.id { access.own_note(db, user, order.dish_id) } else { "" },
+    note: if order.person_id == user.id { db.own_note(user, order.dish_id) } else { "" },
   }
 }
 
