@@ -1,8 +1,7 @@
-import tasks
 import test_tabs { css }
 import server/scenarios { TestClient, wait }
 import ./account { joined, signed_in }
-import ./main { play }
+import ./main { play, race }
 import ./office { move_office }
 import ./people { invited }
 import ./state { empty_state }
@@ -51,11 +50,25 @@ test "people who tick at the same time don't undo each other" {
   play(() => {
     names: [Str] = ["ann", "bo", "cy"]
     clients = names.map(name => joined(name))
-    simulate(only: [], () => {
-      _ = tasks.map_index(names.size, i => tick(clients[i], [names[i]]))
+    _ = race(names.size, i => tick(clients[i], [names[i]]))
+    expect names_coming(clients[0]) == ["ann", "bo", "cy"]
+  })
+}
+
+test "someone who is ticked just as they leave is left with no tick" {
+  play(() => {
+    (admin, ann) = (signed_in("admin"), joined("ann"))
+    admin.send(Server.people.invite("bo", "bo@example.com", :coworker))
+    seen = ann.send(Server.group.roster())
+    (bo_id, is_withdrawn) = (seen.coworkers[2].id, each(false, true))
+    replies = race(2, i => match i {
+      0 => ann.post_call(Server.group.set_coming(seen.day, [bo_id], true))
+      _ if is_withdrawn => admin.post_call(Server.people.withdraw(bo_id))
+      else => admin.post_call(Server.people.set_disabled(bo_id, true))
     })
 
-    expect names_coming(clients[0]) == ["ann", "bo", "cy"]
+    expect replies[0].status() == 200 or replies[0].contains("no longer in the office")
+    expect replies[1].status() == 200 and scenarios.stored_rows("ticks").is_empty()
   })
 }
 

@@ -1,9 +1,8 @@
-import tasks
 import test_tabs { css }
 import server/scenarios { TestClient, wait }
 import ./account { signed_in }
 import ./group { tick }
-import ./main { play }
+import ./main { play, race }
 import ./restaurants { add_place, change_place }
 import ./sample { sample_office }
 
@@ -58,15 +57,10 @@ test "of three people who choose different places at once, one wins and the othe
     (people, places) =
       ([copy office.ann, copy office.bo, copy office.cy], ["Grill", "Deli", "Sushi"])
     seen = seen_by(office.ann)
-    simulate(only: [], () => {
-      replies = tasks.map_index(
-        3,
-        i => people[i].post_call(Server.lunches.choose(seen, office.id(places[i]))),
-      )
-      expect replies.count(reply => reply.contains("Someone has just changed the plan.")) == 2
-      winner = replies.find_where(reply => reply.status() == 200) else never
-      expect office.ann.send(Server.lunches.plans()).today?.place.details.name == places[winner]
-    })
+    replies = race(3, i => people[i].post_call(Server.lunches.choose(seen, office.id(places[i]))))
+    expect replies.count(reply => reply.contains("Someone has just changed the plan.")) == 2
+    winner = replies.find_where(reply => reply.status() == 200) else never
+    expect office.ann.send(Server.lunches.plans()).today?.place.details.name == places[winner]
   })
 }
 

@@ -1,5 +1,6 @@
 // Scenes run the real main on a simulated network, disk and clock.
-import server/scenarios
+import tasks
+import server/scenarios { wait }
 import ./account { joined }  // so that stet eval has it
 
 // Starts the server and runs a scene. Put any settings that the server needs here, as in "LIMIT=5".
@@ -13,4 +14,14 @@ pub fn play(scene: fn()) {
   ]
 
   scenarios.run(main, settings: settings, scene)
+}
+
+// Makes `count` calls at about the same time, and returns their results. A simulation tries only
+// some ten orders of a whole server's tasks, so this has one for each way to stagger the callers.
+pub fn race<T: Owned, E: Owned>(count: Size, call: concurrent fn(Int) -> T fails E) -> List<T> {
+  delays = List.filled_by(count, _ => each(0ms, 1ms, 4ms))
+  simulate(only: [], () => tasks.map_index(count, i => {
+    wait(delays[i])
+    call(i)
+  }))
 }

@@ -1,12 +1,11 @@
 import calls { Seen }
-import tasks
 import test_tabs { css }
 import server/scenarios { TestClient, anonymous, wait }
 import ./account { joined, signed_in }
 import ./dishes { add_dish, first_dish }
 import ./group { tick }
 import ./guide
-import ./main { play }
+import ./main { play, race }
 import ./restaurants { add_place }
 import ./sample { sample_office }
 
@@ -99,15 +98,13 @@ test "if a dish is rated and deleted at once, exactly one of the two happens" {
   play(() => {
     ((zuni, soup), admin, ann) = (add_soup(), signed_in("admin"), joined("ann"))
     deleting = Server.dishes.delete(Seen.of(first_dish(admin, zuni)))
-    simulate(only: [], () => {
-      replies = tasks.map_index(2, i => {
-        if i == 0 { ann.post_call(Server.ratings.rate(soup, 4)) } else { admin.post_call(deleting) }
-      })
-
-      is_rated = replies[0].status() == 200
-      expect is_rated != (replies[1].status() == 200)
-      expect is_rated != ann.send(Server.ratings.mine()).is_empty()
+    replies = race(2, i => {
+      if i == 0 { ann.post_call(Server.ratings.rate(soup, 4)) } else { admin.post_call(deleting) }
     })
+
+    is_rated = replies[0].status() == 200
+    expect is_rated != (replies[1].status() == 200)
+    expect is_rated != ann.send(Server.ratings.mine()).is_empty()
   })
 }
 
