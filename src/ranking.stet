@@ -138,6 +138,8 @@ pub fn favorite(db: State, restaurant_id: Str, person_id: Str) -> Order? {
     order.person_id == person_id and is_best_order(db, restaurant_id, order)
   }
 
+  claim if result is some(order) { is_latest_of_equals(db, restaurant_id, order) }
+
   dish_ids = db.dishes.all_with_key(it => it.restaurant, restaurant_id).keys()
   prove every id: Text {
     dish_ids.has(id) == (db.dishes.row(id)?.restaurant_id == restaurant_id)
@@ -187,6 +189,16 @@ pub spec fn is_best_order(db: State, restaurant_id: Str, order: Order) -> Bool {
     and every dish_id: Text {
       (counted_stars(db, restaurant_id, order.person_id, dish_id) else 0) <= order.stars
     }
+}
+
+spec fn is_latest_of_equals(db: State, restaurant_id: Str, order: Order) -> Bool {
+  every dish_id: Text {
+    if counted_stars(db, restaurant_id, order.person_id, dish_id) == order.stars {
+      db.ratings.row((dish_id, order.person_id)) is some(other)
+        and db.ratings.row((order.dish_id, order.person_id)) is some(ordered)
+        and other.rated_at <= ordered.rated_at
+    }
+  }
 }
 
 // Everyone has their best order, and `lowest` is the worst of those.

@@ -98,6 +98,29 @@ test "the day is the office's, and not UTC's" {
   expect "{State { time_zone: "Pacific/Auckland" }.day_at(now)}" == "2027-03-02"
 }
 
+// The claims take the office's date as given, so these try both sides of its midnight.
+test date_in {
+  "UTC", "2027-12-31T23:59:59.999Z"          => "2027-12-31"
+  "UTC", "2028-01-01T00:00:00Z"              => "2028-01-01"
+  "Asia/Kathmandu", "2028-02-28T18:14:59Z"   => "2028-02-28"
+  "Asia/Kathmandu", "2028-02-28T18:15:00Z"   => "2028-02-29"
+
+  // The clocks go forward on March 14, which has 23 hours.
+  "America/New_York", "2027-03-14T04:59:59Z" => "2027-03-13"
+  "America/New_York", "2027-03-14T05:00:00Z" => "2027-03-14"
+  "America/New_York", "2027-03-15T03:59:59Z" => "2027-03-14"
+  "America/New_York", "2027-03-15T04:00:00Z" => "2027-03-15"
+  "America/New_York", "2100-07-01T04:00:00Z" => "2100-07-01"
+
+  // A zone that's no longer known goes by UTC.
+  "Mars/Olympus", "2027-03-01T23:59:59Z"     => "2027-03-01"
+  "Mars/Olympus", "2027-03-02T00:00:00Z"     => "2027-03-02"
+}
+
+fn date_in(time_zone: Str, moment: Str) -> Text {
+  "{State { time_zone }.day_at(time.parse(moment) else panic("that isn't a moment"))}"
+}
+
 test "only a coworker can be ticked" {
   today = time.date(Moment.epoch())
   expect is_allowed("bo", :coworker, db => db.ticks.put("ann", today))

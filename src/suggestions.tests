@@ -3,9 +3,12 @@ import test_tabs { BrowserTab, css }
 import server/scenarios { kill, start, wait }
 import ./group { tick }
 import ./main { play }
+import ./office { move_office }
 import ./ratings { give_stars }
 import ./restaurants { change_place }
 import ./sample { sample_office }
+import ./people
+import ./guide
 
 with scenarios, test_tabs
 
@@ -108,6 +111,46 @@ test "yesterday's group plays no part in today's ranking" {
     tab = office.ann.open_tab("/")
     expect ranked_names(tab) == ["Grill", "Sushi", "Deli"]
       and tab.texts(css(".best .person")) == ["ann"]
+  })
+}
+
+test "a time zone that changes the date changes the group and the closing day with it" {
+  play(() => {
+    sample = sample_office()
+    change_place(sample.admin, sample.id("Grill"), it => it.closed_on.push(:sunday))
+    tick(sample.ann, ["bo", "cy"])
+    move_office(sample.admin, "Pacific/Honolulu")  // It's still Sunday there.
+    tick(sample.ann, ["ann"])
+    tab = sample.ann.open_tab("/")
+    expect ranked_names(tab) == ["Sushi", "Deli"] and tab.is_visible("Closed today: Grill.")
+    expect tab.texts(css(".best .person")) == ["ann"]
+  })
+}
+
+test "rating a dish again makes it your order among equals" {
+  play(() => {
+    office = sample_office()
+    tick(office.ann, ["cy"])
+    for dish in ["Soup", "Wrap", "Soup"] {
+      wait(1s)
+      give_stars(office.cy, office.id(dish), 5)
+      expect office.ann.send(Server.suggestions.today()).ranked[0].plates[0].dish == dish
+    }
+  })
+}
+
+test "someone who is disabled leaves the ranking on an open screen, but their stars stay" {
+  play(() => {
+    office = sample_office()
+    tick(office.ann, ["ann", "bo", "cy"])
+    tab = office.ann.open_tab("/")
+    cy_id = copy office.ann.send(Server.group.roster()).coworkers[3].id
+    office.admin.send(Server.people.set_disabled(cy_id, true))
+    wait(2s)
+    expect ranked_names(tab) == ["Grill", "Deli"]
+    expect tab.texts(css(".best .person")) == ["ann", "bo"]
+    salad = copy office.ann.send(Server.guide.menu(office.id("Grill")))[0]
+    expect salad.opinions.map(it => "{it.name} {it.stars}") == ["cy 2", "bo 1"]
   })
 }
 
