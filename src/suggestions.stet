@@ -192,18 +192,6 @@ spec fn is_best_plate(db: State, restaurant_id: Str, plate: Plate) -> Bool {
     }
 }
 
-spec fn shows_meal(db: State, ranked: RankedPlace, meal: Meal) -> Bool {
-  ranked.place.id == meal.restaurant_id
-    and ranked.place.is_as_saved(db)
-    and ranked.lowest == meal.lowest
-    and ranked.plates.size == meal.orders.size
-    and every i, plate in ranked.plates {
-      plate.person_id == meal.orders[i].person_id
-        and plate.stars == meal.orders[i].stars
-        and is_best_plate(db, meal.restaurant_id, plate)
-    }
-}
-
 spec fn shows_dish(db: State, plate: Plate, dish_id: Str) -> Bool {
   db.dishes.row(dish_id) is some(dish) and plate.dish == dish.name and plate.price == dish.price
 }
@@ -237,12 +225,7 @@ spec fn are_left_out(db: State, day: time.Date, restaurant_id: Str, ids: [Text])
     and every id: Text { ids.has(id) == is_left_out(db, day, restaurant_id, id) }
 }
 
-spec fn shows_gap(db: State, unranked: UnrankedPlace, gap: Gap) -> Bool {
-  unranked.place.id == gap.restaurant_id
-    and unranked.place.is_as_saved(db)
-    and names_just(db, unranked, gap.missing)
-}
-
+// Each of these people is named once, in the list that gives the true reason.
 spec fn names_just(db: State, unranked: UnrankedPlace, ids: [Text]) -> Bool {
   opaque
 
@@ -273,6 +256,26 @@ spec fn is_true_closed(db: State, day: time.Date, closed: [Place]) -> Bool {
 }
 
 spec fn saved_name(db: State, person_id: Str) -> Text { db.people.row(person_id)?.name else "" }
+
+// ## From ranking.stet's claims to these
+
+spec fn shows_meal(db: State, ranked: RankedPlace, meal: Meal) -> Bool {
+  ranked.place.id == meal.restaurant_id
+    and ranked.place.is_as_saved(db)
+    and ranked.lowest == meal.lowest
+    and ranked.plates.size == meal.orders.size
+    and every i, plate in ranked.plates {
+      plate.person_id == meal.orders[i].person_id
+        and plate.stars == meal.orders[i].stars
+        and is_best_plate(db, meal.restaurant_id, plate)
+    }
+}
+
+spec fn shows_gap(db: State, unranked: UnrankedPlace, gap: Gap) -> Bool {
+  unranked.place.id == gap.restaurant_id
+    and unranked.place.is_as_saved(db)
+    and names_just(db, unranked, gap.missing)
+}
 
 proof fn shown_meal_is_true(
   db: State,
