@@ -53,3 +53,13 @@ test "a bad line saves nothing, and nor does a coworker's paste" with scenarios 
     expect admin.send(Server.guide.menu(zuni)).is_empty()
   })
 }
+
+test "a no-break space doesn't bring back a dish that was taken off" with scenarios {
+  play(() => {
+    admin = signed_in("admin")
+    zuni = add_place(admin, "Zuni")
+    admin.send(Server.dishes.set_served(add_dish(admin, zuni, "Pad Thai"), false))
+    expect admin.send(Server.pasted_menu.add(zuni, "Pad\u{a0}Thai 9.00"))
+      == Pasted { left_off: ["Pad Thai"] }
+  })
+}
