@@ -1,0 +1,62 @@
+import calls { Edit }
+import unicode
+import server/scenarios
+import ./account { signed_in }
+import ./dishes { DishDetails, add_dish }
+import ./main { play }
+import ./pasted_menu
+import ./restaurants { add_place, change_place }
+
+// A reader would take these for different dishes, however they're written.
+const distinct_names: List<Text> = [
+  "Chef's pâté", "Chef's pâte", "Kıymalı pide", "Steak 8 oz", "Steak 18 oz", "Set 1 2", "Set 12",
+]
+
+// What a keyboard, a web page or a printed menu may do to a name.
+type Respelling =
+  | capitals
+  | loose_accents
+  | two_spaces
+  | no_break_space
+  | wide_space
+  | soft_hyphen
+  | zero_width_space
+  | curly_apostrophe
+  | final_dot
+
+fn respell(name: Str, how: Respelling) -> Text {
+  match how {
+    :capitals => unicode.upper(name)
+    :loose_accents => unicode.nfd(name)
+    :two_spaces => name.replace(" ", "  ")
+    :no_break_space => name.replace(" ", "\u{a0}")
+    :wide_space => name.replace(" ", "\u{3000}")
+    :soft_hyphen => name.replace("t", "\u{ad}t")
+    :zero_width_space => "\u{200b}{name}"
+    :curly_apostrophe => name.replace("'", "’")
+    :final_dot => "{name}."
+  }
+}
+
+test "a name is taken exactly when one that reads the same is there" (ways: [Respelling; 3])
+    with scenarios {
+  set_time_limit(120s)
+  play(() => {
+    admin = signed_in("admin")
+    zuni = add_place(admin, "Zuni")
+    soup = add_dish(admin, zuni, "Soup")
+    for name in distinct_names {
+      (first, again) = (respell(name, ways[0]), respell(respell(name, ways[1]), ways[2]))
+      _ = (add_place(admin, first), add_dish(admin, zuni, first))
+
+      renaming = Edit.of(DishDetails { name: "Soup" }, DishDetails { name: again })
+      expect add_place(admin, again) fails e and e.message.contains("is already")
+      expect change_place(admin, zuni, it => { it.name = again }) fails e
+        and e.message.contains("is already")
+      expect add_dish(admin, zuni, again) fails e and e.message.contains("is already")
+      expect admin.send(Server.dishes.update(soup, renaming)) fails e
+        and e.message.contains("is already")
+      expect admin.send(Server.pasted_menu.add(zuni, "{again}\n{again} 9.00")).already_there == 2
+    }
+  })
+}
