@@ -41,6 +41,6 @@ Days:
 - The group can choose any open place, ranked or not. If a choice no longer suits the group, or its place closes, it stays and gets a warning. If two people choose at once, the first stands and the second is told.
 - A restaurant can be closed on certain weekdays, or until further notice. It can be deleted only if it has no dishes and isn't any day's choice.
 - Deleting an unrated dish deletes any notes about it.
-- No two restaurants share a name, and nor do two dishes on one menu, whatever their capitals.
+- No two restaurants share a name, and nor do two dishes on one menu. Capitals, the kind or number of spaces, invisible characters, a curly apostrophe and a final dot make no difference, but accents do. Namesakes that are already saved stay, and can be edited.
 - Pasting a menu only adds dishes. It doesn't change a price, or put back a dish that was taken off.
 - Prices are optional, and have no currency. An order's total says "At least" if a price is missing.

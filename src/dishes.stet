@@ -73,7 +73,7 @@ export mutation delete(_: Staff, edit db: State, seen: Seen<Dish>) {
   db.remove_notes_about(id)
 }
 
-// Tidies what was typed, and refuses a name that another of the restaurant's dishes has.
+// Tidies what was typed, and refuses a new name that another of the restaurant's dishes has.
 fn checked_row(
   db: State,
   id: Str,
@@ -82,7 +82,8 @@ fn checked_row(
   is_served: Bool,
 ) -> rows.Dish {
   name = Name.of(unicode.trim(details.name)) else fail calls.invalid("Enter a name.")
-  if db.dish_named(restaurant_id, name) is some((other_id, other)) and other_id != id {
+  namesakes = db.dishes_named(restaurant_id, name).filter(((other_id, _)) => other_id != id)
+  if namesakes.first() is some((_, other)) and db.dishes.get(id)?.name != name {
     if other.is_served { fail calls.invalid("{other.name} is already on the menu.") }
     fail calls.invalid(
       "{other.name} was taken off this menu. Put it back, and it keeps its ratings."

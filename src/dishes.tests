@@ -4,6 +4,7 @@ import ./account { joined, signed_in }
 import ./guide
 import ./main { play }
 import ./restaurants { add_place }
+import ./state { empty_state }
 
 with scenarios
 
@@ -65,6 +66,15 @@ test "a menu can't have a name twice, though two menus can share one" {
     admin.send(Server.dishes.set_served(soup, false))
     expect add_dish(admin, zuni, "Soup") fails e and e.message.contains("Put it back")
   })
+}
+
+test "of two namesakes that were saved earlier, each keeps its name but can't take the other's" {
+  var db = empty_state()
+  db.dishes.insert("1", rows.Dish { restaurant_id: "zuni", name: "Pad Thai" })
+  db.dishes.insert("2", rows.Dish { restaurant_id: "zuni", name: "Pad  Thai" })
+  (kept, taken) = (DishDetails { name: "Pad  Thai", price: 9.00 }, DishDetails { name: "Pad Thai" })
+  expect checked_row(db, "2", "zuni", kept, is_served: true).price == 9.00
+  expect checked_row(db, "2", "zuni", taken, is_served: true) fails _
 }
 
 test "only a restaurant with no dishes can be deleted" with test_tabs {

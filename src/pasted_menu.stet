@@ -34,7 +34,7 @@ export mutation add(
       field: "text",
     )
 
-    match db.dish_named(restaurant_id, name) {
+    match db.dishes_named(restaurant_id, name).first() {
       some((_, known)) if known.is_served => pasted.already_there += 1
       some((_, known)) => pasted.left_off.push(known.name)
       none => {

@@ -84,11 +84,11 @@ export mutation delete(_: Staff, edit db: State, seen: Seen<Place>) {
   db.restaurants.remove(id)
 }
 
-// Tidies what was typed, and refuses a name that another restaurant has.
+// Tidies what was typed, and refuses a new name that another restaurant has.
 fn checked_row(db: State, id: Str, details: Details) -> Restaurant {
   name = Name.of(unicode.trim(details.name)) else fail calls.invalid("Enter a name.")
-  if db.restaurants.find(it => it.name, unicode.name_key(name)) is some((other_id, other))
-      and other_id != id {
+  namesakes = db.restaurants_named(name).filter(((other_id, _)) => other_id != id)
+  if namesakes.first() is some((_, other)) and db.restaurants.get(id)?.name != name {
     fail calls.invalid("{other.name} is already in the guide.")
   }
 

@@ -2,6 +2,7 @@ import test_tabs { css }
 import server/scenarios { TestClient }
 import ./account { joined, signed_in }
 import ./main { play }
+import ./state { empty_state }
 
 with scenarios
 
@@ -34,6 +35,13 @@ test "two restaurants can't have the same name" {
     expect change_place(admin, bao, it => { it.name = "zuni" }) fails e
       and e.message == "Zuni is already in the guide."
   })
+}
+
+test "a restaurant that was saved with a namesake can still be closed" {
+  var db = empty_state()
+  db.restaurants.insert("1", Restaurant { name: "Bao Bar", walk_minutes: 5 })
+  db.restaurants.insert("2", Restaurant { name: "Bao  Bar", walk_minutes: 5 })
+  expect checked_row(db, "2", Details { name: "Bao  Bar", walk_minutes: 5, is_shut: true }).is_shut
 }
 
 test "a coworker can't add or edit a restaurant" with test_tabs {

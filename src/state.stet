@@ -4,12 +4,12 @@ part access
 
 import time
 import tzdata
-import unicode
 import server/backend { User }
 import server/members
 import server/private_rows { Private }
 import server/saved_state
 import server/store { InMemory, Table }
+import ./names
 import ./roles { Role }
 import ./rows { Dish, Lunch, Note, Person, Rating, Remark, Restaurant }
 
@@ -35,7 +35,7 @@ pub data RestaurantIndexes { name: store.Index<Text> }
 
 pub RestaurantIndexes is store.Indexes<Text, Restaurant> {
   fn add_keys(edit self, _id: Text, restaurant: Restaurant) {
-    @name.add_unique(unicode.name_key(restaurant.name))
+    @name.add(names.key(restaurant.name))
   }
 }
 
@@ -44,7 +44,7 @@ pub data DishIndexes { restaurant: store.Index<Text>, name: store.Index<(Text, T
 pub DishIndexes is store.Indexes<Text, Dish> {
   fn add_keys(edit self, _id: Text, dish: Dish) {
     @restaurant.add(dish.restaurant_id)
-    @name.add_unique((dish.restaurant_id, unicode.name_key(dish.name)))
+    @name.add((dish.restaurant_id, names.key(dish.name)))
   }
 }
 
@@ -69,8 +69,12 @@ pub fn State.dishes_at(self, restaurant_id: Str) -> List<(Text, Dish)> {
   @dishes.all_with_key(it => it.restaurant, restaurant_id).to_list()
 }
 
-pub fn State.dish_named(self, restaurant_id: Str, name: Str) -> (Text, Dish)? {
-  @dishes.find(it => it.name, (restaurant_id, unicode.name_key(name)))
+pub fn State.restaurants_named(self, name: Str) -> List<(Text, Restaurant)> {
+  @restaurants.all_with_key(it => it.name, names.key(name)).to_list()
+}
+
+pub fn State.dishes_named(self, restaurant_id: Str, name: Str) -> List<(Text, Dish)> {
+  @dishes.all_with_key(it => it.name, (restaurant_id, names.key(name))).to_list()
 }
 
 pub const database = saved_state.Database<State>.new()
@@ -119,6 +123,24 @@ pub State is saved_state.Stored {
       and dishes.all_changes(before.dishes, (_, _, _) => false)
     kept_menus = tx.keeps_rule("only an organizer can change the menus", same_menus or is_organizer)
     proved require kept_menus
+
+    // A unique index would keep the server from starting if an earlier release had saved two rows
+    // whose names now count as one. So only new names are tested.
+    are_places_distinct = restaurants.all_new_values(
+      before.restaurants,
+      restaurant => restaurant.name,
+      name => after.restaurants_named(name).size == 1,
+    )
+
+    tx.guard_rule("a restaurant isn't given a name that's taken", are_places_distinct)
+
+    are_dishes_distinct = dishes.all_new_values(
+      before.dishes,
+      dish => (dish.restaurant_id, dish.name),
+      ((restaurant_id, name)) => after.dishes_named(restaurant_id, name).size == 1,
+    )
+
+    tx.guard_rule("a dish isn't given a name that's taken on its menu", are_dishes_distinct)
 
     // Its ratings would go with it, and recommend a place where nobody had eaten it.
     stays_put = dishes.all_changes(before.dishes, (_, was, now) => {

@@ -58,6 +58,14 @@ test "only an organizer can change the menus" {
   expect is_allowed("bo", role, db => db.dishes.put("soup", taken_off)) == (role is :organizer)
 }
 
+test "a restaurant or a dish isn't given a name that's taken" {
+  (twin_place, twin_dish) = (Restaurant { ..zuni, name: "ZUNI" }, Dish { ..soup, name: "soup." })
+  expect not is_allowed("bo", :admin, db => db.restaurants.put(each("cafe", "new"), twin_place))
+  expect not is_allowed("bo", :admin, db => db.dishes.put("new", twin_dish))
+  expect is_allowed("bo", :admin, db => db.restaurants.put("zuni", twin_place))
+  expect is_allowed("bo", :admin, db => db.dishes.put("soup", twin_dish))
+}
+
 test "every dish has a restaurant" {
   stray = Dish { restaurant_id: "nowhere", name: "Pie" }
   expect not is_allowed("bo", :admin, db => db.dishes.put("pie", stray))
