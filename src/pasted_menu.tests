@@ -24,6 +24,12 @@ test "any other number is part of the name" {
   expect name == line and price is none
 }
 
+test "a price isn't multiplied, cut short or left in the name" {
+  expect split_price(each("Soup 12€50", "Feast 1\u{202f}200,00 €", "Soup 12 € 50")).1 is none
+  (name, price) = split_price(each("Soup € 12,50", "Soup 12,50\u{a0}€", "Soup.....12.50"))
+  expect name == "Soup" and price == 12.50
+}
+
 test "a pasted menu adds only the dishes that are new" with scenarios, test_tabs {
   play(() => {
     admin = signed_in("admin")
