@@ -30,6 +30,55 @@ test "a price isn't multiplied, cut short or left in the name" {
   expect name == "Soup" and price == 12.50
 }
 
+table Space | text: Str {
+  plain     | " "
+  tab       | "\t"
+  no_break  | "\u{a0}"
+  narrow    | "\u{202f}"
+}
+
+type Cents = Int where 0 <= it <= 999_999
+
+test "a printed line gives back its name and its price" (cents: Cents, space: Space) {
+  (whole, part) = (cents / 100, (cents % 100).zero_pad(2))
+  for name in ["Soup", "No. 2 stir-fry", "Pâté (6)", "2 for $5 deal"] {
+    for leader in [" ", "   ", " – ", ": ", ", ", " | ", " . . . ", ".....", "…"] {
+      for sign in ["$", "€", "£"] {
+        for amount in [Text("{whole}.{part}"), "{whole},{part}", "{whole}"] {
+          has_cents = amount != "{whole}"
+          var prices: List<Text> = [
+            "{sign}{amount}",
+            "{sign} {amount}",
+            "{amount}{sign}",
+            "{amount} {sign}",
+          ]
+          if has_cents { prices.push(amount) }
+          for printed in prices {
+            (found, price) = split_price(name + "{leader}{printed} ".replace(" ", space.text))
+            expect found == name and price?.units == if has_cents { cents } else { whole * 100 }
+          }
+        }
+      }
+    }
+  }
+}
+
+test "a price in several pieces is read whole or not at all" (cents: Cents) {
+  (whole, part) = (cents / 100, (cents % 100).zero_pad(2))
+  var prices: List<Text> = ["{whole}€{part}", "{whole}€ {part}", "{whole} € {part}"]
+  if whole >= 1000 {
+    for mark in [",", ".", "'", "\u{a0}", "\u{202f}"] {
+      grouped: Text = "{whole / 1000}{mark}{(whole % 1000).zero_pad(3)}"
+      prices.extend(["${grouped}.{part}", "{grouped},{part} €", "{grouped}.{part}"])
+    }
+  }
+
+  for printed in prices {
+    price = split_price("Soup {printed}").1
+    expect price is none or price?.units == cents
+  }
+}
+
 test "a pasted menu adds only the dishes that are new" with scenarios, test_tabs {
   play(() => {
     admin = signed_in("admin")
