@@ -43,4 +43,5 @@ Days:
 - Deleting an unrated dish deletes any notes about it.
 - No two restaurants share a name, and nor do two dishes on one menu. Capitals, the kind or number of spaces, invisible characters, a curly apostrophe and a final dot make no difference, but accents do. Namesakes that are already saved stay, and can be edited.
 - Pasting a menu only adds dishes. It doesn't change a price, or put back a dish that was taken off.
+- A pasted line's price is its last number, if that has two decimals or $, € or £ beside it. Other forms, such as 12€50 and 1,200.00, stay in the name. A plain space always ends a name, so "Chicken 65 250.00" costs 250.
 - Prices are optional, and have no currency. An order's total says "At least" if a price is missing.

@@ -27,7 +27,7 @@ export mutation add(
   _ = restaurants.saved_row(db, restaurant_id)
   var pasted = Pasted {}
   for i, line in text.lines() {
-    if unicode.trim(line).is_empty() { continue }
+    if line.is_blank() { continue }
     (typed_name, price) = split_price(line)
     name = Name.of(typed_name) else fail calls.invalid(
       "Line {i + 1} needs a dish's name, of up to 80 characters.",
@@ -49,36 +49,61 @@ export mutation add(
 
 // Returns a line's name, and the price that it ends with, if it has one.
 fn split_price(line: Str) -> (Text, Price?) {
-  tidy = unicode.trim(line).replace("\t", " ")
-  joined = tidy.strip_suffix(" €").map(start => "{start}€") else tidy
-  (name, last_word) = joined.cut_last(' ')
-  if last_word is some(word) and read_price(word) is some(price) {
-    return (without_leader(name), price)
-  }
-
-  (tidy, none)
+  tidy = unicode.trim_where(line, is_gap).replace("\t", " ")
+  (start, price) = cut_price(tidy) else return (tidy, none)
+  (name, leader) = unicode.split_suffix_where(start.strip_suffix("+") else start, is_leader)
+  is_set_apart = without_gap(leader) != leader or leader.ends_with("..") or leader.ends_with("…")
+  if not is_set_apart or splits_a_number(name, tidy[name.size..]) { return (tidy, none) }
+  (name, price)
 }
 
-// Drops the dots or the dash that lead from a name to its price.
-fn without_leader(name: Str) -> Text {
-  var kept: Text = "", leader: Text = ""
-  for letter in name.chars {
-    leader.push_char(letter)
-    if letter is ' ' | '.' | '…' | ':' | '-' | '–' | '—' { continue }
-    kept += leader
-    leader.clear()
-  }
-
-  kept
+// Returns what comes before a line's price, and the price. That needs a currency sign on one side,
+// or else two decimals, so that "Chicken 65" stays a name.
+fn cut_price(line: Str) -> (Str, Price)? {
+  before_last_sign = without_sign(line)
+  (start, amount) = cut_amount(without_gap(before_last_sign else line))
+  price = try Price.of(try Money.read(amount.replace(",", ".")))
+  if before_last_sign is not none { return (start, price) }
+  if without_sign(without_gap(start)) is some(before_sign) { return (before_sign, price) }
+  if amount.has('.') or amount.has(',') { (start, price) } else { none }
 }
 
-// A price needs a currency sign or two decimals, so that "Chicken 65" stays a name.
-fn read_price(word: Str) -> Price? {
-  amount = word.replace("$", "").replace("€", "").replace("£", "").replace(",", ".")
-  is_price = match amount.cut('.').1 {
-    some(decimals) => decimals.size == 2
-    none => amount.size < word.size
+// Splits off the digits at the end, with the mark before them and its digits if they're decimals.
+fn cut_amount(text: Str) -> (Str, Str) {
+  (start, digits) = cut_digits(text)
+  if digits.size == 2 and (start.ends_with(".") or start.ends_with(",")) {
+    (earlier, whole) = cut_digits(start[..start.size - 1])
+    if not whole.is_empty() or earlier.ends_with("$") or earlier.ends_with(" ") {
+      return (earlier, text[earlier.size..])
+    }
   }
 
-  if is_price { Price.of(try Money.read(amount)) } else { none }
+  (start, digits)
+}
+
+// In "1 200,00" with a no-break space, and in "12 € 50", the first digits are part of the price.
+fn splits_a_number(name: Str, rest: Str) -> Bool {
+  if cut_digits(name).1.is_empty() { return false }
+  if unicode.words(rest) is ["€", cents] { return cents.size == 2 }
+  (gap, amount) = unicode.split_prefix_where(rest, is_gap)
+  (whole, _) = unicode.split_prefix_where(amount, letter => letter.is_digit())
+  gap is "\u{a0}" | "\u{202f}" | "\u{2009}" and whole.size == 3
+}
+
+fn cut_digits(text: Str) -> (Str, Str) {
+  unicode.split_suffix_where(text, letter => letter.is_digit())
+}
+
+fn without_sign(text: Str) -> Str? {
+  text.strip_suffix("$") else text.strip_suffix("€") else text.strip_suffix("£")
+}
+
+fn without_gap(text: Str) -> Str { unicode.split_suffix_where(text, is_gap).0 }
+
+// Any kind of space, including those that have no width.
+fn is_gap(letter: Char) -> Bool { "{letter}".is_blank() }
+
+// What a printed menu puts between a name and its price.
+fn is_leader(letter: Char) -> Bool {
+  is_gap(letter) or letter is '.' | '…' | ':' | ',' | '|' | '-' | '–' | '—'
 }

@@ -18,6 +18,11 @@ test "what a printed menu puts around a price is dropped" {
   expect name == "Stir-fry No. 2" and price == 12.00
 }
 
+test "a name can end with a number, and still have a price" {
+  (name, price) = split_price(each("Chicken 65 250.00", "Chicken 65 € 250", "Chicken 65\u{a0}$250"))
+  expect name == "Chicken 65" and price == 250.00
+}
+
 test "any other number is part of the name" {
   line = each("Soup", "Chicken 65", "Burger 2.0", "Feast $1,200", "Refund -3.00", "12.50", "Tip $")
   (name, price) = split_price(line)
@@ -79,6 +84,12 @@ test "a price in several pieces is read whole or not at all" (cents: Cents) {
   }
 }
 
+test "whatever a line holds, its name is a part of it" (drawn: List<u8>) {
+  pieces: [Str] = ["é", "1", "50", "200", ".", ",", "…", " ", "\u{a0}", "€", "$", "+", "-"]
+  line = drawn.map(n => pieces[Int(n) % pieces.size]).join("")
+  expect line.contains(split_price(line).0)
+}
+
 test "a pasted menu adds only the dishes that are new" with scenarios, test_tabs {
   play(() => {
     admin = signed_in("admin")
@@ -88,7 +99,7 @@ test "a pasted menu adds only the dishes that are new" with scenarios, test_tabs
 
     tab = admin.open_tab("/restaurants/{zuni}")
     tab.click("Paste a menu")
-    tab.type("One dish on each line", "Wrap 9.50\n\nsoup 6.00\nPie\nChicken 65\nwrap")
+    tab.type("One dish on each line", "Wrap 9.50\n\nsoup 6.00\n\u{200b}\nPie\nChicken 65\nwrap")
     tab.click("Add these")
     expect tab.texts(css(".served h3")) == ["Chicken 65", "Soup", "Wrap"]
     expect tab.texts(css(".price")) == ["5.00", "9.50"]
