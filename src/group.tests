@@ -85,6 +85,17 @@ test "ticks lapse at the office's midnight, even on a screen that's left open" w
   })
 }
 
+test "a time zone that's a day behind doesn't bring back part of yesterday's group" {
+  play(() => {
+    (admin, _) = (signed_in("admin"), joined("ann"))
+    tick(admin, ["Admin", "ann"])
+    wait(24h)
+    tick(admin, ["ann"])
+    move_office(admin, "Pacific/Honolulu")
+    expect names_coming(admin) == []
+  })
+}
+
 test "a tick or an untick for another day is refused" {
   play(() => {
     (ann, ann_id) = invited("ann")
