@@ -168,6 +168,11 @@ pub State is saved_state.Stored {
     kept_ticks = tx.keeps_rule("a tick can only be made for today", is_for_today)
     proved require kept_ticks
 
+    // A person has just one tick, so the ticks for any other date are only a part of its group.
+    starts_afresh = day_in(before.time_zone, tx.now) == today or ticks.size() == 0
+    kept_group = tx.keeps_rule("nobody is ticked after a new zone changes the date", starts_afresh)
+    proved require kept_group
+
     only_today = lunches.all_changes(before.lunches, (day, _, _) => day == today)
     kept_lunches = tx.keeps_rule("only today's lunch can be changed", only_today)
     proved require kept_lunches

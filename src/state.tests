@@ -100,6 +100,16 @@ test "only an organizer can set the time zone" {
   expect is_allowed("bo", role, db => { db.time_zone = "Asia/Tokyo" }) == (role is :organizer)
 }
 
+test "nobody is ticked after a new zone changes the date" {
+  is_cleared = each(false, true)
+  is_saved = is_allowed("bo", :admin, db => {
+    db.time_zone = "America/New_York"
+    if is_cleared { db.ticks.remove("cy") }
+  })
+
+  expect is_saved == is_cleared
+}
+
 test "the day is the office's, and not UTC's" {
   now = time.parse("2027-03-01T23:30:00Z") else never
   expect "{State {}.day_at(now)}" == "2027-03-01"
