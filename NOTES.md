@@ -33,7 +33,7 @@ Days:
 - Only today's lunch can be changed.
 
 ## Other rules that a user would notice
-- The office has one group and one lunch a day. Both start afresh at midnight in the office's time zone, which is UTC until an organizer sets it. If setting it changes the date, the app moves to that date's lunch.
+- The office has one group and one lunch a day. Both start afresh at midnight in the office's time zone, which is UTC until an organizer sets it. If setting it changes the date, everyone is unticked, and the app shows any place that was chosen for the new date.
 - With nobody ticked, nothing is ranked.
 - Of several dishes that someone likes equally, they'd order the one that they rated last.
 - A dish that's off the menu can still be rated. Its ratings count again when it's put back, and stay with it when it's renamed.

@@ -2,7 +2,7 @@
 import calls { Edit }
 import text_search
 import tzdata
-import server/backend { Staff }
+import server/backend { Staff, Tx }
 import ./state { State }
 
 export query time_zone(_: Staff, db: State) -> Text { db.time_zone }
@@ -15,12 +15,16 @@ export query find_time_zones(_: Staff, typed: Text) -> List<Text> {
 }
 
 // The name is none if its field was cleared.
-export mutation set_time_zone(_: Staff, edit db: State, change: Edit<Text?>) -> Text? {
+export mutation set_time_zone(_: Staff, edit db: State, edit tx: Tx, change: Edit<Text?>) -> Text? {
+  claim if db.day_at(tx.now) == old db.day_at(tx.now) { identical(db.ticks, old db.ticks) }
+
   name = change.over(db.time_zone) else ""
   if tzdata.load(name) is none {
     fail calls.invalid("Choose a time zone such as Europe/Berlin.")
   }
 
+  earlier_day = db.day_at(tx.now)
   db.time_zone = name
+  if db.day_at(tx.now) != earlier_day { db.ticks.clear() }
   name
 }

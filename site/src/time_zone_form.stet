@@ -19,7 +19,9 @@ pub view TimeZoneForm(saved: Text) {
     }
   >
     <h2>"The office's day"</h2>
-    <p class="muted">"The list of who's coming starts afresh at midnight."</p>
+    <p class="muted">
+      "The list of who's coming starts afresh at midnight, or if a new zone changes the date."
+    </p>
     <label>
       "Time zone"
       <combobox.SelectField
