@@ -51,6 +51,17 @@ test "a choice gets a warning if it doesn't suit the group, or the place closes"
   })
 }
 
+test "a choice gets a warning once all that's left for someone has one star" with test_tabs {
+  play(() => {
+    office = sample_office()
+    tick(office.ann, ["ann", "cy"])
+    go_to(office.ann, office.id("Grill"))
+    office.take_off("Salad")
+    expect office.ann.open_tab("/").texts(css(".caution"))
+      == ["Someone's favorite there is only “Never again”."]
+  })
+}
+
 test "of three people who choose different places at once, one wins and the others are told" {
   play(() => {
     office = sample_office()
