@@ -3,6 +3,7 @@ import server/scenarios { TestClient, wait }
 import ./account { signed_in }
 import ./group { tick }
 import ./main { play, race }
+import ./ratings { give_stars }
 import ./restaurants { add_place, change_place }
 import ./sample { sample_office }
 
@@ -59,6 +60,21 @@ test "a choice gets a warning once all that's left for someone has one star" wit
     office.take_off("Salad")
     expect office.ann.open_tab("/").texts(css(".caution"))
       == ["Someone's favorite there is only “Never again”."]
+  })
+}
+
+test "a choice has no warning exactly when everyone can eat fine there today" with test_tabs {
+  play(() => {
+    office = sample_office()
+    tick(office.ann, ["ann", "bo"])
+    go_to(office.ann, office.id("Sushi"))
+    (tab, is_shut) = (office.ann.open_tab("/"), each(false, true))
+    change_place(office.admin, office.id("Sushi"), it => { it.is_shut = is_shut })
+    for stars in 0..=5 {
+      give_stars(office.bo, office.id("Roll"), rows.Stars.of(stars))
+      wait(5s)
+      expect (tab.count(css(".caution")) == 0) == (stars >= 3 and not is_shut)
+    }
   })
 }
 
