@@ -38,7 +38,7 @@ Days:
 - Of several dishes that someone likes equally, they'd order the one that they rated last.
 - A dish that's off the menu can still be rated. Its ratings count again when it's put back, and stay with it when it's renamed.
 - Someone who has been invited can be ticked before they've accepted. Someone who is disabled leaves the group, and their stars stay in each dish's average.
-- The group can choose any open place, ranked or not. If a choice no longer suits the group, or its place closes, it stays and gets a warning. If two people choose at once, the first stands and the second is told.
+- The group can choose any open place, ranked or not. A choice stays, with a warning, if its place closes, or if someone who's going has nothing rated there or a favorite of one or two stars. If two people choose at once, the first stands and the second is told.
 - A restaurant can be closed on certain weekdays, or until further notice. It can be deleted only if it has no dishes and isn't any day's choice.
 - Deleting an unrated dish deletes any notes about it.
 - No two restaurants share a name, and nor do two dishes on one menu. Capitals, the kind or number of spaces, invisible characters, a curly apostrophe and a final dot make no difference, but accents do. Namesakes that are already saved stay, and can be edited.

@@ -6,6 +6,7 @@ import ../../src/lunches { Decision, Lunch }
 import ../../src/restaurants { Place }
 import ../../src/suggestions { Suggestions }
 import ./food_tile { FoodTile }
+import ./stars { is_poor, meaning }
 
 pub view ChooseButton(place: Place, decision: Decision, label: Str = "Let's go here", ...button) {
   live words: Text = if decision.restaurant_id is none { label } else { "Go here instead" }
@@ -51,7 +52,8 @@ fn caution_for(place: Place, suggested: Suggestions) -> Text? {
     return "Someone who's coming hasn't rated anything that it serves."
   }
 
-  none
+  lowest = try suggested.ranked.first_where(it => it.place.id == place.id)?.lowest
+  if is_poor(lowest) { "Someone's favorite there is only “{meaning(lowest)}”." } else { none }
 }
 
 pub view RecentLunches(recent: [Lunch]) {

@@ -9,7 +9,7 @@ import ./dish_note { NoteText }
 import ./food_tile { FoodTile }
 import ./lunch_plans { ChooseButton }
 import ./parts { PlaceFacts, price_text }
-import ./stars { StarRow, meaning }
+import ./stars { StarRow, is_poor, meaning }
 
 pub view BestPlace(ranked: RankedPlace, decision: Decision) {
   <article class="card best">
@@ -23,7 +23,7 @@ pub view BestPlace(ranked: RankedPlace, decision: Decision) {
       <Score ranked={ranked}/>
     </header>
     <div class="order stack">
-      if ranked.lowest <= 2 {
+      if is_poor(ranked.lowest) {
         <p class="alert warning">
           "Even here, someone's favorite is only “{meaning(ranked.lowest)}”. It may be a day to try something new."
         </p>

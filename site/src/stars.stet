@@ -14,6 +14,9 @@ pub table meaning(stars: Stars) -> Str {
   5 => "Love it"
 }
 
+// A group is warned about a place where someone's favorite is poor.
+pub fn is_poor(stars: Stars) -> Bool { stars <= 2 }
+
 pub fn stars_text(stars: Int) -> Text { stars.with_noun("star", "stars") }
 
 pub view StarRow(stars: Stars) {
