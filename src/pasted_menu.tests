@@ -129,3 +129,19 @@ test "a no-break space doesn't bring back a dish that was taken off" with scenar
       == Pasted { left_off: ["Pad Thai"] }
   })
 }
+
+test "a click beside the dialog doesn't throw away the menu" with scenarios, test_tabs {
+  play(() => {
+    admin = signed_in("admin")
+    tab = admin.open_tab("/restaurants/{add_place(admin, "Zuni")}")
+    tab.click("Paste a menu")
+    tab.type("One dish on each line", "Soup\nPie")
+    tab.point_at(css("dialog"), -20.0, -20.0)
+    tab.pointer_down()
+    tab.pointer_up()
+    expect tab.value("One dish on each line") == "Soup\nPie"
+
+    tab.press_in("One dish on each line", "escape")
+    expect not tab.is_visible("Add several dishes")
+  })
+}
