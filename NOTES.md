@@ -44,4 +44,5 @@ Days:
 - No two restaurants share a name, and nor do two dishes on one menu. Capitals, the kind or number of spaces, invisible characters, a curly apostrophe and a final dot make no difference, but accents do. Namesakes that are already saved stay, and can be edited.
 - Pasting a menu only adds dishes. It doesn't change a price, or put back a dish that was taken off.
 - A pasted line's price is its last number, if that has two decimals or $, € or £ beside it. Other forms, such as 12€50 and 1,200.00, stay in the name. A plain space always ends a name, so "Chicken 65 250.00" costs 250.
+- A click outside a form's dialog does nothing. Cancel and Escape close it, and drop what was typed.
 - Prices are optional, and have no currency. An order's total says "At least" if a price is missing.

@@ -7,13 +7,14 @@ import ../../src/rows { Money }
 
 pub fn price_text(price: Money) -> Text { locale.number(price, decimals: 2) }
 
+// A click outside doesn't close it, since that would lose what has been typed.
 pub view Modal(title: Str, on.close, children: view()) {
-  <dialog.Dialog aria-label={title} on.close={on.close()}>
+  <dialog.AlertDialog role="dialog" aria-label={title} on.close={on.close()}>
     <div class="stack">
       <h2>{title}</h2>
       children()
     </div>
-  </dialog.Dialog>
+  </dialog.AlertDialog>
 }
 
 pub view FormButtons(submit: Str, on.cancel) {
