@@ -194,3 +194,15 @@ test "My ratings lists only your own, and marks what you'd order" with test_tabs
       .has_text(css("main"), "You haven't rated a dish yet.")
   })
 }
+
+test "each star gives its meaning to the keyboard, as it does to the mouse" with test_tabs {
+  play(() => {
+    (tab, is_by_keys) = (sample_office().ann.open_tab("/my-ratings"), each(false, true))
+    tab.press("tab")
+    for (star, meaning) in [("2 stars for Soup", "If I must"), ("5 stars for Roll", "Love it")] {
+      if is_by_keys { tab.focus(star) } else { tab.hover(star) }
+      wait(1s)
+      expect tab.is_visible(meaning)
+    }
+  })
+}
