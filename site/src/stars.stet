@@ -38,11 +38,12 @@ pub view StarPicker(dish_id: Str, dish_name: Str, saved: Stars?) {
   <div class="picker">
     <div class="stars" role="radiogroup" aria-label="Your rating of {dish_name}">
       for star in scale {
-        <label class="star" class.lit={star <= (@chosen else 0)} data-tip={meaning(star)}>
+        <label class="star" class.lit={star <= (@chosen else 0)}>
           <input
             type="radio"
             name="stars-{dish_id}"
             aria-label="{stars_text(star)} for {dish_name}"
+            data-tip={meaning(star)}
             checked={@chosen == star}
             on.change={Server.ratings.rate(dish_id, star)}
           />
