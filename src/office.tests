@@ -29,3 +29,10 @@ test "the time zone has to be a real one, and a coworker can't set it" {
     expect move_office(joined("ann"), "Asia/Tokyo") fails e and e.kind is :forbidden
   })
 }
+
+test "a search that's far longer than any zone's name is refused" {
+  play(() => {
+    body: Text = "\{\"typed\":\"{"é".repeat(1000)}\"\}"
+    expect signed_in("admin").post("/_calls/office/find_time_zones", body).status() == 400
+  })
+}
