@@ -7,7 +7,10 @@ import ./state { State }
 
 export query time_zone(_: Staff, db: State) -> Text { db.time_zone }
 
-export query find_time_zones(_: Staff, typed: Text) -> List<Text> {
+// A search is read again for each zone, so a long one would hold up other callers.
+pub type ZoneSearch = Text where it.size <= 100, "No time zone has so long a name."
+
+export query find_time_zones(_: Staff, typed: ZoneSearch) -> List<Text> {
   wanted = typed.trim().replace(" ", "_")
   var found = tzdata.names().filter(name => text_search.contains(name, wanted))
   found.truncate(20)

@@ -15,6 +15,7 @@ test "an organizer finds the office's time zone by its city" with test_tabs {
     admin = signed_in("admin")
     tab = admin.open_tab("/office")
     expect tab.value("Time zone") == "UTC"
+    tab.type("Time zone", "é".repeat(200))
     tab.type("Time zone", "new york")
     tab.click("America/New_York")
     tab.click("Save time zone")

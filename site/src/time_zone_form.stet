@@ -2,11 +2,11 @@
 import editing { Draft }
 import widgets/combobox { Option }
 import widgets/toasts
-import ../../src/office
+import ../../src/office { ZoneSearch }
 
 pub view TimeZoneForm(saved: Text) {
   var draft = Draft.of(some(saved))
-  var typed = ""
+  var typed: ZoneSearch = ""
   live found = Server.office.find_time_zones(@typed)
 
   <form
@@ -28,7 +28,7 @@ pub view TimeZoneForm(saved: Text) {
         value={edit @draft}
         saved={option_for(saved)}
         options={@found.map(names => names.map(name => option_for(name)))}
-        on.search={@typed = value}
+        on.search={@typed = value.first_bytes(100)}
         required
       />
     </label>
