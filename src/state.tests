@@ -87,6 +87,16 @@ test "people can change only their own ratings" {
   expect not is_allowed("bo", role, db => db.ratings.remove(("soup", "ann")))
 }
 
+test "a change to the menus loses no rating, not even the organizer's own" {
+  is_deleted = each(false, true)
+  expect not is_allowed("ann", :organizer, db => {
+    db.ratings.remove(("soup", "ann"))
+    db.notes.remove(("soup", "ann"))
+    db.dishes.put("soup", Dish { ..soup, is_served: false })
+    if is_deleted { db.dishes.remove("soup") }
+  })
+}
+
 test "every rating has a dish" {
   expect not is_allowed("bo", :admin, db => db.ratings.put(("pie", "bo"), one_star))
   expect not is_allowed("bo", :admin, db => {
