@@ -154,6 +154,12 @@ pub State is saved_state.Stored {
     kept_ratings = tx.keeps_rule("people can change only their own ratings", only_own_ratings)
     proved require kept_ratings
 
+    // Without this, an organizer's own rating could go, and then the dish that they had rated.
+    same_ratings = ratings.all_changes(before.ratings, (_, _, _) => false)
+    kept_apart =
+      tx.keeps_rule("a change to the menus changes no rating", same_menus or same_ratings)
+    proved require kept_apart
+
     only_own_notes = notes.all_changes(before.notes, (key, _, note) => match note {
       some(saved) => key.1 == tx.user_id and saved.owner == tx.user_id
       none => key.1 == tx.user_id or not dishes.has(key.0)

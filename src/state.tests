@@ -11,7 +11,8 @@ fn note_by(owner: Str, text: Str) -> Private<Note> { Private(owner, Note { text 
 // Other modules' tests can't build one, since its notes are private.
 pub fn empty_state() -> State { State {} }
 
-// Zuni serves soup, which Ann loves. Cy is ticked, Di has left, and lunch is at the cafe.
+// Zuni serves soup, which Ann loves, and a tart that nobody has rated. Cy is ticked, Di has left,
+// and lunch is at the cafe.
 fn sample_state() -> State {
   var sample = State {}
   sample.restaurants.insert("zuni", zuni)
@@ -20,6 +21,8 @@ fn sample_state() -> State {
   sample.dishes.insert("soup", soup)
   sample.ratings.insert(("soup", "ann"), five_stars)
   sample.notes.insert(("soup", "ann"), note_by("ann", "No salt"))
+  sample.dishes.insert("tart", Dish { restaurant_id: "zuni", name: "Tart" })
+  sample.notes.insert(("tart", "ann"), note_by("ann", "Try this next"))
   sample.people.insert("ann", Person { name: "Ann" })
   sample.people.insert("cy", Person { name: "Cy" })
   sample.ticks.insert("cy", time.date(Moment.epoch()))
@@ -195,9 +198,8 @@ test "every note has a dish" {
   expect not is_allowed("ann", :admin, db => db.notes.put(("pie", "ann"), note_by("ann", "Hot")))
   is_note_removed = each(false, true)
   is_saved = is_allowed("ann", :admin, db => {
-    db.ratings.remove(("soup", "ann"))
-    db.dishes.remove("soup")
-    if is_note_removed { db.notes.remove(("soup", "ann")) }
+    db.dishes.remove("tart")
+    if is_note_removed { db.notes.remove(("tart", "ann")) }
   })
 
   expect is_saved == is_note_removed
