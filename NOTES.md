@@ -5,6 +5,10 @@
 - **How are ties settled?** The brief only compares the worst-served person. If two places are level there, the next worst-served person decides, and so on up. Then the shorter walk wins, and then the name.
 - **Is one star good enough?** The brief sets no least rating, so the best place is offered however poor it is, with a warning if someone's favorite has one or two stars.
 - **Are ratings secret?** The brief shows everyone's favorites to the group, so they aren't. Every coworker sees who gave a dish how many stars.
+- **May an organizer rename a rated dish to anything?** Today they may, and its ratings follow. So renaming a withdrawn Steak to Tofu and putting it back recommends a dish that nobody has eaten. The form warns of that. Locking a rated dish's name would prevent it, but would also keep typos.
+- **Should deleting an unrated dish delete other people's notes about it?** It does, and nobody is told. Refusing would show the organizer that someone has a note. Dishes could instead only ever be taken off the menu.
+- **Should disabling someone end the invitations that they sent?** It doesn't, so an admin who has left can come back through a second address that they invited earlier. The Office screen lists such an invitation, but not who sent it.
+- **May two coworkers have the same name?** They may, and anyone can take another's. The list of who's coming then can't tell them apart, so the wrong one may be ticked. Names could be made unique.
 
 ## Rules that always hold
 Who may do what:
@@ -38,6 +42,7 @@ Days:
 - Of several dishes that someone likes equally, they'd order the one that they rated last.
 - A dish that's off the menu can still be rated. Its ratings count again when it's put back, and stay with it when it's renamed.
 - Someone who has been invited can be ticked before they've accepted. Someone who is disabled leaves the group, and their stars stay in each dish's average.
+- Disabling someone who hasn't accepted ends their link for good. Once they're enabled, they need a new invitation.
 - The group can choose any open place, ranked or not. A choice stays, with a warning, if its place closes, or if someone who's going has nothing rated there or a favorite of one or two stars. If two people choose at once, the first stands and the second is told.
 - A restaurant can be closed on certain weekdays, or until further notice. It can be deleted only if it has no dishes and isn't any day's choice.
 - Deleting an unrated dish deletes any notes about it.
