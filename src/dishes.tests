@@ -3,6 +3,7 @@ import server/scenarios { TestClient, wait }
 import ./account { joined, signed_in }
 import ./guide
 import ./main { play }
+import ./ratings
 import ./restaurants { add_place }
 import ./state { empty_state }
 
@@ -54,6 +55,33 @@ test "an organizer edits a dish, takes it off, puts it back and deletes it" with
     tab.click("Delete…")
     tab.click("Delete")
     expect tab.texts(css(".dish h3")) == ["Pie"]
+  })
+}
+
+test "deleting a dish warns of its notes, in the same words if it has none" with test_tabs {
+  play(() => {
+    (admin, cy) = (signed_in("admin"), joined("cy"))
+    zuni = add_place(admin, "Zuni")
+    (satay, _) = (add_dish(admin, zuni, "Satay"), add_dish(admin, zuni, "Soup"))
+    _ = cy.send(Server.ratings.set_note(satay, Edit.of("", "Ask for more sauce")))
+    tab = admin.open_tab("/restaurants/{zuni}")
+
+    var wordings = List<Text>()
+    for name in ["Satay", "Soup"] {
+      tab.click("Manage {name}")
+      tab.click("Delete…")
+      wordings.push(tab.texts(css("dialog")).join("").replace(name, "it"))
+      tab.click("Cancel")
+    }
+
+    expect wordings[0] == wordings[1]
+    expect wordings[0].contains("Any notes that people have about it will be deleted too.")
+    expect wordings[0].contains("Taking it off the menu would keep them.")
+
+    tab.click("Manage Satay")
+    tab.click("Take off the menu")
+    expect tab.texts(css(".taken-off h3")) == ["Satay"]
+    expect cy.send(Server.guide.menu(zuni))[0].my_note == "Ask for more sauce"
   })
 }
 

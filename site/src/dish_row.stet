@@ -52,6 +52,10 @@ view Opinions(opinions: [Opinion]) {
   }
 }
 
+// Every dish gets this, since an organizer mustn't learn whether anyone has a note.
+const notes_warning =
+  "Any notes that people have about it will be deleted too. Taking it off the menu would keep them."
+
 view DishActions(dish: Dish, may_delete: Bool) {
   live name = dish.details.name
   live decision = calls.deciding_on(dish)
@@ -66,7 +70,7 @@ view DishActions(dish: Dish, may_delete: Bool) {
     if may_delete {
       <menus.MenuItem
         on.click={
-          if await dialog.confirm("Delete {@name}?", accept: "Delete", is_destructive: true) {
+          if await dialog.confirm("Delete {@name}?", detail: notes_warning, accept: "Delete", is_destructive: true) {
             await Server.dishes.delete(@decision.seen)
           }
         }
