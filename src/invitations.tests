@@ -1,7 +1,7 @@
 import server/scenarios { TestClient, anonymous, checkpoint }
 import ./account { mailed_code, signed_in }
 import ./main { play }
-import ./people { invited }
+import ./people { id_of, invited }
 import ./reset
 import ./roles { Role }
 
@@ -36,5 +36,112 @@ test "an admin who is locked out can't come back by a link that she sent herself
 
     expect not accept(link)
     expect anonymous().send(Server.account.sign_in("alias@example.com", "a-password")) fails _
+  })
+}
+
+// ## Drawn histories, against a plain model
+
+type Sender = ann | bo
+type Invitee = dee | eve | zed
+
+type Step =
+  | send(Sender, Invitee, Role)
+  | give_sender(Sender, Role)
+  | give_invitee(Invitee, Role)
+  | disable_sender(Sender, Bool)
+  | disable_invitee(Invitee, Bool)
+
+type Steps = List<Step> where it.size <= 10
+
+data Account { role: Role, is_disabled: Bool = false }
+
+data Link {
+  code: Text,
+  sender: Sender,
+  invitee: Invitee,
+  was_sender_lowered: Bool = false,  // They've been disabled or demoted since they sent it.
+  works: Bool = true,
+}
+
+data Model { senders: List<Account>, invitees: List<Account>, links: List<Link> = [] }
+
+fn Account.could_give(self, role: Role) -> Bool {
+  not @is_disabled and (@role, role) is (:admin, _) | (:organizer, :coworker)
+}
+
+fn Model.add_link(edit self, link: Link) {
+  for edit earlier in @links {
+    if earlier.invitee == link.invitee { earlier.works = false }
+  }
+
+  @links.push(link)
+}
+
+fn Model.lower(edit self, sender: Sender) {
+  for edit link in @links {
+    if link.sender == sender { link.was_sender_lowered = true }
+  }
+}
+
+fn Model.end_links(edit self) {
+  for edit link in @links {
+    (sender, invitee) = (@senders[Int(link.sender)], @invitees[Int(link.invitee)])
+    gives_too_much = link.was_sender_lowered and not sender.could_give(invitee.role)
+    if gives_too_much or invitee.is_disabled { link.works = false }
+  }
+}
+
+test "a link works until it's replaced, its holder is disabled, or it outranks a lowered sender" (
+  steps: Steps,
+) {
+  set_time_limit(120s)
+  play(() => {
+    (admin, senders) = (signed_in("admin"), Sender.all.map(it => invited(it.name, :admin)))
+    var model = Model {
+      senders: Sender.all.map(_ => Account { role: :admin }),
+      invitees: Role.all.map(role => Account { role }),
+    }
+
+    for i, invitee in Invitee.all {
+      code = invite(senders[0].0, invitee.name, Role.all[i])
+      model.add_link(Link { code, sender: :ann, invitee })
+    }
+
+    for step in steps {
+      match step {
+        :send(sender, invitee, role) => {
+          (from, to) = (model.senders[Int(sender)], model.invitees[Int(invitee)])
+          if not from.could_give(role) or not from.could_give(to.role) or to.is_disabled {
+            continue
+          }
+
+          code = invite(signed_in(sender.name), invitee.name, role)
+          model.add_link(Link { code, sender, invitee })
+          model.invitees[Int(invitee)].role = role
+        }
+        :give_sender(sender, role) => {
+          admin.send(Server.people.set_role(senders[Int(sender)].1, role))
+          if Int(role) < Int(model.senders[Int(sender)].role) { model.lower(sender) }
+          model.senders[Int(sender)].role = role
+        }
+        :give_invitee(invitee, role) => {
+          admin.send(Server.people.set_role(id_of(admin, invitee.name), role))
+          model.invitees[Int(invitee)].role = role
+        }
+        :disable_sender(sender, is_disabled) => {
+          admin.send(Server.people.set_disabled(senders[Int(sender)].1, is_disabled))
+          if is_disabled { model.lower(sender) }
+          model.senders[Int(sender)].is_disabled = is_disabled
+        }
+        :disable_invitee(invitee, is_disabled) => {
+          admin.send(Server.people.set_disabled(id_of(admin, invitee.name), is_disabled))
+          model.invitees[Int(invitee)].is_disabled = is_disabled
+        }
+      }
+
+      model.end_links()
+    }
+
+    for link in model.links { expect accept(link.code) == link.works }
   })
 }
