@@ -1,7 +1,7 @@
 # Notes
 
 ## Open questions
-- **Should disabling someone end the invitations that they sent?** It doesn't, so an admin who has left can come back through a second address that they invited earlier. The Office screen lists such an invitation, but not who sent it.
+- **Should promoting someone who hasn't accepted always end an organizer's link?** It does if that organizer has been demoted since sending it, or the link would give more than they now could. Otherwise it keeps working, with the role that the admin gave. So an organizer who invited a second address of their own would get that role. Ending it too would cost the admin one press of "Invite again".
 - **May two coworkers have the same name?** They may, and anyone can take another's. The list of who's coming then can't tell them apart, so the wrong one may be ticked. Names could be made unique.
 
 ## Rules that always hold
@@ -10,6 +10,10 @@ Who may do what:
 - A **coworker** sees the menus, everyone's stars and today's lunch. They rate dishes, tick or untick anyone, and say where the group is going.
 - An **organizer** also keeps the restaurants and menus, sets the office's time zone, and invites or disables coworkers. Only organizers and admins see email addresses.
 - An **admin** is an organizer who also gives out roles.
+
+Invitations:
+- Once someone is disabled or demoted, no link that they sent gives anyone access that they could no longer give. An invitation's sender is whoever last sent it.
+- A link that has ended never works again, whoever is enabled or promoted. "Forgot your password?" doesn't replace it.
 
 Ratings:
 - People can change only their own ratings. That goes for organizers and admins too.
@@ -42,6 +46,9 @@ Days:
 - A dish that's off the menu can still be rated. Its ratings count again when it's put back, and stay with it when it's renamed.
 - Someone who has been invited can be ticked before they've accepted. Someone who is disabled leaves the group, and their stars stay in each dish's average.
 - Disabling someone who hasn't accepted ends their link for good. Once they're enabled, they need a new invitation.
+- Disabling someone ends the link of every waiting invitation that they sent. Demoting them ends each one that they couldn't send now, going by the invited person's present role. People who have accepted aren't affected.
+- Someone whose link has ended stays in the office, with any tick, and can still be ticked. A mail that was still waiting to go is sent, but its link is refused.
+- An invitation from before senders were saved has no known sender, and keeps working whoever else is disabled or demoted.
 - The group can choose any open place, ranked or not. A choice stays, with a warning, if its place closes, or if someone who's going has nothing rated there or a favorite of one or two stars. If two people choose at once, the first stands and the second is told.
 - A restaurant can be closed on certain weekdays, or until further notice. It can be deleted only if it has no dishes and isn't any day's choice.
 - Deleting an unrated dish deletes any notes about it. Its confirmation says so, and that taking it off the menu would keep them, in the same words whether or not anyone has a note.

@@ -1,6 +1,6 @@
-import server/scenarios { TestClient, anonymous, checkpoint }
+import server/scenarios { TestClient, anonymous, checkpoint, set_peer, wait }
 import ./account { mailed_code, signed_in }
-import ./main { play }
+import ./main { play, race }
 import ./people { id_of, invited }
 import ./reset
 import ./roles { Role }
@@ -36,6 +36,88 @@ test "an admin who is locked out can't come back by a link that she sent herself
 
     expect not accept(link)
     expect anonymous().send(Server.account.sign_in("alias@example.com", "a-password")) fails _
+  })
+}
+
+test "demoting a sender ends just the links that they couldn't send now" {
+  play(() => {
+    (admin, (ann, ann_id)) = (signed_in("admin"), invited("ann", :admin))
+    (zed, dee) = (invite(ann, "Zed", :admin), invite(ann, "Dee"))
+    role = each(Role.organizer, Role.coworker)
+    admin.send(Server.people.set_role(ann_id, role))
+    if each(false, true) { admin.send(Server.people.set_role(ann_id, :admin)) }
+    expect not accept(zed)
+    expect accept(dee) == (role is :organizer)
+  })
+}
+
+test "promoting someone who is invited ends their link only if its sender was demoted" {
+  play(() => {
+    first_role = each(Role.organizer, Role.admin)
+    (admin, (ann, ann_id)) = (signed_in("admin"), invited("ann", first_role))
+    dee = invite(ann, "Dee")
+    admin.send(Server.people.set_role(ann_id, :organizer))
+    admin.send(Server.people.set_role(id_of(admin, "dee"), :admin))
+    expect accept(dee) == (first_role is :organizer)
+  })
+}
+
+test "an invitation's sender is whoever sent it last" {
+  play(() => {
+    (admin, (ann, ann_id)) = (signed_in("admin"), invited("ann", :admin))
+    (first, second) = (invite(ann, "Dee"), invite(admin, "Dee"))
+    admin.send(Server.people.set_disabled(ann_id, true))
+    expect not accept(first) and accept(second)
+  })
+}
+
+test "asking for a forgotten password doesn't get round an ended link" {
+  play(() => {
+    (admin, (ann, ann_id)) = (signed_in("admin"), invited("ann", :admin))
+    _ = (invite(ann, "Zed", :admin), invite(admin, "Dee"))
+    wait(11m)
+    earlier = checkpoint()
+    anonymous().send(Server.reset.send_link("zed@example.com"))
+    spare = mailed_code("zed", earlier)
+    admin.send(Server.people.set_disabled(ann_id, true))
+
+    wait(11m)
+    since = checkpoint()
+    for name in [each("zed", "ZED", " zed"), "dee"] {
+      anonymous().send(Server.reset.send_link("{name}@example.com"))
+    }
+
+    expect accept(mailed_code("dee", since)) and not accept(spare)
+    wait(1m)
+    expect since.outgoing_calls("MAIL").size == 1
+  })
+}
+
+test "a link ends even if its mail hasn't gone yet" {
+  play(() => {
+    (admin, (ann, ann_id)) = (signed_in("admin"), invited("ann", :admin))
+    since = checkpoint()
+    set_peer("smtp", :down)
+    ann.send(Server.people.invite("Zed", "zed@example.com", :admin))
+    for is_disabled in [true, false] { admin.send(Server.people.set_disabled(ann_id, is_disabled)) }
+    set_peer("smtp", :ok)
+    expect not accept(mailed_code("zed", since))
+  })
+}
+
+test "an invitation that's sent just as its sender is locked out lets nobody in" {
+  set_time_limit(120s)
+  play(() => {
+    (admin, (ann, ann_id)) = (signed_in("admin"), invited("ann", :admin))
+    (since, is_disabled) = (checkpoint(), each(true, false))
+    replies = race(2, i => match i {
+      0 => ann.post_call(Server.people.invite("Zed", "zed@example.com", :admin))
+      _ if is_disabled => admin.post_call(Server.people.set_disabled(ann_id, true))
+      else => admin.post_call(Server.people.set_role(ann_id, :organizer))
+    })
+
+    expect replies[0].status() is 200 | 401 | 403 and replies[1].status() == 200
+    if replies[0].status() == 200 { expect not accept(mailed_code("zed", since)) }
   })
 }
 

@@ -7,6 +7,13 @@ pub type UserName = Text
 // Someone has left while their account is disabled.
 pub data Person { name: UserName, has_left: Bool = false }
 
+// An invitation that hasn't been accepted. Sending it again replaces all of this.
+pub data Invitation {
+  sender_id: Text?,  // This is none if it was sent before senders were saved.
+  was_sender_demoted: Bool = false,
+  has_ended: Bool = false,
+}
+
 // The name of a restaurant or a dish.
 pub type Name = Text
   where not it.is_blank() and it.char_count() <= 80, "Enter a name of up to 80 characters."

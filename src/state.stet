@@ -11,7 +11,7 @@ import server/saved_state
 import server/store { InMemory, Table }
 import ./names
 import ./roles { Role }
-import ./rows { Dish, Lunch, Note, Person, Rating, Remark, Restaurant }
+import ./rows { Dish, Invitation, Lunch, Note, Person, Rating, Remark, Restaurant }
 
 pub type State {
   pub time_zone: Text = "UTC",
@@ -19,6 +19,9 @@ pub type State {
   pub people: Table<Text, Person> = Table(),                                        // by user id
   pub restaurants: Table<Text, Restaurant, InMemory, RestaurantIndexes> = Table(),  // by id
   pub dishes: Table<Text, Dish, InMemory, DishIndexes> = Table(),                   // by id
+
+  // By the invited person's id. One from before senders were saved has no row, until it ends.
+  pub invitations: Table<Text, Invitation> = Table(),
 
   // By dish id and user id, so a person has at most one of each for a dish.
   pub ratings: Table<(Text, Text), Rating> = Table(),
@@ -64,6 +67,10 @@ fn day_in(time_zone: Str, now: Moment) -> time.Date {
 
 pub fn State.works_here(self, person_id: Str) -> Bool { @people.get(person_id)?.has_left == false }
 
+pub fn State.has_link_ended(self, person_id: Str) -> Bool {
+  @invitations.get(person_id)?.has_ended == true
+}
+
 // Returns a restaurant's dishes and their ids, oldest first, whether or not they're still served.
 pub fn State.dishes_at(self, restaurant_id: Str) -> List<(Text, Dish)> {
   @dishes.all_with_key(it => it.restaurant, restaurant_id).to_list()
@@ -97,7 +104,8 @@ pub State is saved_state.Stored {
   // This runs after every change, whichever mutation, job or sign-up made it. If a rule is broken,
   // nothing is saved. `stet prove` also shows that no mutation tries to break a `keeps_rule`.
   fn rules(before: State, after: State, edit tx: saved_state.Tx) {
-    State { time_zone, people, restaurants, dishes, ratings, notes, ticks, lunches } = after
+    State { time_zone, people, restaurants, dishes, invitations, ratings, notes, ticks, lunches } =
+      after
     is_organizer = tx.role >= Role.organizer.rank()
 
     only_own_name = people.all_changes(before.people, (id, _, _) => id == tx.user_id)
@@ -112,6 +120,20 @@ pub State is saved_state.Stored {
     kept_office =
       tx.keeps_rule("only an organizer can say who has left", same_office or is_organizer)
     proved require kept_office
+
+    leaves_no_link = people.all_changes(before.people, (id, was, now) => {
+      is_leaving = was?.has_left == false and now?.has_left == true
+      not is_leaving or invitations.all().values().all(it => it.sender_id != id or it.has_ended)
+    })
+
+    kept_links = tx.keeps_rule("when someone leaves, the links that they sent end", leaves_no_link)
+    proved require kept_links
+
+    // Choosing a password and signing in count as that person's own changes.
+    tx.guard_rule(
+      "someone whose link has ended can't get in",
+      not before.has_link_ended(tx.user_id),
+    )
 
     kept_zone = tx.keeps_rule(
       "only an organizer can set the time zone",

@@ -12,7 +12,7 @@ fn note_by(owner: Str, text: Str) -> Private<Note> { Private(owner, Note { text 
 pub fn empty_state() -> State { State {} }
 
 // Zuni serves soup, which Ann loves, and a tart that nobody has rated. Cy is ticked, Di has left,
-// and lunch is at the cafe.
+// and lunch is at the cafe. The link that Di sent to Eve has ended.
 fn sample_state() -> State {
   var sample = State {}
   sample.restaurants.insert("zuni", zuni)
@@ -27,6 +27,8 @@ fn sample_state() -> State {
   sample.people.insert("cy", Person { name: "Cy" })
   sample.ticks.insert("cy", time.date(Moment.epoch()))
   sample.people.insert("di", Person { name: "Di", has_left: true })
+  sample.people.insert("eve", Person { name: "Eve" })
+  sample.invitations.insert("eve", Invitation { sender_id: "di", has_ended: true })
   sample
 }
 
@@ -51,6 +53,21 @@ test "only an organizer can say who has left" {
   expect is_allowed("ann", role, db => db.people.put("ann", gone)) == (role is :organizer)
   expect is_allowed("ann", role, db => db.people.remove("ann")) == (role is :organizer)
   expect is_allowed("di", role, db => db.people.put("di", back)) == (role is :organizer)
+}
+
+test "when someone leaves, the links that they sent end" {
+  has_ended = each(false, true)
+  is_saved = is_allowed("bo", :admin, db => {
+    db.people.put("ann", Person { name: "Ann", has_left: true })
+    db.invitations.put("eve", Invitation { sender_id: "ann", has_ended })
+  })
+
+  expect is_saved == has_ended
+}
+
+test "someone whose link has ended can't get in" {
+  expect not is_allowed("eve", :coworker, _ => {})
+  expect not is_allowed("eve", :admin, db => db.invitations.remove("eve"))
 }
 
 test "only an organizer can change the menus" {
