@@ -105,6 +105,20 @@ test "a link ends even if its mail hasn't gone yet" {
   })
 }
 
+test "disabling an invited person ends their link for good, even if its mail hasn't gone yet" {
+  play(() => {
+    (admin, since) = (signed_in("admin"), checkpoint())
+    set_peer("smtp", :down)
+    admin.send(Server.people.invite("Zed", "zed@example.com", :admin))
+    for is_disabled in [true, false] {
+      admin.send(Server.people.set_disabled(id_of(admin, "zed"), is_disabled))
+    }
+
+    set_peer("smtp", :ok)
+    expect not accept(mailed_code("zed", since))
+  })
+}
+
 test "an invitation that's sent just as its sender is locked out lets nobody in" {
   set_time_limit(120s)
   play(() => {
