@@ -104,6 +104,9 @@ export mutation set_disabled(
   is_disabled: Bool,
 ) {
   claim if succeeds and db.people.row(id) is some(person) { person.has_left == is_disabled }
+  claim if succeeds and is_disabled and (old tx).members.get(id)?.invited == true {
+    db.has_link_ended(id)
+  }
 
   if is_disabled {
     members.disable(edit tx, id, members.as_staff(staff), database)
