@@ -5,12 +5,15 @@ import ./roles
 import ./rows { Invitation }
 import ./state { State }
 
+pub fn end(edit db: State, invitee_id: Str) {
+  invitation = db.invitations.get(invitee_id) else Invitation { sender_id: none }
+  db.invitations.put(invitee_id, Invitation { ..invitation, has_ended: true })
+}
+
 // For a sender who is being disabled.
 pub fn end_all_from(edit db: State, sender_id: Str) {
   for (id, invitation) in db.invitations.all().to_list() {
-    if invitation.sender_id == sender_id {
-      db.invitations.put(id, Invitation { ..invitation, has_ended: true })
-    }
+    if invitation.sender_id == sender_id { end(edit db, id) }
   }
 }
 
@@ -27,7 +30,7 @@ pub fn note_demotion(edit db: State, sender_id: Str) {
 pub fn end_those_giving_too_much(edit db: State, accounts: Members) {
   for (id, invitation) in db.invitations.all().to_list() {
     if invitation.was_sender_demoted and not could_send(accounts, invitation.sender_id, id) {
-      db.invitations.put(id, Invitation { ..invitation, has_ended: true })
+      end(edit db, id)
     }
   }
 }

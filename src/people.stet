@@ -108,6 +108,11 @@ export mutation set_disabled(
     db.has_link_ended(id)
   }
 
+  // Enabling them counts too, since they may have been disabled before ended links were saved.
+  if tx.members.get(id) is some(member) and member.invited and (is_disabled or member.disabled) {
+    invitations.end(edit db, id)
+  }
+
   if is_disabled {
     members.disable(edit tx, id, members.as_staff(staff), database)
     db.ticks.remove(id)
