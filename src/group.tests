@@ -14,7 +14,7 @@ pub fn tick(client: TestClient, names: [Str], is_coming: Bool = true) {
   client.send(Server.group.set_coming(shown.day, ids, is_coming))
 }
 
-fn names_coming(client: TestClient) -> List<Text> {
+pub fn names_coming(client: TestClient) -> List<Text> {
   client.send(Server.group.roster()).coworkers.filter(it => it.is_coming).map(it => it.name)
 }
 

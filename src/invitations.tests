@@ -1,5 +1,9 @@
-import server/scenarios { TestClient, anonymous, checkpoint, set_peer, wait }
+import test_tabs { BrowserTab, css }
+import server/scenarios {
+  TestClient, anonymous, becomes_true, checkpoint, kill, move_clock, set_peer, start, wait,
+}
 import ./account { mailed_code, signed_in }
+import ./group { names_coming, tick }
 import ./main { play, race }
 import ./people { id_of, invited }
 import ./reset
@@ -24,6 +28,9 @@ pub fn accept(code: Str) -> Bool {
   true
 }
 
+// What Office says of each waiting invitation, oldest first.
+pub fn statuses(office: BrowserTab) -> List<Text> { office.texts(css(".invitation")) }
+
 test "an admin who is locked out can't come back by a link that she sent herself" {
   play(() => {
     (admin, (ann, ann_id)) = (signed_in("admin"), invited("ann", :admin))
@@ -36,6 +43,34 @@ test "an admin who is locked out can't come back by a link that she sent herself
 
     expect not accept(link)
     expect anonymous().send(Server.account.sign_in("alias@example.com", "a-password")) fails _
+  })
+}
+
+test "Office names each sender, and says when a link has ended, which is for good" with test_tabs {
+  play(() => {
+    (admin, (ann, ann_id)) = (signed_in("admin"), invited("ann", :admin))
+    office = admin.open_tab("/office")
+    (zed, dee) = (invite(ann, "Zed", :admin), invite(ann, "Dee"))
+    expect becomes_true(5s, () => statuses(office) == ["Invited by ann.", "Invited by ann."])
+    expect accept(dee)
+    tick(admin, ["Zed"])
+
+    office.click("Manage ann@example.com")
+    office.click("Disable")
+    expect statuses(office) == ["Invited by ann. Their link has ended."]
+    expect not accept(zed) and names_coming(signed_in("dee")) == ["Zed"]
+
+    admin.send(Server.people.set_disabled(ann_id, false))
+    kill()
+    start([])
+    tab = anonymous().open_tab("/reset#{zed}")
+    tab.type("Password", "a-password")
+    tab.click("Set password")
+    expect tab.is_visible("This link has ended. Ask to be invited again.")
+
+    move_clock(24h)
+    tick(admin, ["Zed"])
+    expect names_coming(admin) == ["Zed"]
   })
 }
 
@@ -105,7 +140,8 @@ test "a link ends even if its mail hasn't gone yet" {
   })
 }
 
-test "disabling an invited person ends their link for good, even if its mail hasn't gone yet" {
+test "disabling an invited person ends their link for good, even if its mail hasn't gone yet"
+    with test_tabs {
   play(() => {
     (admin, since) = (signed_in("admin"), checkpoint())
     set_peer("smtp", :down)
@@ -116,6 +152,7 @@ test "disabling an invited person ends their link for good, even if its mail has
 
     set_peer("smtp", :ok)
     expect not accept(mailed_code("zed", since))
+    expect statuses(admin.open_tab("/office")) == ["Invited by Admin. Their link has ended."]
   })
 }
 
@@ -236,6 +273,11 @@ test "a link works until it's replaced, its holder is disabled, or it outranks a
       }
 
       model.end_links()
+    }
+
+    for person in admin.send(Server.people.list()).filter(it => it.is_invited) {
+      link = model.links.last_where(it => it.invitee.name == person.name) else panic("not invited")
+      expect person.invited_by == link.sender.name and person.has_link_ended == not link.works
     }
 
     for link in model.links { expect accept(link.code) == link.works }

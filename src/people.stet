@@ -37,17 +37,22 @@ pub data Person {
   email: Text,
   role: Role,
   is_invited: Bool,
+  invited_by: Text?,  // The name of a waiting invitation's sender, if that's known.
+  has_link_ended: Bool,
   is_disabled: Bool,
   may_change: Bool,
 }
 
 export query list(staff: Staff) -> List<Person> {
+  db = database.state()
   database.members().list().items.map(member => Person {
     id: member.id,
-    name: account.name_of(database.state(), member.id),
+    name: account.name_of(db, member.id),
     email: member.name,
     role: roles.with_rank(member.role),
     is_invited: member.invited,
+    invited_by: db.invitations.get(member.id)?.sender_id.map(id => account.name_of(db, id)),
+    has_link_ended: member.invited and (member.disabled or db.has_link_ended(member.id)),
     is_disabled: member.disabled,
     may_change: member.role < staff.role
       or (member.role == staff.role and staff.role >= Role.admin.rank() and member.id != staff.id),

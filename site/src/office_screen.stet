@@ -63,12 +63,23 @@ view InviteForm(is_admin: Bool) {
 view PersonRow(person: Person, is_admin: Bool) {
   <li tabindex="-1">
     <Avatar name={person.name}/>
-    <div>{person.name}<small>{person.email}</small></div>
+    <div>
+      {person.name}
+      <small>{person.email}</small>
+      if person.is_invited { <InvitationStatus person={person}/> }
+    </div>
     if person.is_disabled { <span class="badge danger">"disabled"</span> }
     if person.is_invited { <span class="badge">"invited"</span> }
     if person.role is not :coworker { <span class="badge primary">{person.role.name}</span> }
     if person.may_change { <PersonActions person={person} is_admin={is_admin}/> }
   </li>
+}
+
+view InvitationStatus(person: Person) {
+  <small class="invitation">
+    "Invited by {person.invited_by else "an unknown sender"}."
+    if person.has_link_ended { <span class="danger">" Their link has ended."</span> }
+  </small>
 }
 
 view PersonActions(person: Person, is_admin: Bool) {
