@@ -49,6 +49,7 @@ Days:
 - Disabling someone ends the link of every waiting invitation that they sent. Demoting them ends each one that they couldn't send now, going by the invited person's present role. People who have accepted aren't affected.
 - Someone whose link has ended stays in the office, with any tick, and can still be ticked. A mail that was still waiting to go is sent, but its link is refused.
 - Office names the sender of each waiting invitation, and says if its link has ended because someone was disabled or given another role. It doesn't say when a link's week has run out.
+- Each invited person who isn't disabled has "Invite again" in their menu, for whoever may invite them. It mails a new link, ends the old one, and keeps their name and role.
 - An invitation from before senders were saved has no known sender, and keeps working whoever else is disabled or demoted.
 - The group can choose any open place, ranked or not. A choice stays, with a warning, if its place closes, or if someone who's going has nothing rated there or a favorite of one or two stars. If two people choose at once, the first stands and the second is told.
 - A restaurant can be closed on certain weekdays, or until further notice. It can be deleted only if it has no dishes and isn't any day's choice.

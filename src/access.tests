@@ -86,7 +86,7 @@ const only_for_organizers: List<Text> = [
 
 const only_for_admins = """
   /_calls/people/* except /_calls/people/list /_calls/people/invite /_calls/people/withdraw
-  /_calls/people/set_disabled
+  /_calls/people/set_disabled /_calls/people/invite_again
   """
 
 // This is called for each of two users, on one server. If the test can't make an export work, it

@@ -18,6 +18,12 @@ pub fn invite(sender: TestClient, name: Str, role: Role = :coworker) -> Text {
   mailed_code(name, since)
 }
 
+pub fn invite_again(sender: TestClient, name: Str) -> Text {
+  since = checkpoint()
+  sender.send(Server.people.invite_again(id_of(sender, name)))
+  mailed_code(name, since)
+}
+
 // Uses a link, and returns false if it's refused.
 pub fn accept(code: Str) -> Bool {
   anonymous().send(Server.reset.set_password(code, "a-password")) catch e {
@@ -97,10 +103,48 @@ test "promoting someone who is invited ends their link only if its sender was de
   })
 }
 
+test "Invite again mails a new link, and keeps their name and role" with test_tabs {
+  play(() => {
+    (admin, (ann, ann_id)) = (signed_in("admin"), invited("ann", :admin))
+    first = invite(ann, "Zed", :organizer)
+    admin.send(Server.people.set_disabled(ann_id, true))
+
+    (office, since) = (admin.open_tab("/office"), checkpoint())
+    office.click("Manage zed@example.com")
+    office.click("Invite again")
+    expect statuses(office) == ["Invited by Admin."]
+    expect not accept(first) and accept(mailed_code("zed", since))
+    zed = copy signed_in("zed").send(Server.people.list())[2]
+    expect zed.name == "Zed" and zed.role is :organizer and zed.invited_by is none
+  })
+}
+
+test "Invite again is for someone who is waiting, by whoever may invite them" with test_tabs {
+  play(() => {
+    (admin, (ann, _), _) = (signed_in("admin"), invited("ann", :organizer), invited("bo"))
+    _ = (invite(admin, "Cy"), invite(admin, "Dee"), invite(admin, "Zed", :organizer))
+    admin.send(Server.people.set_disabled(id_of(admin, "cy"), true))
+    (office, since) = (ann.open_tab("/office"), checkpoint())
+    expect not office.is_visible("Manage zed@example.com")
+    for name in ["bo", "cy", "dee"] {
+      office.click("Manage {name}@example.com")
+      expect office.is_visible("Invite again") == (name == "dee")
+      office.press("escape")
+    }
+
+    for (name, refusal) in [("bo", "accepted"), ("cy", "disabled"), ("zed", "aren't allowed")] {
+      expect invite_again(ann, name) fails e and e.message.contains(refusal)
+    }
+
+    expect accept(invite_again(ann, "dee")) and since.outgoing_calls("MAIL").size == 1
+  })
+}
+
 test "an invitation's sender is whoever sent it last" {
   play(() => {
     (admin, (ann, ann_id)) = (signed_in("admin"), invited("ann", :admin))
-    (first, second) = (invite(ann, "Dee"), invite(admin, "Dee"))
+    first = invite(ann, "Dee")
+    second = if each(false, true) { invite_again(admin, "dee") } else { invite(admin, "Dee") }
     admin.send(Server.people.set_disabled(ann_id, true))
     expect not accept(first) and accept(second)
   })
@@ -179,6 +223,7 @@ type Invitee = dee | eve | zed
 
 type Step =
   | send(Sender, Invitee, Role)
+  | send_again(Sender, Invitee)
   | give_sender(Sender, Role)
   | give_invitee(Invitee, Role)
   | disable_sender(Sender, Bool)
@@ -251,6 +296,12 @@ test "a link works until it's replaced, its holder is disabled, or it outranks a
           code = invite(signed_in(sender.name), invitee.name, role)
           model.add_link(Link { code, sender, invitee })
           model.invitees[Int(invitee)].role = role
+        }
+        :send_again(sender, invitee) => {
+          (from, to) = (model.senders[Int(sender)], model.invitees[Int(invitee)])
+          if not from.could_give(to.role) or to.is_disabled { continue }
+          code = invite_again(signed_in(sender.name), invitee.name)
+          model.add_link(Link { code, sender, invitee })
         }
         :give_sender(sender, role) => {
           admin.send(Server.people.set_role(senders[Int(sender)].1, role))

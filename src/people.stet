@@ -71,15 +71,38 @@ data Invitation { name: UserName, email: Text, role: Role }
 
 Invitation is backend.Change {
   fn save(self, staff: Staff, edit db: State, edit tx: Tx) {
-    if not roles.with_rank(staff.role).may_invite(@role) {
-      fail calls.forbidden("You aren't allowed to do that.")
-    }
-
-    member = password_reset.invite(edit tx, @email, members.as_staff(staff), database)
+    member = send_invitation(staff, edit db, edit tx, @email, @role)
     members.set_role(edit tx, member.id, @role.rank(), members.as_staff(staff), database)
     db.people.put(member.id, rows.Person { name: @name, has_left: member.disabled })
-    db.invitations.put(member.id, rows.Invitation { sender_id: tx.user_id })
   }
+}
+
+// Mails a new link to someone who hasn't accepted. They keep their name and role.
+export mutation invite_again(_: Staff, id: Text) -> After<Renewal, ()> {
+  account_mail.check_can_send()
+  After(Renewal { id })
+}
+
+data Renewal { id: Text }
+
+Renewal is backend.Change {
+  fn save(self, staff: Staff, edit db: State, edit tx: Tx) {
+    member = tx.members.get(@id) else fail calls.not_found("That invitation has been withdrawn.")
+    if not member.invited { fail calls.invalid("They've already accepted.") }
+    if member.disabled { fail calls.invalid("They've been disabled, so enable them first.") }
+    _ = send_invitation(staff, edit db, edit tx, member.name, roles.with_rank(member.role))
+  }
+}
+
+// This ends any earlier link to the address, and makes the caller the invitation's sender.
+fn send_invitation(staff: Staff, edit db: State, edit tx: Tx, email: Str, role: Role) -> members.Member {
+  if not roles.with_rank(staff.role).may_invite(role) {
+    fail calls.forbidden("You aren't allowed to do that.")
+  }
+
+  member = password_reset.invite(edit tx, email, members.as_staff(staff), database)
+  db.invitations.put(member.id, rows.Invitation { sender_id: tx.user_id })
+  member
 }
 
 // Removes someone who hasn't accepted, which ends their link and frees their address.
