@@ -1,8 +1,9 @@
 // Scenes get their users from `joined`, `signed_in` and `join_by_form`, and from people.tests.
-import test_tabs { BrowserTab, open_tab }
+import test_tabs { BrowserTab, css, open_tab }
 import server/scenarios {
   Checkpoint, Reply, TestClient, anonymous, as_user, becomes_true, checkpoint, last_as_reply,
 }
+import ./group
 import ./main { play }
 import ./people { invited }
 
@@ -92,4 +93,29 @@ test "someone changes their name, but not to a blank" with scenarios, test_tabs 
     tab.click("Save name")
     expect admin.send(Server.account.my_name()) == "Olga"
   })
+}
+
+test "nobody can take a coworker's name" with scenarios, test_tabs {
+  play(() => {
+    (bo, cy) = (joined("bo"), joined("cy"))
+    rename_to(bo, "Bo")
+    rename_to(cy, "Cy")
+    tab = cy.open_tab("/account")
+    for name in ["Bo", "bo", "Bo."] {
+      tab.type("The name that coworkers see", name)
+      tab.click("Save name")
+      expect cy.send(Server.account.my_name()) == "Cy"
+      expect tab.texts(css("label + .field-error")) == [name_refusal]
+    }
+
+    rename_to(cy, "Bo K")
+    for name in ["BO", "Cy"] { rename_to(bo, name) }
+    expect cy.send(Server.group.roster()).coworkers.map(it => it.name) == ["Admin", "Bo K", "Cy"]
+  })
+}
+
+pub const name_refusal = "Someone else in the office has that name. Add a surname or an initial."
+
+pub fn rename_to(client: TestClient, name: Str) {
+  _ = client.send(Server.account.rename(Edit.of(client.send(Server.account.my_name()), name)))
 }
