@@ -1,4 +1,4 @@
-// Says when two restaurants, or two dishes, have the same name.
+// Says when two restaurants, two dishes or two people have the same name.
 import unicode
 
 // Names that read the same have the same key. Text that's copied from a web page or a printed menu

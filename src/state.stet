@@ -16,7 +16,7 @@ import ./rows { Dish, Invitation, Lunch, Note, Person, Rating, Remark, Restauran
 pub type State {
   pub time_zone: Text = "UTC",
 
-  pub people: Table<Text, Person> = Table(),                                        // by user id
+  pub people: Table<Text, Person, InMemory, PersonIndexes> = Table(),               // by user id
   pub restaurants: Table<Text, Restaurant, InMemory, RestaurantIndexes> = Table(),  // by id
   pub dishes: Table<Text, Dish, InMemory, DishIndexes> = Table(),                   // by id
 
@@ -33,6 +33,12 @@ pub type State {
 }
 
 pub State is store.Tables
+
+pub data PersonIndexes { name: store.Index<Text> }
+
+pub PersonIndexes is store.Indexes<Text, Person> {
+  fn add_keys(edit self, _id: Text, person: Person) { @name.add(names.key(person.name)) }
+}
 
 pub data RestaurantIndexes { name: store.Index<Text> }
 
@@ -112,6 +118,16 @@ pub State is saved_state.Stored {
     kept_names =
       tx.keeps_rule("only an organizer can set someone else's name", only_own_name or is_organizer)
     proved require kept_names
+
+    // Only new names are tested, so that saved namesakes stay. A respelling isn't a new name.
+    are_people_distinct = people.all_new_values(
+      before.people,
+      person => names.key(person.name),
+      key => people.count_by(it => it.name, key) == 1,
+    )
+
+    kept_people = tx.keeps_rule("nobody is given a name that's taken", are_people_distinct)
+    proved require kept_people
 
     same_office = people.all_changes(before.people, (_, was, now) => {
       was is none or was?.has_left == now?.has_left

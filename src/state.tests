@@ -47,6 +47,12 @@ test "only an organizer can set someone else's name" {
   expect is_allowed("bo", :organizer, db => db.people.put("ann", Person { name: "Annie" }))
 }
 
+test "nobody is given a name that's taken, even by someone who has left" {
+  twin = Person { name: each("CY", "di.") }
+  expect not is_allowed("bo", :admin, db => db.people.put(each("ann", "new"), twin))
+  expect is_allowed("cy", :coworker, db => db.people.put("cy", Person { name: "CY" }))
+}
+
 test "only an organizer can say who has left" {
   role = each(Role.coworker, Role.organizer)
   (gone, back) = (Person { name: "Ann", has_left: true }, Person { name: "Di" })
