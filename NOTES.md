@@ -2,7 +2,6 @@
 
 ## Open questions
 - **Should promoting someone who hasn't accepted always end an organizer's link?** It does if that organizer has been demoted since sending it, or the link would give more than they now could. Otherwise it keeps working, with the role that the admin gave. So an organizer who invited a second address of their own would get that role. Ending it too would cost the admin one press of "Invite again".
-- **May two coworkers have the same name?** They may, and anyone can take another's. The list of who's coming then can't tell them apart, so the wrong one may be ticked. Names could be made unique.
 
 ## Rules that always hold
 Who may do what:
@@ -14,6 +13,9 @@ Who may do what:
 Invitations:
 - Once someone is disabled or demoted, no link that they sent gives anyone access that they could no longer give. An invitation's sender is whoever last sent it.
 - A link that has ended never works again, whoever is enabled or promoted. "Forgot your password?" doesn't replace it.
+
+Names:
+- No change gives someone a name that another person has, even one who is invited or disabled. People's names count as the same just as those of dishes do.
 
 Ratings:
 - People can change only their own ratings. That goes for organizers and admins too.
@@ -51,6 +53,9 @@ Days:
 - Office names the sender of each waiting invitation, and says if its link has ended because someone was disabled or given another role. It doesn't say when a link's week has run out.
 - Each invited person who isn't disabled has "Invite again" in their menu, for whoever may invite them. It mails a new link, ends the old one, and keeps their name and role.
 - An invitation from before senders were saved has no known sender, and keeps working whoever else is disabled or demoted.
+- A name that's taken is refused by its field, with advice to add a surname or an initial. A refused invitation saves and mails nothing. Renaming someone, or withdrawing their invitation, frees the old name.
+- People may respell their own name. Namesakes that are already saved stay, and everything works for them, including that. One who takes a different name can't change back while the other has it.
+- A new ADMIN_EMAIL adds its admin under the first free name of Admin, Admin 2, Admin 3 and so on.
 - The group can choose any open place, ranked or not. A choice stays, with a warning, if its place closes, or if someone who's going has nothing rated there or a favorite of one or two stars. If two people choose at once, the first stands and the second is told.
 - A restaurant can be closed on certain weekdays, or until further notice. It can be deleted only if it has no dishes and isn't any day's choice.
 - Deleting an unrated dish deletes any notes about it. Its confirmation says so, and that taking it off the menu would keep them, in the same words whether or not anyone has a note.

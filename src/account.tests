@@ -106,9 +106,12 @@ test "nobody can take a coworker's name" with scenarios, test_tabs {
       tab.click("Save name")
       expect cy.send(Server.account.my_name()) == "Cy"
       expect tab.texts(css("label + .field-error")) == [name_refusal]
+      expect tab.value("The name that coworkers see") == name
     }
 
-    rename_to(cy, "Bo K")
+    tab.type("The name that coworkers see", "Bo K")
+    tab.click("Save name")
+    expect not tab.is_visible(name_refusal)
     for name in ["BO", "Cy"] { rename_to(bo, name) }
     expect cy.send(Server.group.roster()).coworkers.map(it => it.name) == ["Admin", "Bo K", "Cy"]
   })

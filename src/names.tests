@@ -1,10 +1,11 @@
 import calls { Edit }
 import unicode
 import server/scenarios
-import ./account { signed_in }
+import ./account { name_refusal, rename_to, signed_in }
 import ./dishes { DishDetails, add_dish }
 import ./main { play }
 import ./pasted_menu
+import ./people
 import ./restaurants { add_place, change_place }
 
 // A reader would take these for different dishes, however they're written.
@@ -58,5 +59,29 @@ test "a name is taken exactly when one that reads the same is there" (ways: [Res
         and e.message.contains("is already")
       expect admin.send(Server.pasted_menu.add(zuni, "{again}\n{again} 9.00")).already_there == 2
     }
+  })
+}
+
+test "people's names count as the same just as those of dishes do" (ways: [Respelling; 3])
+    with scenarios {
+  set_time_limit(120s)
+  play(() => {
+    admin = signed_in("admin")
+    for i, name in distinct_names {
+      (first, again) = (respell(name, ways[0]), respell(respell(name, ways[1]), ways[2]))
+      admin.send(Server.people.invite(first, "person{i}@example.com", :coworker))
+      expect rename_to(admin, again) fails e and e.message == name_refusal
+      expect admin.send(Server.people.invite(again, "twin@example.com", :coworker)) fails e
+        and e.message == name_refusal
+    }
+  })
+}
+
+// The first has no key at all, and the ligature in the second stands for 18 letters.
+test "a person can have a name whose key is empty or very long" with scenarios {
+  play(() => {
+    (admin, name) = (signed_in("admin"), each(".", "\u{fdfa}").repeat(100))
+    admin.send(Server.people.invite(name, "bo@example.com", :coworker))
+    expect rename_to(admin, name) fails e and e.message == name_refusal
   })
 }

@@ -26,9 +26,20 @@ pub fn add_first_admin() {
     database,
     Role.admin.rank(),
     (draft, admin) => {
-      draft.state.people.insert(admin.id, rows.Person { name: "Admin" })
+      name = free_admin_name(draft.state)
+      draft.state.people.insert(admin.id, rows.Person { name })
     },
   )
+}
+
+fn free_admin_name(db: State) -> UserName {
+  var name: Text = "Admin", number = 1
+  while db.has_person_named(name) {
+    number += 1
+    name = "Admin {number}"
+  }
+
+  name
 }
 
 pub data Person {
@@ -73,6 +84,7 @@ Invitation is backend.Change {
   fn save(self, staff: Staff, edit db: State, edit tx: Tx) {
     member = send_invitation(staff, edit db, edit tx, @email, @role)
     members.set_role(edit tx, member.id, @role.rank(), members.as_staff(staff), database)
+    account.check_name_is_free(db, member.id, @name)  // Failing undoes the above, mail and all.
     db.people.put(member.id, rows.Person { name: @name, has_left: member.disabled })
   }
 }
@@ -89,13 +101,22 @@ Renewal is backend.Change {
   fn save(self, staff: Staff, edit db: State, edit tx: Tx) {
     member = tx.members.get(@id) else fail calls.not_found("That invitation has been withdrawn.")
     if not member.invited { fail calls.invalid("They've already accepted.") }
-    if member.disabled { fail calls.invalid("They've been disabled, so enable them first.") }
+    if member.disabled {
+      fail calls.invalid("They've been disabled, so enable them first.")
+    }
+
     _ = send_invitation(staff, edit db, edit tx, member.name, roles.with_rank(member.role))
   }
 }
 
 // This ends any earlier link to the address, and makes the caller the invitation's sender.
-fn send_invitation(staff: Staff, edit db: State, edit tx: Tx, email: Str, role: Role) -> members.Member {
+fn send_invitation(
+  staff: Staff,
+  edit db: State,
+  edit tx: Tx,
+  email: Str,
+  role: Role,
+) -> members.Member {
   if not roles.with_rank(staff.role).may_invite(role) {
     fail calls.forbidden("You aren't allowed to do that.")
   }

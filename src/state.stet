@@ -73,6 +73,10 @@ fn day_in(time_zone: Str, now: Moment) -> time.Date {
 
 pub fn State.works_here(self, person_id: Str) -> Bool { @people.get(person_id)?.has_left == false }
 
+pub fn State.has_person_named(self, name: Str) -> Bool {
+  @people.count_by(it => it.name, names.key(name)) > 0
+}
+
 pub fn State.has_link_ended(self, person_id: Str) -> Bool {
   @invitations.get(person_id)?.has_ended == true
 }

@@ -18,16 +18,39 @@ view AccountScreen() at "/account" in Shell {
 view NameForm(name: account.UserName) {
   var draft = Draft.of(name)
 
+  // An error can't name a field that's the whole of its draft, so this view shows it there.
+  var refusal: Text? = none
+
   <form
     class="card"
     edits={edit @draft}
     key={1}
     on.submit={
-      await Server.account.rename(form)
+      @refusal = none
+      await Server.account.rename(form) catch error {
+        if error.field != "name" { fail error }
+        @refusal = error.message
+        return
+      }
+
       toasts.show("Your name has been saved.", kind: :success)
     }
   >
-    <Field label="The name that coworkers see" value={edit @draft} required/>
+    <div>
+      <label>
+        "The name that coworkers see"
+        <input
+          value={edit @draft}
+          required
+          aria-invalid={if @refusal is not none { "true" }}
+          aria-describedby={if @refusal is not none { "name-refusal" }}
+          on.input={@refusal = none}
+        />
+      </label>
+      if @refusal is some(refusal) {
+        <small id="name-refusal" class="field-error" role="alert">{refusal}</small>
+      }
+    </div>
     <button>"Save name"</button>
   </form>
 }
