@@ -3,8 +3,11 @@ import tasks
 import server/scenarios { wait }
 import ./account { joined }  // so that stet eval has it
 
-// Starts the server and runs a scene. Put any settings that the server needs here, as in "LIMIT=5".
-pub fn play(scene: fn()) {
+// Starts the server and runs a scene.
+pub fn play(scene: fn()) { play_with(main, autostart: true, scene) }
+
+// Put any settings that the server needs here, as in "LIMIT=5".
+pub fn play_with(program: concurrent fn() -> u8, autostart: Bool, scene: fn()) {
   settings: [Str] = [
     "ADMIN_EMAIL=admin@example.com",
     "ADMIN_PASSWORD=a-password",
@@ -13,7 +16,7 @@ pub fn play(scene: fn()) {
     "SITE_URL=https://app.example",
   ]
 
-  scenarios.run(main, settings: settings, scene)
+  scenarios.run(program, autostart: autostart, settings: settings, scene)
 }
 
 // Makes `count` calls at about the same time, and returns their results. A simulation tries only

@@ -1,0 +1,108 @@
+// The server starts on what was saved before names were unique and invitations had senders.
+import test_tabs
+import server/members
+import server/password_reset
+import server/rules
+import server/saved_state
+import server/scenarios { checkpoint, start }
+import server/store
+import ./account { mailed_code, name_refusal, rename_to, signed_in }
+import ./dishes { add_dish }
+import ./group { names_coming }
+import ./invitations { accept, invite_again, statuses }
+import ./main
+import ./people { id_of, names_in_office }
+import ./ratings { give_stars }
+import ./restaurants { add_place }
+import ./state
+
+with scenarios
+
+data EarlierPerson { name: Text, has_left: Bool = false }
+type EarlierState { people: store.Table<Text, EarlierPerson> = store.Table() }
+
+EarlierState is store.Tables
+
+EarlierState is saved_state.Stored {
+  keeps_members = true
+  keeps_jobs = true
+
+  fn rules(_before: EarlierState, _after: EarlierState, edit _tx: saved_state.Tx) {}
+}
+
+const earlier_database = saved_state.Database<EarlierState>.new()
+
+// Two people named Bo have been invited, and so has Di, who is disabled.
+fn save_earlier_office() {
+  with saved_state.Store = earlier_database.open(state.store_options) {
+    for (name, mailbox) in [("Bo", "bo1"), ("Bo", "bo2"), ("Di", "di")] {
+      earlier_database.change(rules.no_caller(), (db, tx) => {
+        permission = members.allowed_by_app()
+        member =
+          password_reset.invite(edit tx, "{mailbox}@example.com", permission, earlier_database)
+        if name == "Di" {
+          members.disable(edit tx, member.id, permission, earlier_database)
+        }
+
+        db.people.insert(member.id, EarlierPerson { name, has_left: name == "Di" })
+      })
+    }
+  }
+}
+
+fn either_release() -> u8 {
+  if Env.get("RELEASE") != "earlier" { return main.main() }
+  save_earlier_office() catch e { panic("the earlier office wasn't saved: {e}") }
+  0
+}
+
+// The scene is given the codes that the two named Bo were mailed.
+fn play_after_upgrade(scene: fn(List<Text>)) {
+  main.play_with(either_release, autostart: false, () => {
+    since = checkpoint()
+    start(["RELEASE=earlier"])
+    expect scenarios.becomes_true(20s, () => since.exit_codes() == [0])
+    start(["RELEASE=this"])
+    scene([mailed_code("bo1", since), mailed_code("bo2", since)])
+  })
+}
+
+test "saved namesakes stay, and everything works for them, but there can't be a third" {
+  play_after_upgrade(links => {
+    (admin, cy) = (signed_in("admin"), account.joined("cy"))
+    soup = add_dish(admin, add_place(admin, "Zuni"), "Soup")
+    admin.send(Server.people.invite("Bo", "bo2@example.com", :coworker))
+    scenarios.wait(5s)
+    expect accept(links[0]) and accept(invite_again(admin, "bo2"))
+    for mailbox in ["bo1", "bo2"] {
+      (id, day) = (id_of(admin, mailbox), admin.send(Server.group.roster()).day)
+      for is_disabled in [true, false] { admin.send(Server.people.set_disabled(id, is_disabled)) }
+      give_stars(signed_in(mailbox), soup, 4)
+      rename_to(signed_in(mailbox), "BO")
+      admin.send(Server.group.set_coming(day, [id], true))
+    }
+
+    expect names_coming(admin) == ["BO", "BO"]
+    expect rename_to(cy, "Bo") fails e and e.message == name_refusal
+    start(["ADMIN_EMAIL=second@example.com"])
+    expect names_in_office(signed_in("second")) == ["BO", "BO", "Di", "Admin", "cy", "Admin 2"]
+  })
+}
+
+test "an earlier invitation has no known sender, and works unless its holder was disabled"
+    with test_tabs {
+  play_after_upgrade(links => {
+    (ann, _) = people.invited("ann", :admin)
+    ann.send(Server.people.set_disabled(id_of(ann, "admin"), true))
+    waiting = "Invited by an unknown sender."
+    expected: List<Text> = [waiting, waiting, "{waiting} Their link has ended."]
+    expect statuses(ann.open_tab("/office")) == expected
+
+    for mailbox in ["bo1", "di"] {
+      ann.send(Server.people.set_disabled(id_of(ann, mailbox), false))
+    }
+
+    expect statuses(ann.open_tab("/office")) == expected
+    expect accept(links[0]) and accept(invite_again(ann, "di"))
+  })
+}
