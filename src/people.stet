@@ -33,6 +33,8 @@ pub fn add_first_admin() {
 }
 
 fn free_admin_name(db: State) -> UserName {
+  claim not db.has_person_named(result)
+
   var name: Text = "Admin", number = 1
   while db.has_person_named(name) {
     number += 1
@@ -85,7 +87,7 @@ Invitation is backend.Change {
     member = send_invitation(staff, edit db, edit tx, @email, @role)
     members.set_role(edit tx, member.id, @role.rank(), members.as_staff(staff), database)
     account.check_name_is_free(db, member.id, @name)  // Failing undoes the above, mail and all.
-    db.people.put(member.id, rows.Person { name: @name, has_left: member.disabled })
+    db.people.put(member.id, rows.Person { name: @name })
   }
 }
 
@@ -137,6 +139,20 @@ export mutation withdraw(staff: Staff, edit db: State, edit tx: Tx, id: Text) {
 }
 
 export mutation set_role(staff: Staff, edit db: State, edit tx: Tx, id: Text, role: Role) {
+  // A link ends just if its sender has been demoted and couldn't send it now. None comes back.
+  spec is_lowered = (old tx).members.get(id) is some(earlier) and earlier.role > role.rank()
+  claim if succeeds {
+    every invitee_id: Text {
+      if (old db).invitations.row(invitee_id) is some(was) and was.sender_id is some(sender_id) {
+        is_demoted = was.was_sender_demoted or (is_lowered and sender_id == id)
+        db.has_link_ended(invitee_id)
+          == (was.has_ended
+            or (is_demoted
+              and not invitations.has_rank_to_invite(tx.members, sender_id, invitee_id)))
+      }
+    }
+  }
+
   roles.check_at_least(staff.role, :admin)
   is_demotion = tx.members.get(id) is some(member) and role.rank() < member.role
   members.set_role(edit tx, id, role.rank(), members.as_staff(staff), database)
@@ -155,6 +171,15 @@ export mutation set_disabled(
   claim if succeeds and db.people.row(id) is some(person) { person.has_left == is_disabled }
   claim if succeeds and is_disabled and (old tx).members.get(id)?.invited == true {
     db.has_link_ended(id)
+  }
+
+  // Of other people's links, just those that they sent end, and none comes back.
+  claim if succeeds {
+    every other_id: Text {
+      if other_id != id and (old db).invitations.row(other_id) is some(was) {
+        db.has_link_ended(other_id) == (was.has_ended or (is_disabled and was.sender_id == id))
+      }
+    }
   }
 
   // Enabling them counts too, since they may have been disabled before ended links were saved.

@@ -70,7 +70,12 @@ view DishActions(dish: Dish, may_delete: Bool) {
     if may_delete {
       <menus.MenuItem
         on.click={
-          if await dialog.confirm("Delete {@name}?", detail: notes_warning, accept: "Delete", is_destructive: true) {
+          if await dialog.confirm(
+            "Delete {@name}?",
+            detail: notes_warning,
+            accept: "Delete",
+            is_destructive: true,
+          ) {
             await Server.dishes.delete(@decision.seen)
           }
         }
