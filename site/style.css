@@ -15,6 +15,8 @@ h2 { margin: 0; font-size: 1.4rem }
 h3 { margin: 0; font-size: 1.2rem }
 .list > li { align-items: center; column-gap: 0.85rem }
 .list > li > div { overflow-wrap: anywhere }
+.list .invitation { white-space: normal }
+[role=alertdialog] h2 + p { margin-top: 0.5rem }
 
 .facts { display: flex; margin: 0; flex-wrap: wrap; align-items: center; gap: 0.1rem 0.9rem; color: var(--muted-foreground); font-size: 0.875rem }
 .facts > span { display: inline-flex; align-items: center; gap: 0.3rem }

@@ -69,7 +69,7 @@ view PersonRow(person: Person, is_admin: Bool) {
       if person.is_invited { <InvitationStatus person={person}/> }
     </div>
     if person.is_disabled { <span class="badge danger">"disabled"</span> }
-    if person.is_invited { <span class="badge">"invited"</span> }
+    if person.is_invited { <span class="badge wide-only">"invited"</span> }
     if person.role is not :coworker { <span class="badge primary">{person.role.name}</span> }
     if person.may_change { <PersonActions person={person} is_admin={is_admin}/> }
   </li>
