@@ -52,7 +52,7 @@ Days:
 - Someone whose link has ended stays in the office, with any tick, and can still be ticked. A mail that was still waiting to go is sent, but its link is refused.
 - Office names the sender of each waiting invitation, and says if its link has ended because someone was disabled or given another role. It doesn't say when a link's week has run out.
 - Each invited person who isn't disabled has "Invite again" in their menu, for whoever may invite them. It mails a new link, ends the old one, and keeps their name and role.
-- An invitation from before senders were saved has no known sender, and keeps working whoever else is disabled or demoted.
+- An invitation from before senders were saved has no known sender, says so, and keeps working whoever else is disabled or demoted. If its holder was both disabled and enabled back then, Office can't tell that its link has ended.
 - A name that's taken is refused by its field, with advice to add a surname or an initial. A refused invitation saves and mails nothing. Renaming someone, or withdrawing their invitation, frees the old name.
 - People may respell their own name. Namesakes that are already saved stay, and everything works for them, including that. One who takes a different name can't change back while the other has it.
 - A new ADMIN_EMAIL adds its admin under the first free name of Admin, Admin 2, Admin 3 and so on.
