@@ -1,17 +1,18 @@
 # Notes
 
 ## Open questions
-- **Should promoting someone who hasn't accepted always end an organizer's link?** It does if that organizer has been demoted since sending it, or the link would give more than they now could. Otherwise it keeps working, with the role that the admin gave. So an organizer who invited a second address of their own would get that role. Ending it too would cost the admin one press of "Invite again".
+- **Should a new time zone be able to bring back a day whose order was placed?** It can, as it already could for the day's choice. If an organizer's change of zone makes yesterday today again, that day's order can be reopened. Refusing would leave the office with an order that nobody could change for the rest of that day.
 
 ## Rules that always hold
 Who may do what:
 - A **visitor** sees only the sign-in form. Nobody joins without an invitation.
-- A **coworker** sees the menus, everyone's stars and today's lunch. They rate dishes, tick or untick anyone, and say where the group is going.
+- A **coworker** sees the menus, everyone's stars and today's lunch. They rate dishes, tick or untick anyone, say where the group is going, pick their own dish, and place or reopen the order.
 - An **organizer** also keeps the restaurants and menus, sets the office's time zone, and invites or disables coworkers. Only organizers and admins see email addresses.
 - An **admin** is an organizer who also gives out roles.
 
 Invitations:
 - Once someone is disabled or demoted, no link that they sent gives anyone access that they could no longer give. An invitation's sender is whoever last sent it.
+- Promoting an invited person ends their link if its sender couldn't send it now, whether or not that sender was ever demoted.
 - A link that has ended never works again, whoever is enabled or promoted. "Forgot your password?" doesn't replace it.
 
 Names:
@@ -31,13 +32,22 @@ Recommendations:
 - No place ranks above one where the worst-served person would eat better.
 - A place that's closed today isn't recommended. Every other place is either ranked, or listed apart with the people who have nothing to order there.
 
+Orders:
+- Only you can pick your dish, whatever anyone's role. No pick changes a rating or the ranking.
+- An order that isn't placed yet has exactly the people who are going, and only dishes that the chosen place serves.
+- A pick is for one day. It's dropped for good when its person is unticked for any reason, the plan is changed or undone, or its dish is taken off or deleted.
+- A placed order is exactly what the person who placed it saw, and never changes unless it's reopened on its own day.
+- While an order is placed, nobody can pick, or change or undo the plan.
+- A dish in a placed order can be taken off the menu, but can't be deleted.
+- Only you are asked how your dish was, and only you can skip the question.
+
 Days:
 - A tick counts only on the day that it was made for.
 - Nobody who has left has a tick. Disabling someone, or withdrawing their invitation, unticks them.
 - Only today's lunch can be changed.
 
 ## Other rules that a user would notice
-- The office has one group and one lunch a day. Both start afresh at midnight in the office's time zone, which is UTC until an organizer sets it. If setting it changes the date, everyone is unticked, and the app shows any place that was chosen for the new date.
+- The office has one group and one lunch a day. Both start afresh at midnight in the office's time zone, which is UTC until an organizer sets it. If setting it changes the date, everyone is unticked, and the app shows any place that was chosen for the new date, and any order that was placed on it.
 - With nobody ticked, nothing is ranked.
 - A place where someone has rated only dishes that are off the menu is listed apart, with the untried places, and says that what they rated is gone.
 - If two places are level for the worst-served person, the next worst-served person decides, and so on up. Then the shorter walk wins, and then the name.
@@ -49,18 +59,28 @@ Days:
 - Someone who has been invited can be ticked before they've accepted. Someone who is disabled leaves the group, and their stars stay in each dish's average.
 - Disabling someone who hasn't accepted ends their link for good. Once they're enabled, they need a new invitation.
 - Disabling someone ends the link of every waiting invitation that they sent. Demoting them ends each one that they couldn't send now, going by the invited person's present role. People who have accepted aren't affected.
+- A link whose holder was promoted before promotions ended links keeps working, until its holder or its sender is next given a role.
 - Someone whose link has ended stays in the office, with any tick, and can still be ticked. A mail that was still waiting to go is sent, but its link is refused.
 - Office names the sender of each waiting invitation, and says if its link has ended because someone was disabled or given another role. It doesn't say when a link's week has run out.
 - Each invited person who isn't disabled has "Invite again" in their menu, for whoever may invite them. It mails a new link, ends the old one, and keeps their name and role.
-- An invitation from before senders were saved has no known sender, says so, and keeps working whoever else is disabled or demoted. If its holder was both disabled and enabled back then, Office can't tell that its link has ended.
+- An invitation from before senders were saved has no known sender, says so, and keeps working whoever else is disabled, and whoever is given a role. If its holder was both disabled and enabled back then, Office can't tell that its link has ended.
 - A name that's taken is refused by its field, with advice to add a surname or an initial. A refused invitation saves and mails nothing. Renaming someone, or withdrawing their invitation, frees the old name.
 - People may respell their own name. Namesakes that are already saved stay, and everything works for them, including that. One who takes a different name can't change back while the other has it.
 - A new ADMIN_EMAIL adds its admin under the first free name of Admin, Admin 2, Admin 3 and so on.
 - The group can choose any open place, ranked or not. A choice stays, with a warning, if its place closes, or if someone who's going has nothing rated there or a favorite of one or two stars. If two people choose at once, the first stands and the second is told.
+- Once a place is chosen, ranked or not, its order is above the ranking, and only it has "Copy the order". Each person going has their pick, or else their favorite there, marked as such, or else "Still to choose". Your own line shows your note. The copy ends by naming anyone who has no dish.
+- Anyone going can pick any dish that's served there, and change or clear their pick. The list has the best average first, unrated dishes last, and ties by name. It compares averages before they're rounded.
+- If someone's pick is taken off or deleted, their line says so, even once it's put back. That lasts until they pick again, or until the pick would have been dropped anyway.
+- "We've ordered" is refused if nobody is going, the place is closed today, the order is already placed, or a person, dish, price or name in it differs from what was on the screen at the press. Picking the dish that you already had as your favorite changes none of those.
+- A placed order keeps its names and prices as they were, and the name of whoever placed it. It doesn't mark favorites, and says "No dish" for anyone who was still to choose. Today names anyone who's ticked but isn't in it.
+- Any coworker can reopen the order that day, after confirming. That discards it. Picks that were dropped while it was placed stay dropped.
+- Today asks how each dish was that you haven't rated and that was yours in an order placed today or in the six days before, even if it's off the menu. Each is asked about once, latest first, by the names that it and its place have now. Clearing your rating brings the question back.
+- "Skip" rates nothing, and stops the question until you have that dish on a later day than the one that you were asked about.
+- Each lunch in "Where we went lately" can show its placed order, if it had one.
 - A restaurant can be closed on certain weekdays, or until further notice. It can be deleted only if it has no dishes and isn't any day's choice.
 - Deleting an unrated dish deletes any notes about it. Its confirmation says so, and that taking it off the menu would keep them, in the same words whether or not anyone has a note.
 - No two restaurants share a name, and nor do two dishes on one menu. Capitals, the kind or number of spaces, invisible characters, a curly apostrophe and a final dot make no difference, but accents do. Namesakes that are already saved stay, and can be edited.
 - Pasting a menu only adds dishes. It doesn't change a price, or put back a dish that was taken off.
 - A pasted line's price is its last number, if that has two decimals or $, € or £ beside it. Other forms, such as 12€50 and 1,200.00, stay in the name. A plain space always ends a name, so "Chicken 65 250.00" costs 250.
 - A click outside a form's dialog does nothing. Cancel and Escape close it, and drop what was typed.
-- Prices are optional, and have no currency. An order's total says "At least" if a price is missing.
+- Prices are optional, and have no currency. An order's total says "At least" if a price or a dish is missing. With no price at all, a card in the ranking has no total, and the chosen place's order says "At least 0.00".
