@@ -23,30 +23,21 @@ pub fn end_all_from(edit db: State, sender_id: Str) {
   }
 }
 
-pub fn note_demotion(edit db: State, sender_id: Str) {
+// For someone who has just been given a role. Of the links that they hold or sent, this ends each
+// that gives more than its sender now could.
+pub fn end_those_giving_too_much(edit db: State, accounts: Members, person_id: Str) {
   claim every id: Text {
     db.invitations.row(id) == (old db).invitations.row(id).map(was => {
-      Invitation { ..was, was_sender_demoted: was.was_sender_demoted or was.sender_id == sender_id }
+      is_theirs = id == person_id or was.sender_id == person_id
+      is_ending = is_theirs and gives_too_much(accounts, id, was)
+      Invitation { ..was, has_ended: was.has_ended or is_ending }
     })
   }
 
-  for (id, invitation) in db.invitations.all().to_list() {
-    if invitation.sender_id == sender_id {
-      db.invitations.put(id, Invitation { ..invitation, was_sender_demoted: true })
-    }
-  }
-}
+  ending = db.invitations.all().to_list().filter(((id, it)) => {
+    (id == person_id or it.sender_id == person_id) and gives_too_much(accounts, id, it)
+  })
 
-// Ends each link that gives more than its demoted sender now could. That can come about by
-// promoting the invited person, too.
-pub fn end_those_giving_too_much(edit db: State, accounts: Members) {
-  claim every id: Text {
-    db.invitations.row(id) == (old db).invitations.row(id).map(was => {
-      Invitation { ..was, has_ended: was.has_ended or gives_too_much(accounts, id, was) }
-    })
-  }
-
-  ending = db.invitations.all().to_list().filter(((id, it)) => gives_too_much(accounts, id, it))
   for done, (invitee_id, _) in ending {
     invariant every id: Text {
       db.invitations.row(id) == (old db).invitations.row(id).map(was => {
@@ -60,11 +51,8 @@ pub fn end_those_giving_too_much(edit db: State, accounts: Members) {
 
 fn gives_too_much(accounts: Members, invitee_id: Str, invitation: Invitation) -> Bool {
   claim result
-    == (invitation.was_sender_demoted
-      and invitation.sender_id is some(id)
-      and not has_rank_to_invite(accounts, id, invitee_id))
+    == (invitation.sender_id is some(id) and not has_rank_to_invite(accounts, id, invitee_id))
 
-  if not invitation.was_sender_demoted { return false }
   sender_id = invitation.sender_id else return false
   (some(sender), some(invitee)) =
     (accounts.get(sender_id), accounts.get(invitee_id)) else return true

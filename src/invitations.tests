@@ -92,14 +92,33 @@ test "demoting a sender ends just the links that they couldn't send now" {
   })
 }
 
-test "promoting someone who is invited ends their link only if its sender was demoted" {
+test "promoting someone who is invited ends their link, whether or not its sender was demoted" {
   play(() => {
     first_role = each(Role.organizer, Role.admin)
     (admin, (ann, ann_id)) = (signed_in("admin"), invited("ann", first_role))
     dee = invite(ann, "Dee")
     admin.send(Server.people.set_role(ann_id, :organizer))
     admin.send(Server.people.set_role(id_of(admin, "dee"), :admin))
-    expect accept(dee) == (first_role is :organizer)
+    expect not accept(dee)
+  })
+}
+
+test "a promotion ends an organizer's link but not an admin's, and Invite again mends it"
+    with test_tabs {
+  play(() => {
+    (admin, (olga, _)) = (signed_in("admin"), invited("olga", :organizer))
+    (dee, eve) = (invite(olga, "Dee"), invite(admin, "Eve"))
+    for name in ["dee", "eve"] {
+      admin.send(Server.people.set_role(id_of(admin, name), :organizer))
+    }
+
+    (office, since) = (admin.open_tab("/office"), checkpoint())
+    expect statuses(office) == ["Invited by olga. Their link has ended.", "Invited by Admin."]
+    expect not accept(dee) and accept(eve)
+
+    office.click("Manage dee@example.com")
+    office.click("Invite again")
+    expect accept(mailed_code("dee", since))
   })
 }
 
@@ -233,14 +252,7 @@ type Steps = List<Step> where it.size <= 10
 
 data Account { role: Role, is_disabled: Bool = false }
 
-data Link {
-  code: Text,
-  sender: Sender,
-  invitee: Invitee,
-  was_sender_lowered: Bool = false,  // They've been disabled or demoted since they sent it.
-  works: Bool = true,
-}
-
+data Link { code: Text, sender: Sender, invitee: Invitee, works: Bool = true }
 data Model { senders: List<Account>, invitees: List<Account>, links: List<Link> = [] }
 
 fn Account.could_give(self, role: Role) -> Bool {
@@ -255,21 +267,14 @@ fn Model.add_link(edit self, link: Link) {
   @links.push(link)
 }
 
-fn Model.lower(edit self, sender: Sender) {
-  for edit link in @links {
-    if link.sender == sender { link.was_sender_lowered = true }
-  }
-}
-
 fn Model.end_links(edit self) {
   for edit link in @links {
     (sender, invitee) = (@senders[Int(link.sender)], @invitees[Int(link.invitee)])
-    gives_too_much = link.was_sender_lowered and not sender.could_give(invitee.role)
-    if gives_too_much or invitee.is_disabled { link.works = false }
+    if not sender.could_give(invitee.role) or invitee.is_disabled { link.works = false }
   }
 }
 
-test "a link works until it's replaced, its holder is disabled, or it outranks a lowered sender" (
+test "a link works until it's replaced, its holder is disabled, or its sender couldn't send it" (
   steps: Steps,
 ) {
   set_time_limit(120s)
@@ -305,7 +310,6 @@ test "a link works until it's replaced, its holder is disabled, or it outranks a
         }
         :give_sender(sender, role) => {
           admin.send(Server.people.set_role(senders[Int(sender)].1, role))
-          if Int(role) < Int(model.senders[Int(sender)].role) { model.lower(sender) }
           model.senders[Int(sender)].role = role
         }
         :give_invitee(invitee, role) => {
@@ -314,7 +318,6 @@ test "a link works until it's replaced, its holder is disabled, or it outranks a
         }
         :disable_sender(sender, is_disabled) => {
           admin.send(Server.people.set_disabled(senders[Int(sender)].1, is_disabled))
-          if is_disabled { model.lower(sender) }
           model.senders[Int(sender)].is_disabled = is_disabled
         }
         :disable_invitee(invitee, is_disabled) => {

@@ -139,25 +139,22 @@ export mutation withdraw(staff: Staff, edit db: State, edit tx: Tx, id: Text) {
 }
 
 export mutation set_role(staff: Staff, edit db: State, edit tx: Tx, id: Text, role: Role) {
-  // A link ends just if its sender has been demoted and couldn't send it now. None comes back.
-  spec is_lowered = (old tx).members.get(id) is some(earlier) and earlier.role > role.rank()
+  // A link ends just if they hold it or sent it, and its sender couldn't now. None comes back.
   claim if succeeds {
     every invitee_id: Text {
       if (old db).invitations.row(invitee_id) is some(was) and was.sender_id is some(sender_id) {
-        is_demoted = was.was_sender_demoted or (is_lowered and sender_id == id)
+        is_theirs = invitee_id == id or sender_id == id
         db.has_link_ended(invitee_id)
           == (was.has_ended
-            or (is_demoted
+            or (is_theirs
               and not invitations.has_rank_to_invite(tx.members, sender_id, invitee_id)))
       }
     }
   }
 
   roles.check_at_least(staff.role, :admin)
-  is_demotion = tx.members.get(id) is some(member) and role.rank() < member.role
   members.set_role(edit tx, id, role.rank(), members.as_staff(staff), database)
-  if is_demotion { invitations.note_demotion(edit db, id) }
-  invitations.end_those_giving_too_much(edit db, tx.members)
+  invitations.end_those_giving_too_much(edit db, tx.members, id)
 }
 
 // For someone who has left. They can't sign in or be ticked for lunch, and their ratings stay.

@@ -10,7 +10,7 @@ pub data Person { name: UserName, has_left: Bool = false }
 // An invitation that hasn't been accepted. Sending it again replaces all of this.
 pub data Invitation {
   sender_id: Text?,  // This is none if it was sent before senders were saved.
-  was_sender_demoted: Bool = false,
+  was_sender_demoted: Bool = false,  // No longer used. Dropping it would prevent a rollback.
   has_ended: Bool = false,
 }
 
