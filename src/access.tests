@@ -23,6 +23,7 @@ test "each route keeps users apart" with scenarios {
     :shared("/_calls/group/*"),
     :shared("/_calls/guide/*"),
     :shared("/_calls/lunches/*"),
+    :shared("/_calls/orders/*"),
     :shared_input("/_calls/ratings/*", "dish_id"),
     :shared("/_calls/restaurants/one"),
     :shared("/_calls/suggestions/today"),
@@ -68,7 +69,7 @@ test "a visitor can't see or change anything that the office shares" with scenar
   play(() => {
     for call in [
       "group/roster", "group/set_coming", "guide/menu", "guide/overviews", "lunches/choose",
-      "lunches/plans", "ratings/mine", "restaurants/one", "suggestions/today",
+      "lunches/plans", "orders/today", "ratings/mine", "restaurants/one", "suggestions/today",
     ] {
       expect anonymous().post("/_calls/{call}", "\{\}").status() == 401
     }

@@ -8,6 +8,7 @@ import ./group
 import ./guide
 import ./lunches
 import ./office
+import ./orders
 import ./pasted_menu
 import ./people
 import ./ratings
@@ -31,6 +32,7 @@ pub fn add(edit router: backend.Router) {
   guide.add_routes(edit router)
   lunches.add_routes(edit router)
   office.add_routes(edit router)
+  orders.add_routes(edit router)
   pasted_menu.add_routes(edit router)
   people.add_routes(edit router)
   ratings.add_routes(edit router)

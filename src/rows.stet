@@ -81,3 +81,13 @@ pub type Stars = Int where 1 <= it <= 5, "Give from one to five stars."
 pub data Rating { stars: Stars, rated_at: Moment }
 pub data Note { text: Remark }
 pub data Lunch { restaurant_id: Text, chosen_by: Text }
+
+// The page is sent an Order as it is, so that what's placed can be compared with what was seen. So
+// it mustn't hold anything private.
+pub data Order { day: time.Date, restaurant_id: Text, restaurant: Text, lines: List<OrderLine> }
+pub data OrderLine { key person_id: Text, person: Text, dish: OrderedDish? }
+pub data OrderedDish { id: Text, name: Text, price: Price? }
+
+pub fn Order.dish_for(self, person_id: Str) -> OrderedDish? {
+  copy @lines.first_where(line => line.person_id == person_id)?.dish
+}

@@ -3,9 +3,15 @@ import icons { Icon }
 import locale
 import widgets/dialog
 import ../../src/restaurants { Details }
-import ../../src/rows { Money }
+import ../../src/rows { Money, Price }
 
 pub fn price_text(price: Money) -> Text { locale.number(price, decimals: 2) }
+
+pub fn total_text(prices: [Price?]) -> Text {
+  known = prices.filter_map(price => price)
+  total = price_text(known.sum(price => price))
+  if known.size == prices.size { "Total {total}" } else { "At least {total}" }
+}
 
 // A click outside doesn't close it, since that would lose what has been typed.
 pub view Modal(title: Str, on.close, children: view()) {

@@ -1,14 +1,13 @@
 // The places that have something for everyone, and what each person would order there.
 import avatar { Avatar }
-import icons { Icon }
 import locale
-import widgets/toasts
 import ../../src/lunches { Decision }
 import ../../src/suggestions { Plate, RankedPlace }
+import ./copy_button { CopyButton, Serving }
 import ./dish_note { NoteText }
 import ./food_tile { FoodTile }
 import ./lunch_plans { ChooseButton }
-import ./parts { PlaceFacts, price_text }
+import ./parts { PlaceFacts, price_text, total_text }
 import ./stars { StarRow, is_poor, meaning }
 
 pub view BestPlace(ranked: RankedPlace, decision: Decision) {
@@ -28,7 +27,7 @@ pub view BestPlace(ranked: RankedPlace, decision: Decision) {
           "Even here, someone's favorite is only “{meaning(ranked.lowest)}”. It may be a day to try something new."
         </p>
       }
-      <GroupOrder ranked={ranked}>
+      <GroupOrder ranked={ranked} decision={decision}>
         <ChooseButton class="primary" place={ranked.place} decision={decision}/>
       </GroupOrder>
     </div>
@@ -47,7 +46,7 @@ pub view RunnerUp(position: Int, ranked: RankedPlace, decision: Decision) {
       <Score ranked={ranked}/>
     </summary>
     <div class="stack">
-      <GroupOrder ranked={ranked}>
+      <GroupOrder ranked={ranked} decision={decision}>
         <ChooseButton place={ranked.place} decision={decision}/>
       </GroupOrder>
     </div>
@@ -69,22 +68,23 @@ fn worst_served_text(ranked: RankedPlace) -> Text {
 }
 
 // `children` goes first among the buttons.
-view GroupOrder(ranked: RankedPlace, children: view()) {
+view GroupOrder(ranked: RankedPlace, decision: Decision, children: view()) {
+  live prices = ranked.plates.map(plate => plate.price)
+
   <ul class="plates" aria-label="What everyone would order at {ranked.place.details.name}">
     for plate in ranked.plates { <PlateRow plate={plate}/> }
   </ul>
   <div class="row">
     children()
-    <button
-      class="ghost"
-      aria-label="Copy the order for {ranked.place.details.name}"
-      on.click={await copy_order(ranked)}
-    >
-      <Icon name={icons.clipboard_list}/>
-      "Copy the order"
-    </button>
+    // Once a place is chosen, the real order is the only one to copy.
+    if decision.restaurant_id is none {
+      <CopyButton
+        restaurant={ranked.place.details.name}
+        servings={ranked.plates.map(plate => Serving { person: plate.person, dish: plate.dish })}
+      />
+    }
     <a class="button ghost" href="/restaurants/{ranked.place.id}">"See the menu"</a>
-    if total_text(ranked.plates) is some(total) { <span class="total end muted">{total}</span> }
+    if @prices.any(price => price is not none) { <span class="total end muted">{total_text(@prices)}</span> }
   </div>
 }
 
@@ -103,25 +103,4 @@ view PlateRow(plate: Plate) {
     }
     <StarRow stars={plate.stars}/>
   </li>
-}
-
-// Returns none if no dish has a price.
-fn total_text(plates: [Plate]) -> Text? {
-  prices = plates.filter_map(plate => plate.price)
-  if prices.is_empty() { return none }
-  total = price_text(prices.sum(price => price))
-  if prices.size == plates.size { "Total {total}" } else { "At least {total}" }
-}
-
-// Copies the order as one would read it out at the counter.
-fn copy_order(ranked: RankedPlace) {
-  var eaters = Map<Text, List<Text>>()
-  for plate in ranked.plates { eaters.get_or_insert(plate.dish, []).push(plate.person) }
-  lines = eaters.map((dish, names) => "{names.size} × {dish} ({names.join(", ")})")
-
-  if await Clipboard.write("{ranked.place.details.name}\n{lines.join("\n")}") {
-    toasts.show("The order has been copied.", kind: :success)
-  } else {
-    toasts.show("Your browser didn't allow copying.", kind: :error)
-  }
 }

@@ -3,10 +3,12 @@ import icons { Icon }
 import locale
 import ../../src/group
 import ../../src/lunches { Decision }
+import ../../src/orders
 import ../../src/suggestions { Suggestions }
 import ./group_picker { GroupPicker }
 import ./layout { Shell }
 import ./lunch_plans { ChosenBanner, RecentLunches }
+import ./order_card { OrderCard }
 import ./ranked_places { BestPlace, RunnerUp }
 import ./unranked_places { UnrankedPlaces }
 
@@ -14,6 +16,7 @@ view TodayScreen() at "/" in Shell {
   live roster = await Server.group.roster()
   live suggested = await Server.suggestions.today()
   live plans = await Server.lunches.plans()
+  live order = await Server.orders.today()
 
   // Nothing is saved at midnight, so a screen that's left open has to ask whether it's a new day.
   task notice_new_day {
@@ -36,6 +39,7 @@ view TodayScreen() at "/" in Shell {
       if @plans.today is some(lunch) {
         <ChosenBanner lunch={lunch} decision={@plans.decision} suggested={@suggested}/>
       }
+      if @order is some(order) { <OrderCard open={order}/> }
       if @roster.coworkers.any(it => it.is_coming) {
         <Ranking suggested={@suggested} decision={@plans.decision}/>
       } else {
