@@ -8,6 +8,7 @@ import ./group { tick }
 import ./lunches { go_to }
 import ./main { play }
 import ./people { invited }
+import ./picks { pick }
 import ./ratings { give_stars }
 import ./restaurants { add_place }
 import ./sample { sample_office }
@@ -24,6 +25,7 @@ test "each route keeps users apart" with scenarios {
     :shared("/_calls/guide/*"),
     :shared("/_calls/lunches/*"),
     :shared("/_calls/orders/*"),
+    :shared_input("/_calls/picks/set", "dish_id"),
     :shared_input("/_calls/ratings/*", "dish_id"),
     :shared("/_calls/restaurants/one"),
     :shared("/_calls/suggestions/today"),
@@ -69,7 +71,8 @@ test "a visitor can't see or change anything that the office shares" with scenar
   play(() => {
     for call in [
       "group/roster", "group/set_coming", "guide/menu", "guide/overviews", "lunches/choose",
-      "lunches/plans", "orders/today", "ratings/mine", "restaurants/one", "suggestions/today",
+      "lunches/plans", "orders/today", "picks/set", "ratings/mine", "restaurants/one",
+      "suggestions/today",
     ] {
       expect anonymous().post("/_calls/{call}", "\{\}").status() == 401
     }
@@ -99,10 +102,12 @@ fn set_up_users(name: Str) -> Customer {
     (invited("clerk-{name}", :organizer), invited("left-{name}", :organizer))
   move_office(admin, "Europe/London")
   place_id = add_place(admin, "{name}'s")
-  give_stars(user, add_dish(admin, place_id, "Soup"), 3)
-  go_to(user, place_id)
-  go_to(user, none)  // Each user has to find the day undecided.
+  soup = add_dish(admin, place_id, "Soup")
+  give_stars(user, soup, 3)
   tick(user, [name])
+  go_to(user, place_id)
+  pick(user, soup)
+  go_to(user, none)  // Each user has to find the day undecided.
   Customer {
     people: [user],
     staff: [copy admin, copy clerk],  // They may see every user's data.

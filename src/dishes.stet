@@ -2,6 +2,7 @@
 import calls { Edit, Seen }
 import unicode
 import server/backend { Staff, Tx }
+import ./picks
 import ./restaurants
 import ./rows { Name, Price, Remark }
 import ./state { State }
@@ -58,6 +59,7 @@ export mutation set_served(_: Staff, edit db: State, id: Text, is_served: Bool) 
   }
 
   db.dishes.put(id, rows.Dish { ..find(db, id), is_served })
+  if not is_served { picks.drop_dish(edit db, id) }
 }
 
 // This is for a dish that was added by mistake.
@@ -71,6 +73,7 @@ export mutation delete(_: Staff, edit db: State, seen: Seen<Dish>) {
 
   db.dishes.remove(id)
   db.remove_notes_about(id)
+  picks.drop_dish(edit db, id)
 }
 
 // Tidies what was typed, and refuses a new name that another of the restaurant's dishes has.

@@ -63,7 +63,7 @@ export mutation set_coming(
   check_is_today(db, tx.now, day)
   for id in person_ids {
     if not is_coming {
-      db.ticks.remove(id)
+      db.untick(id)
     } else if db.works_here(id) {
       db.ticks.put(id, day)
     } else {

@@ -58,6 +58,7 @@ export mutation choose(edit db: State, edit tx: Tx, seen: Seen<Decision>, restau
     message: "Someone has just changed the plan. Have a look, and try again.",
   )
 
+  db.picks.clear()
   id = restaurant_id else return db.lunches.remove(day)
   restaurant = restaurants.saved_row(db, id)
   if not restaurant.is_open_on(day) { fail calls.invalid("{restaurant.name} is closed today.") }

@@ -28,6 +28,10 @@ export mutation set_time_zone(_: Staff, edit db: State, edit tx: Tx, change: Edi
 
   earlier_day = db.day_at(tx.now)
   db.time_zone = name
-  if db.day_at(tx.now) != earlier_day { db.ticks.clear() }
+  if db.day_at(tx.now) != earlier_day {
+    db.ticks.clear()
+    db.picks.clear()
+  }
+
   name
 }

@@ -2,7 +2,7 @@
 // sample.tests.
 import calls { Edit }
 import test_tabs { BrowserTab, css }
-import server/scenarios { wait }
+import server/scenarios { TestClient, wait }
 import ./dishes { add_dish }
 import ./group { tick }
 import ./lunches { go_to }
@@ -20,6 +20,14 @@ pub fn going_to(place: Str) -> Sample {
   tick(office.ann, ["ann", "bo", "cy"])
   go_to(office.ann, office.id(place))
   office
+}
+
+pub fn open_order(client: TestClient) -> OpenOrder {
+  client.send(Server.orders.today()) else panic("no place is chosen")
+}
+
+pub fn dishes_in_order(client: TestClient) -> Text {
+  open_order(client).order.lines.map(line => Text(line.dish?.name else "-")).join(", ")
 }
 
 // Returns each line of the order that's on the screen, and then its total.

@@ -135,7 +135,7 @@ export mutation withdraw(staff: Staff, edit db: State, edit tx: Tx, id: Text) {
   members.withdraw_invitation(edit tx, id, members.as_staff(staff), database)
   db.people.remove(id)
   db.invitations.remove(id)
-  db.ticks.remove(id)
+  db.untick(id)
 }
 
 export mutation set_role(staff: Staff, edit db: State, edit tx: Tx, id: Text, role: Role) {
@@ -186,7 +186,7 @@ export mutation set_disabled(
 
   if is_disabled {
     members.disable(edit tx, id, members.as_staff(staff), database)
-    db.ticks.remove(id)
+    db.untick(id)
     invitations.end_all_from(edit db, id)
   } else {
     members.enable(edit tx, id, members.as_staff(staff), database)

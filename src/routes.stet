@@ -11,6 +11,7 @@ import ./office
 import ./orders
 import ./pasted_menu
 import ./people
+import ./picks
 import ./ratings
 import ./reset
 import ./restaurants
@@ -35,6 +36,7 @@ pub fn add(edit router: backend.Router) {
   orders.add_routes(edit router)
   pasted_menu.add_routes(edit router)
   people.add_routes(edit router)
+  picks.add_routes(edit router)
   ratings.add_routes(edit router)
   reset.add_routes(edit router)
   restaurants.add_routes(edit router)

@@ -82,6 +82,9 @@ pub data Rating { stars: Stars, rated_at: Moment }
 pub data Note { text: Remark }
 pub data Lunch { restaurant_id: Text, chosen_by: Text }
 
+// `dish_id` is none once the dish has been taken off the menu or deleted.
+pub data Pick { day: time.Date, dish_id: Text? }
+
 // The page is sent an Order as it is, so that what's placed can be compared with what was seen. So
 // it mustn't hold anything private.
 pub data Order { day: time.Date, restaurant_id: Text, restaurant: Text, lines: List<OrderLine> }

@@ -11,7 +11,7 @@ import server/saved_state
 import server/store { InMemory, Table }
 import ./names
 import ./roles { Role }
-import ./rows { Dish, Invitation, Lunch, Note, Person, Rating, Remark, Restaurant }
+import ./rows { Dish, Invitation, Lunch, Note, Person, Pick, Rating, Remark, Restaurant }
 
 pub type State {
   pub time_zone: Text = "UTC",
@@ -30,6 +30,7 @@ pub type State {
   // By user id, the day that each person was last ticked for. So a tick lapses by itself.
   pub ticks: Table<Text, time.Date> = Table(),
   pub lunches: Table<time.Date, Lunch, InMemory, LunchIndexes> = Table(),
+  pub picks: Table<Text, Pick> = Table(),  // by user id
 }
 
 pub State is store.Tables
@@ -73,6 +74,16 @@ fn day_in(time_zone: Str, now: Moment) -> time.Date {
 
 pub fn State.works_here(self, person_id: Str) -> Bool { @people.get(person_id)?.has_left == false }
 
+// Someone's pick goes with their tick.
+pub fn State.untick(edit self, person_id: Str) {
+  @ticks.remove(person_id)
+  @picks.remove(person_id)
+}
+
+pub fn State.serves(self, restaurant_id: Str, dish_id: Str) -> Bool {
+  @dishes.get(dish_id) is some(dish) and dish.restaurant_id == restaurant_id and dish.is_served
+}
+
 pub fn State.has_person_named(self, name: Str) -> Bool {
   @people.count_by(it => it.name, names.key(name)) > 0
 }
@@ -114,8 +125,19 @@ pub State is saved_state.Stored {
   // This runs after every change, whichever mutation, job or sign-up made it. If a rule is broken,
   // nothing is saved. `stet prove` also shows that no mutation tries to break a `keeps_rule`.
   fn rules(before: State, after: State, edit tx: saved_state.Tx) {
-    State { time_zone, people, restaurants, dishes, invitations, ratings, notes, ticks, lunches } =
-      after
+    State {
+      time_zone,
+      people,
+      restaurants,
+      dishes,
+      invitations,
+      ratings,
+      notes,
+      ticks,
+      lunches,
+      picks,
+    } = after
+
     is_organizer = tx.role >= Role.organizer.rank()
 
     only_own_name = people.all_changes(before.people, (id, _, _) => id == tx.user_id)
@@ -224,6 +246,37 @@ pub State is saved_state.Stored {
     only_today = lunches.all_changes(before.lunches, (day, _, _) => day == today)
     kept_lunches = tx.keeps_rule("only today's lunch can be changed", only_today)
     proved require kept_lunches
+
+    // Other people can only cause a pick to be dropped.
+    only_own_picks = picks.all_changes(before.picks, (id, _, pick) => {
+      pick?.dish_id is none or id == tx.user_id
+    })
+
+    kept_pickers = tx.keeps_rule("only you can pick your dish", only_own_picks)
+    proved require kept_pickers
+
+    are_possible = picks.all_changes(before.picks, (id, _, pick) => {
+      dish_id = pick?.dish_id else return true
+      lunch = lunches.get(today) else return false
+      pick?.day == today and ticks.get(id) == today and after.serves(lunch.restaurant_id, dish_id)
+    })
+
+    kept_picks = tx.keeps_rule("a pick is for today's group, from today's menu", are_possible)
+    proved require kept_picks
+
+    goes_with_tick =
+      ticks.all_changes(before.ticks, (id, _, day) => day is not none or not picks.has(id))
+    goes_with_plan = lunches.all_changes(before.lunches, (_, _, _) => picks.size() == 0)
+    goes_with_dish = dishes.all_changes(before.dishes, (id, was, now) => {
+      is_going = was?.is_served == true and now?.is_served != true
+      not is_going or picks.all().values().all(pick => pick.dish_id != id)
+    })
+
+    kept_drops = tx.keeps_rule(
+      "a pick is dropped with its person's tick, the plan or its dish",
+      goes_with_tick and goes_with_plan and goes_with_dish,
+    )
+    proved require kept_drops
   }
 
   // These say how rows agree with one another. A release also tests them on the rows it starts

@@ -34,7 +34,10 @@ fn sample_state() -> State {
 
 // Returns whether the rules let `user_id` make this edit to the sample.
 fn is_allowed(user_id: Str, role: Role, make_edit: fn(edit State)) -> Bool {
-  before = sample_state()
+  is_allowed_from(sample_state(), user_id, role, make_edit)
+}
+
+fn is_allowed_from(before: State, user_id: Str, role: Role, make_edit: fn(edit State)) -> Bool {
   var after = copy before, tx = saved_state.fake_tx(user_id, Moment.epoch(), role.rank())
   make_edit(edit after)
   saved_state.run_rules(before, after, edit tx)
@@ -226,4 +229,55 @@ test "every note has a dish" {
   })
 
   expect is_saved == is_note_removed
+}
+
+const first_day = time.date(Moment.epoch())
+
+fn pick_of(dish_id: Text?) -> Pick { Pick { day: first_day, dish_id } }
+
+// The sample, with lunch at Zuni, where Cy has picked the tart.
+fn picking_state() -> State {
+  var sample = sample_state()
+  sample.lunches.put(first_day, Lunch { restaurant_id: "zuni", chosen_by: "cy" })
+  sample.picks.insert("cy", pick_of("tart"))
+  sample
+}
+
+test "only you can pick your dish" {
+  (user_id, role) = (each("cy", "ann"), each(Role.all))
+  is_saved =
+    is_allowed_from(picking_state(), user_id, role, db => db.picks.put("cy", pick_of("soup")))
+  expect is_saved == (user_id == "cy")
+}
+
+test "a pick is for today's group, from today's menu" {
+  sample = picking_state()
+  tomorrows = Pick { day: first_day.plus_days(1) else never, dish_id: "soup" }
+  expect not is_allowed_from(sample, "cy", :admin, db => db.picks.put("cy", tomorrows))
+  expect not is_allowed_from(sample, "ann", :admin, db => db.picks.put("ann", pick_of("soup")))
+  expect not is_allowed("cy", :admin, db => db.picks.put("cy", pick_of("soup")))
+
+  var without_soup = copy sample
+  without_soup.dishes.put("soup", Dish { ..soup, is_served: false })
+  expect not is_allowed_from(without_soup, "cy", :admin, db => db.picks.put("cy", pick_of("soup")))
+}
+
+test "a pick is dropped with its person's tick, the plan or its dish" {
+  is_dropped = each(false, true)
+  is_saved = is_allowed_from(picking_state(), "ann", :admin, db => {
+    match each("untick", "change", "undo", "take off", "delete") {
+      "untick" => db.ticks.remove("cy")
+      "change" => db.lunches.put(first_day, Lunch { restaurant_id: "cafe", chosen_by: "ann" })
+      "undo" => db.lunches.remove(first_day)
+      "take off" => _ = db.dishes.update("tart", dish => { dish.is_served = false })
+      else => {
+        db.notes.remove(("tart", "ann"))
+        db.dishes.remove("tart")
+      }
+    }
+
+    if is_dropped { db.picks.remove("cy") }
+  })
+
+  expect is_saved == is_dropped
 }

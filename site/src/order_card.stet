@@ -15,7 +15,9 @@ pub view OrderCard(open: OpenOrder) {
       <ul class="lines">
         for line in open.order.lines {
           <Line line={line} viewer={open.viewer} without_dish="Still to choose">
-            if line.dish is not none { <span class="badge">"Favorite"</span> }
+            if line.dish is not none and not open.have_picked.has(line.person_id) {
+              <span class="badge">"Favorite"</span>
+            }
           </Line>
         }
       </ul>
