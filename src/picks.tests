@@ -1,20 +1,113 @@
-import calls { Seen }
+import calls { Edit, Seen }
+import test_tabs { BrowserTab, css }
 import server/scenarios { TestClient, wait }
-import ./dishes
+import ./dishes { add_dish }
 import ./group { tick }
 import ./guide
 import ./lunches { go_to }
 import ./main { play, race }
 import ./office { move_office }
-import ./orders { dishes_in_order, going_to, open_order }
+import ./orders { dishes_in_order, going_to, open_order, order_on }
 import ./people { id_of }
-import ./ratings
+import ./ratings { give_stars }
 import ./suggestions
 
 with scenarios
 
 pub fn pick(client: TestClient, dish_id: Text?) {
   client.send(Server.picks.set(client.send(Server.group.roster()).day, dish_id))
+}
+
+fn pick_on(tab: BrowserTab, dish: Str) {
+  tab.click("Pick your dish")
+  tab.click(css(".choice .name", text: dish))
+}
+
+test "people pick at a place that's new to them, and every screen follows" with test_tabs {
+  play(() => {
+    office = going_to("Sushi")
+    (ann, bo, cy) = (office.ann.open_tab("/"), office.bo.open_tab("/"), office.cy.open_tab("/"))
+    bo.click("Pick your dish")
+    expect bo.texts(css(".choice .name")) == ["Roll", "Bento", "Miso"]
+    bo.click(css(".choice .name", text: "Bento"))
+    pick_on(ann, "Bento")
+    expect order_on(ann)
+      == ["ann Bento 12.00", "bo Bento 12.00", "cy Still to choose", "At least 24.00"]
+    ann.click("Copy the order for Sushi")
+    expect ann.copied() == "Sushi\n2 × Bento (ann, bo)\nStill to choose: cy"
+
+    pick_on(cy, "Miso")
+    wait(5s)
+    expect order_on(ann) == ["ann Bento 12.00", "bo Bento 12.00", "cy Miso 4.00", "Total 28.00"]
+    expect ann.texts(css(".unranked h3")) == ["Sushi"]
+  })
+}
+
+test "a pick changes the order but not the ranking's card, and can be changed or cleared"
+    with test_tabs {
+  play(() => {
+    office = going_to("Deli")
+    tab = office.ann.open_tab("/")
+    pick_on(tab, "Wrap")
+    expect order_on(tab)
+      == ["ann Wrap 9.00", "bo Wrap Favorite 9.00", "cy Wrap Favorite 9.00", "Total 27.00"]
+    expect tab.texts(css(".best .dish")) == ["Soup", "Wrap", "Wrap"]
+      and tab.count(css(".best .lowest .lit")) == 4
+
+    tab.click("Change your pick")
+    expect tab.texts(css(".choice[aria-pressed=true] .name")) == ["Wrap"]
+    tab.click(css(".choice .name", text: "Pie"))
+    expect order_on(tab)[0] == "ann Pie"
+    tab.click("Clear your pick")
+    expect order_on(tab)[0] == "ann Soup Favorite 6.50"
+    expect not office.admin.open_tab("/").is_visible("Pick your dish")
+  })
+}
+
+test "the list has what's served, by its average and then its name, with your stars and note"
+    with test_tabs {
+  play(() => {
+    office = going_to("Deli")
+    for name in ["Zest", "apple", "Tart", "Gone"] {
+      id = add_dish(office.admin, office.id("Deli"), name)
+      if name is "Tart" | "Gone" { give_stars(office.admin, id, 4) }
+      if name == "Gone" { office.admin.send(Server.dishes.set_served(id, false)) }
+    }
+
+    _ = office.ann.send(Server.ratings.set_note(office.id("Soup"), Edit.of("", "No salt")))
+    tab = office.ann.open_tab("/")
+    tab.click("Pick your dish")
+    expect tab.texts(css(".choice .name")) == ["Tart", "Wrap", "Soup", "Pie", "apple", "Zest"]
+    expect tab.texts(css(".choice .average"))[..5] == [
+      "4.0 from 1 person", "4.0 from 3 people", "3.5 from 2 people", "3.0 from 1 person",
+      "No ratings yet",
+    ]
+    expect tab.texts(css(".choice .price")) == ["9.00", "6.50"]
+    expect [1, 2, 3, 4].map(n => tab.count(css(".choice:nth-child({n}) .lit"))) == [0, 3, 4, 0]
+    expect tab.texts(css(".choice:nth-child(3) .note")) == ["No salt"]
+  })
+}
+
+test "a pick that goes off the menu doesn't come back, and its line says so" with test_tabs {
+  play(() => {
+    office = going_to("Deli")
+    (ann, cy) = (office.ann.open_tab("/"), office.cy.open_tab("/"))
+    pick_on(cy, "Soup")
+    expect order_on(cy)[3] == "Total 22.00"
+    office.take_off("Soup")
+    wait(5s)
+    expect order_on(ann)
+      == ["ann Wrap Favorite 9.00", "bo Wrap Favorite 9.00", "cy Wrap Favorite 9.00", "Total 27.00"]
+    expect ann.texts(css(".the-order li:nth-child(3) .lost")) == ["Their pick went off the menu."]
+
+    office.admin.send(Server.dishes.set_served(office.id("Soup"), true))
+    wait(5s)
+    expect order_on(cy)
+      == ["ann Soup Favorite 6.50", "bo Wrap Favorite 9.00", "cy Wrap Favorite 9.00", "Total 24.50"]
+    expect cy.texts(css(".lost")) == ["Your pick went off the menu."]
+    pick_on(cy, "Wrap")
+    expect cy.count(css(".lost")) == 0
+  })
 }
 
 test "a pick takes the place of a favorite, until it's changed or cleared" {

@@ -1,7 +1,6 @@
 // One dish on a restaurant's menu.
 import calls
 import icons { Icon }
-import locale
 import widgets/dialog
 import widgets/menus
 import widgets/toasts
@@ -10,7 +9,7 @@ import ../../src/guide { Opinion, RatedDish }
 import ./dish_forms { DishEditor }
 import ./dish_note { NoteButton, NoteText }
 import ./parts { price_text }
-import ./stars { StarPicker, StarRow }
+import ./stars { StarPicker, StarRow, average_text }
 
 pub view DishRow(rated: RatedDish, is_organizer: Bool) {
   live details = rated.dish.details
@@ -36,13 +35,10 @@ pub view DishRow(rated: RatedDish, is_organizer: Bool) {
 // The office's average, which opens to show who gave what.
 view Opinions(opinions: [Opinion]) {
   if opinions.is_empty() {
-    <span class="muted">"No ratings yet"</span>
+    <span class="muted">{average_text(opinions)}</span>
   } else {
-    average = F64(opinions.sum(opinion => opinion.stars)) / F64(opinions.size)
     <menus.Popover class="link" popup_label="Who rated it">
-      view label() {
-        "{locale.number(average, decimals: 1)} from {opinions.size.with_noun("person", "people")}"
-      }
+      view label() { {average_text(opinions)} }
       for opinion in opinions {
         <p class="opinion">
           <span class="name">{opinion.name}</span><StarRow stars={opinion.stars}/>

@@ -4,11 +4,23 @@ import ../../src/orders { OpenOrder, Viewer }
 import ../../src/rows { Order, OrderLine }
 import ./copy_button { CopyButton, Serving }
 import ./dish_note { NoteText }
+import ./dish_picker { PickButtons }
 import ./parts { price_text, total_text }
 
 pub view OrderCard(open: OpenOrder) {
+  live my_id = open.viewer.id
+  live my_line = open.order.lines.first_where(line => line.person_id == @my_id)
+  live picked_id = if open.have_picked.has(@my_id) { @my_line?.dish?.id } else { none }
+
   <section class="card stack the-order" aria-label="The order">
-    <h2>"The order"</h2>
+    <header>
+      <h2>"The order"</h2>
+      if @my_line is not none {
+        <PickButtons key={open.order.restaurant_id} order={open.order} picked_id={@picked_id}/>
+      } else {
+        <small class="muted">"Tick yourself to pick a dish."</small>
+      }
+    </header>
     if open.order.lines.is_empty() {
       <p class="muted">"Nobody is going yet."</p>
     } else {
@@ -17,6 +29,10 @@ pub view OrderCard(open: OpenOrder) {
           <Line line={line} viewer={open.viewer} without_dish="Still to choose">
             if line.dish is not none and not open.have_picked.has(line.person_id) {
               <span class="badge">"Favorite"</span>
+            }
+            if open.lost_their_pick.has(line.person_id) {
+              whose = if line.person_id == @my_id { "Your" } else { "Their" }
+              <small class="lost warning">"{whose} pick went off the menu."</small>
             }
           </Line>
         }

@@ -1,5 +1,7 @@
 // Stars to read, and stars to press.
 import icons { Icon }
+import locale
+import ../../src/guide { Opinion }
 import ../../src/ratings
 import ../../src/rows { Stars }
 
@@ -18,6 +20,16 @@ pub table meaning(stars: Stars) -> Str {
 pub fn is_poor(stars: Stars) -> Bool { stars <= 2 }
 
 pub fn stars_text(stars: Int) -> Text { stars.with_noun("star", "stars") }
+
+pub fn average(opinions: [Opinion]) -> F64? {
+  if opinions.is_empty() { return none }
+  F64(opinions.sum(opinion => opinion.stars)) / F64(opinions.size)
+}
+
+pub fn average_text(opinions: [Opinion]) -> Text {
+  stars = average(opinions) else return "No ratings yet"
+  "{locale.number(stars, decimals: 1)} from {opinions.size.with_noun("person", "people")}"
+}
 
 pub view StarRow(stars: Stars) {
   <span class="stars" role="img" aria-label={stars_text(stars)}>
