@@ -1,12 +1,13 @@
-import calls { Edit }
+import calls { Edit, Seen }
 import server/access_test { Customer }
-import server/scenarios { anonymous }
+import server/scenarios { TestClient, anonymous, wait }
 import server/two_worlds
 import ./account { joined, signed_in }
 import ./dishes { add_dish }
 import ./group { tick }
 import ./lunches { go_to }
 import ./main { play }
+import ./orders { open_order, place_order, reopen_order }
 import ./people { invited }
 import ./picks { pick }
 import ./ratings { give_stars }
@@ -45,8 +46,12 @@ test "only organizers can tell what someone's email address is" with scenarios {
       () => admin.post_call(Server.people.invite("Ann", "amy@example.com", :coworker)),
     )
 
-    // The test can't make up this call's arguments by itself.
+    // The test can't make up these calls' arguments by itself.
     for outsider in [bo, anonymous()] { expect move_office(outsider, "Asia/Tokyo") fails _ }
+    tick(admin, ["Ann", "bo"])
+    zuni = add_place(admin, "Zuni")
+    go_to(admin, zuni)
+    try_ordering([anonymous(), bo], bo, add_dish(admin, zuni, "Soup"))
   })
 }
 
@@ -55,6 +60,7 @@ test "nobody, not even an admin, can tell that someone has written a note" with 
   two_worlds.run(play, worlds => {
     office = sample_office()
     tick(office.ann, ["ann", "bo"])
+    go_to(office.ann, office.id("Grill"))
     noting = Server.ratings.set_note(office.id("Steak"), Edit.of("", "Medium rare"))
     _ = worlds.secretly(
       owner: office.ann,
@@ -64,15 +70,25 @@ test "nobody, not even an admin, can tell that someone has written a note" with 
 
     move_office(office.admin, "Europe/London")
     for outsider in [office.bo, anonymous()] { expect move_office(outsider, "Asia/Tokyo") fails _ }
+    try_ordering([anonymous(), office.bo, office.admin], office.bo, office.id("Steak"))
   })
+}
+
+// Each outsider tries to pick the dish, and then to place the order that `viewer` sees.
+fn try_ordering(outsiders: [TestClient], viewer: TestClient, dish_id: Str) {
+  day = open_order(viewer).order.day
+  for outsider in outsiders { _ = outsider.post_call(Server.picks.set(day, dish_id)) }
+  order = open_order(viewer).order
+  replies = outsiders.map(outsider => outsider.post_call(Server.orders.place(Seen.of(order))))
+  expect replies.count(reply => reply.status() == 200) == 1
 }
 
 test "a visitor can't see or change anything that the office shares" with scenarios {
   play(() => {
     for call in [
       "group/roster", "group/set_coming", "guide/menu", "guide/overviews", "lunches/choose",
-      "lunches/plans", "orders/today", "picks/set", "ratings/mine", "restaurants/one",
-      "suggestions/today",
+      "lunches/plans", "orders/place", "orders/reopen", "orders/today", "picks/set", "ratings/mine",
+      "restaurants/one", "suggestions/today",
     ] {
       expect anonymous().post("/_calls/{call}", "\{\}").status() == 401
     }
@@ -104,9 +120,12 @@ fn set_up_users(name: Str) -> Customer {
   place_id = add_place(admin, "{name}'s")
   soup = add_dish(admin, place_id, "Soup")
   give_stars(user, soup, 3)
+  wait(24h)  // so that each user's order has just one line
   tick(user, [name])
   go_to(user, place_id)
   pick(user, soup)
+  place_order(user)
+  reopen_order(user)
   go_to(user, none)  // Each user has to find the day undecided.
   Customer {
     people: [user],

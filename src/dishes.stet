@@ -71,6 +71,10 @@ export mutation delete(_: Staff, edit db: State, seen: Seen<Dish>) {
     fail calls.invalid("Someone has rated {saved.name}, so it can only be taken off the menu.")
   }
 
+  if db.is_in_a_placed_order(id) {
+    fail calls.invalid("{saved.name} has been ordered, so it can only be taken off the menu.")
+  }
+
   db.dishes.remove(id)
   db.remove_notes_about(id)
   picks.drop_dish(edit db, id)

@@ -17,6 +17,18 @@ pub fn first_dish(client: TestClient, place_id: Str) -> Dish {
   copy client.send(Server.guide.menu(place_id))[0].dish
 }
 
+pub fn dish_named(client: TestClient, place_id: Str, name: Str) -> Dish {
+  menu = client.send(Server.guide.menu(place_id))
+  menu.first_where(it => it.dish.details.name == name)?.dish else panic("that isn't on the menu")
+}
+
+pub fn change_dish(organizer: TestClient, place_id: Str, name: Str, change: fn(edit DishDetails)) {
+  seen = dish_named(organizer, place_id, name)
+  var changed = copy seen.details
+  change(edit changed)
+  _ = organizer.send(Server.dishes.update(seen.id, Edit.of(seen.details, changed)))
+}
+
 test "an organizer adds a dish once, whatever the network does" with test_tabs {
   play(() => {
     admin = signed_in("admin")

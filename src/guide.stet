@@ -11,7 +11,7 @@ import ./state { State }
 pub data Opinion { key person_id: Text, name: Text, stars: Stars }
 
 // `opinions` has everyone's rating, including the viewer's, with the highest first.
-pub data RatedDish { dish: Dish, my_stars: Stars?, my_note: Remark, opinions: List<Opinion> }
+pub data RatedDish { dish: Dish, my_stars: Stars?, my_note: Remark, opinions: List<Opinion>, was_ordered: Bool }
 
 pub data Favorite { dish: Text, stars: Stars }
 
@@ -39,6 +39,7 @@ export query menu(user: User, db: State, restaurant_id: Text) -> List<RatedDish>
     my_stars: db.ratings.get((id, user.id))?.stars,
     my_note: db.own_note(user, id),
     opinions: opinions_of(db, id),
+    was_ordered: db.is_in_a_placed_order(id),
   })
 
   text_order.sort_by(edit listed, rated => rated.dish.details.name)

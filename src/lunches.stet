@@ -4,6 +4,7 @@ import time
 import server/backend { Now, Tx, User }
 import ./account
 import ./group
+import ./orders
 import ./ranking
 import ./restaurants { Place }
 import ./rows
@@ -39,9 +40,8 @@ export mutation choose(edit db: State, edit tx: Tx, seen: Seen<Decision>, restau
     true
   }
 
-  claim succeeds
-    == (is_today
-      and (planned == restaurant_id or (planned == seen.value.restaurant_id and is_possible)))
+  spec may_change = planned == seen.value.restaurant_id and (old db).orders.row(seen.value.day) is none
+  claim succeeds == (is_today and (planned == restaurant_id or (may_change and is_possible)))
   claim if succeeds {
     db.lunches.row(seen.value.day)?.restaurant_id == restaurant_id
   }
@@ -53,6 +53,7 @@ export mutation choose(edit db: State, edit tx: Tx, seen: Seen<Decision>, restau
   group.check_is_today(db, tx.now, day)
   current = decision_on(db, day)
   if current.restaurant_id == restaurant_id { return }
+  orders.check_not_placed(db, day)
   seen.check_unchanged(
     current,
     message: "Someone has just changed the plan. Have a look, and try again.",

@@ -1,6 +1,8 @@
-// The order for the place that the group has chosen.
+// The order for the place that the group has chosen. It follows the group, the menu and their
+// picks until it's placed, and is then saved as it was.
+import calls { Seen }
 import time
-import server/backend { Now, User }
+import server/backend { Now, Tx, User }
 import ./account
 import ./dishes
 import ./group { is_group_on }
@@ -20,10 +22,79 @@ pub data OpenOrder {
   lost_their_pick: List<Text>,
 }
 
+// What someone has to have seen before they reopen an order.
+pub data Placing { day: time.Date, id: Text }
+
+pub data PlacedOrder { order: Order, viewer: Viewer, placing: Placing, placed_by: Text }
+
+// `left_out` names those who are ticked, but have no line.
+pub type TodaysOrder = open(OpenOrder) | placed(PlacedOrder, left_out: List<Text>)
+
 // Gives none until a place is chosen.
-export query today(user: User, db: State, now: Now) -> OpenOrder? {
+export query today(user: User, db: State, now: Now) -> TodaysOrder? {
   day = db.day_at(now)
-  order = current_order(db, day, try db.lunches.get(day)?.restaurant_id)
+  if placed_on(db, user, day) is some(placed) {
+    return :placed(placed, left_out: names_left_out(db, day, placed.order))
+  }
+
+  lunch = try db.lunches.get(day)
+  :open(describe_open(db, user, current_order(db, day, lunch.restaurant_id)))
+}
+
+export mutation place(edit db: State, edit tx: Tx, seen: Seen<Order>) {
+  day = seen.value.day
+  group.check_is_today(db, tx.now, day)
+  check_not_placed(db, day)
+  lunch = db.lunches.get(day) else fail calls.invalid("No place is chosen any more.")
+  order = current_order(db, day, lunch.restaurant_id)
+  seen.check_unchanged(order, message: "The order has changed. Have a look, and try again.")
+  if order.lines.is_empty() {
+    fail calls.invalid("Nobody is going, so there's nothing to order.")
+  }
+
+  if not restaurants.saved_row(db, lunch.restaurant_id).is_open_on(day) {
+    fail calls.invalid("{order.restaurant} is closed today.")
+  }
+
+  placed_by = account.name_of(db, tx.user_id)
+  db.orders.insert(day, rows.PlacedOrder { id: tx.new_id(), placed_by, order })
+}
+
+export mutation reopen(edit db: State, edit tx: Tx, seen: Seen<Placing>) {
+  day = seen.value.day
+  group.check_is_today(db, tx.now, day)
+  placed = db.orders.get(day) else return
+  seen.check_unchanged(
+    Placing { day, id: placed.id },
+    message: "Someone has just placed a new order. Have a look, and try again.",
+  )
+
+  db.orders.remove(day)
+}
+
+pub fn check_not_placed(db: State, day: time.Date) {
+  if db.orders.get(day) is some(placed) {
+    fail calls.invalid("{placed.placed_by} has already placed the order. Reopen it to change it.")
+  }
+}
+
+pub fn placed_on(db: State, user: User, day: time.Date) -> PlacedOrder? {
+  saved = try db.orders.get(day)
+  PlacedOrder {
+    order: saved.order,
+    viewer: viewer_of(db, user, saved.order),
+    placing: Placing { day, id: saved.id },
+    placed_by: saved.placed_by,
+  }
+}
+
+fn names_left_out(db: State, day: time.Date, order: Order) -> List<Text> {
+  ordered_for = Set.of(order.lines.map(line => line.person_id))
+  group.coming_on(db, day).filter(id => not ordered_for.has(id)).map(id => account.name_of(db, id))
+}
+
+fn describe_open(db: State, user: User, order: Order) -> OpenOrder {
+  day = order.day
   ids = order.lines.map(line => line.person_id)
   OpenOrder {
     order,

@@ -3,12 +3,15 @@
 import calls { Edit }
 import test_tabs { BrowserTab, css }
 import server/scenarios { TestClient, wait }
-import ./dishes { add_dish }
+import ./account { rename_to }
+import ./dishes { add_dish, change_dish, dish_named }
 import ./group { tick }
 import ./lunches { go_to }
-import ./main { play }
+import ./main { play, race }
 import ./sample { Sample, sample_office }
+import ./picks { pick }
 import ./ratings
+import ./restaurants { change_place }
 
 with scenarios
 
@@ -23,7 +26,21 @@ pub fn going_to(place: Str) -> Sample {
 }
 
 pub fn open_order(client: TestClient) -> OpenOrder {
-  client.send(Server.orders.today()) else panic("no place is chosen")
+  some(:open(open)) = client.send(Server.orders.today()) else panic("no order is open")
+  open
+}
+
+pub fn placed_order(client: TestClient) -> PlacedOrder {
+  some(:placed(placed, _)) = client.send(Server.orders.today()) else panic("no order is placed")
+  placed
+}
+
+pub fn place_order(client: TestClient) {
+  client.send(Server.orders.place(Seen.of(open_order(client).order)))
+}
+
+pub fn reopen_order(client: TestClient) {
+  client.send(Server.orders.reopen(Seen.of(placed_order(client).placing)))
 }
 
 pub fn dishes_in_order(client: TestClient) -> Text {
@@ -99,5 +116,144 @@ test "only your own line has a note, which is about the dish on it" with test_ta
     expect bo.texts(css(".the-order .note")) == ["No onion"]
     expect bo.texts(css(".the-order li:nth-child(2) .note")) == ["No onion"]
     expect not cy.received_text().contains("No onion")
+  })
+}
+
+// ## Placing it
+
+type Difference = pick | price | dish_name | tick | untick | person_name | place_name | plan
+
+test "an order isn't placed if it differs from what was seen" {
+  play(() => {
+    office = going_to("Deli")
+    (seen, deli) = (Seen.of(open_order(office.bo).order), office.id("Deli"))
+    match each(Difference.all) {
+      :pick => pick(office.ann, office.id("Wrap"))
+      :price => change_dish(office.admin, deli, "Wrap", it => { it.price = 9.01 })
+      :dish_name => change_dish(office.admin, deli, "Wrap", it => { it.name = "Club wrap" })
+      :tick => tick(office.ann, ["Admin"])
+      :untick => tick(office.ann, ["cy"], is_coming: false)
+      :person_name => rename_to(office.cy, "Cyril")
+      :place_name => change_place(office.admin, deli, it => { it.name = "Diner" })
+      :plan => go_to(office.ann, office.id("Grill"))
+    }
+
+    expect office.bo.send(Server.orders.place(seen)) fails e
+      and e.message.starts_with("The order has changed.")
+    expect scenarios.stored_rows("orders").is_empty()
+  })
+}
+
+test "anyone can place an order, even after changes that leave it as they saw it" {
+  play(() => {
+    office = going_to("Deli")
+    seen = open_order(office.admin).order
+    pick(office.ann, office.id("Soup"))
+    ratings.give_stars(office.bo, office.id("Wrap"), 5)
+    _ = office.ann.send(Server.ratings.set_note(office.id("Soup"), Edit.of("", "No salt")))
+    office.admin.send(Server.orders.place(Seen.of(seen)))
+    placed = placed_order(office.ann)
+    expect placed.order == seen and placed.placed_by == "Admin" and placed.viewer.note == "No salt"
+  })
+}
+
+test "an order isn't placed with nobody going, at a closed place, with no plan or on another day" {
+  play(() => {
+    office = going_to("Deli")
+    refusal = each("Nobody is going", "Deli is closed today", "No place is chosen", "another day's")
+    if refusal == "Nobody is going" { tick(office.bo, ["ann", "bo", "cy"], is_coming: false) }
+    seen = Seen.of(open_order(office.bo).order)
+    match refusal {
+      "Deli is closed today" =>
+        change_place(office.admin, office.id("Deli"), it => it.closed_on.push(:monday))
+      "No place is chosen" => go_to(office.ann, none)
+      "another day's" => wait(24h)
+      else => {}
+    }
+
+    expect office.bo.send(Server.orders.place(seen)) fails e and e.message.contains(refusal)
+  })
+}
+
+test "while it's placed nobody can pick or change the plan, and reopening keeps the picks that stand" {
+  play(() => {
+    office = going_to("Deli")
+    for person in [office.ann, office.bo, office.cy] { pick(person, office.id("Pie")) }
+    pick(office.bo, office.id("Soup"))
+    place_order(office.bo)
+    refusal = "bo has already placed the order. Reopen it to change it."
+    expect pick(office.ann, office.id("Wrap")) fails e and e.message == refusal
+    expect pick(office.ann, none) fails e and e.message == refusal
+    expect go_to(office.admin, office.id("Grill")) fails e and e.message == refusal
+    expect go_to(office.admin, none) fails e and e.message == refusal
+
+    for is_back in [false, true] {
+      tick(office.ann, ["cy"], is_coming: is_back)
+      office.admin.send(Server.dishes.set_served(office.id("Soup"), is_back))
+    }
+
+    reopen_order(office.cy)
+    expect dishes_in_order(office.ann) == "Pie, Wrap, Wrap"
+  })
+}
+
+test "a late Reopen doesn't discard a newer order, or yesterday's" {
+  play(() => {
+    office = going_to("Deli")
+    place_order(office.bo)
+    first = Seen.of(placed_order(office.ann).placing)
+    for _ in 0..2 { office.cy.send(Server.orders.reopen(first)) }
+    place_order(office.bo)
+    expect office.ann.send(Server.orders.reopen(first)) fails e and e.code == "changed_elsewhere"
+
+    second = Seen.of(placed_order(office.ann).placing)
+    wait(24h)
+    expect office.ann.send(Server.orders.reopen(second)) fails e
+      and e.message.contains("another day's")
+    expect scenarios.stored_rows("orders").size == 1
+  })
+}
+
+test "a dish in a placed order can be taken off but not deleted, until that's reopened"
+    with test_tabs {
+  play(() => {
+    office = going_to("Sushi")
+    for person in [office.bo, office.cy] { pick(person, office.id("Bento")) }
+    place_order(office.bo)
+    office.take_off("Bento")
+    deleting = Server.dishes.delete(Seen.of(dish_named(office.admin, office.id("Sushi"), "Bento")))
+    expect office.admin.send(deleting) fails e and e.message.starts_with("Bento has been ordered")
+
+    tab = office.admin.open_tab("/restaurants/{office.id("Sushi")}")
+    for name in ["Bento", "Miso"] {
+      tab.click("Manage {name}")
+      expect tab.is_visible("Delete…") == (name == "Miso")
+      tab.press("escape")
+    }
+
+    reopen_order(office.bo)
+    office.admin.send(deleting)
+  })
+}
+
+test "of two who place the order just as someone picks, only one of the three gets through" {
+  set_time_limit(120s)
+  play(() => {
+    office = going_to("Deli")
+    seen = open_order(office.bo).order
+    replies = race(3, i => match i {
+      0 => office.ann.post_call(Server.picks.set(seen.day, office.id("Wrap")))
+      1 => office.bo.post_call(Server.orders.place(Seen.of(seen)))
+      else => office.cy.post_call(Server.orders.place(Seen.of(seen)))
+    })
+
+    expect replies.count(reply => reply.status() == 200) == 1
+      and replies.all(reply => reply.status() < 500)
+    if replies[0].status() == 200 {
+      expect dishes_in_order(office.ann) == "Wrap, Wrap, Wrap"
+    } else {
+      placed = placed_order(office.ann)
+      expect placed.order == seen and (placed.placed_by == "bo") == (replies[1].status() == 200)
+    }
   })
 }

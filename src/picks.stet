@@ -5,12 +5,14 @@ import time
 import server/backend { Tx }
 import ./dishes
 import ./group
+import ./orders
 import ./rows { Pick }
 import ./state { State }
 
 // Passing none clears the caller's pick.
 export mutation set(edit db: State, edit tx: Tx, day: time.Date, dish_id: Text?) {
   group.check_is_today(db, tx.now, day)
+  orders.check_not_placed(db, day)
   id = dish_id else return db.picks.remove(tx.user_id)
   if db.ticks.get(tx.user_id) != day { fail calls.invalid("Tick yourself as coming first.") }
 

@@ -91,6 +91,9 @@ pub data Order { day: time.Date, restaurant_id: Text, restaurant: Text, lines: L
 pub data OrderLine { key person_id: Text, person: Text, dish: OrderedDish? }
 pub data OrderedDish { id: Text, name: Text, price: Price? }
 
+// `placed_by` is a name, as it was then. An order that's reopened and placed again has a new id.
+pub data PlacedOrder { id: Text, placed_by: Text, order: Order }
+
 pub fn Order.dish_for(self, person_id: Str) -> OrderedDish? {
   copy @lines.first_where(line => line.person_id == person_id)?.dish
 }

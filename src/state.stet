@@ -11,7 +11,9 @@ import server/saved_state
 import server/store { InMemory, Table }
 import ./names
 import ./roles { Role }
-import ./rows { Dish, Invitation, Lunch, Note, Person, Pick, Rating, Remark, Restaurant }
+import ./rows {
+  Dish, Invitation, Lunch, Note, Person, Pick, PlacedOrder, Rating, Remark, Restaurant,
+}
 
 pub type State {
   pub time_zone: Text = "UTC",
@@ -31,6 +33,7 @@ pub type State {
   pub ticks: Table<Text, time.Date> = Table(),
   pub lunches: Table<time.Date, Lunch, InMemory, LunchIndexes> = Table(),
   pub picks: Table<Text, Pick> = Table(),  // by user id
+  pub orders: Table<time.Date, PlacedOrder, InMemory, OrderIndexes> = Table(),
 }
 
 pub State is store.Tables
@@ -64,6 +67,16 @@ pub LunchIndexes is store.Indexes<time.Date, Lunch> {
   fn add_keys(edit self, _day: time.Date, lunch: Lunch) { @restaurant.add(lunch.restaurant_id) }
 }
 
+pub data OrderIndexes { dish: store.Index<Text> }
+
+pub OrderIndexes is store.Indexes<time.Date, PlacedOrder> {
+  fn add_keys(edit self, _day: time.Date, placed: PlacedOrder) {
+    for line in placed.order.lines {
+      if line.dish is some(dish) { @dish.add(dish.id) }
+    }
+  }
+}
+
 // Returns the date in the office.
 pub fn State.day_at(self, now: Moment) -> time.Date { day_in(@time_zone, now) }
 
@@ -82,6 +95,10 @@ pub fn State.untick(edit self, person_id: Str) {
 
 pub fn State.serves(self, restaurant_id: Str, dish_id: Str) -> Bool {
   @dishes.get(dish_id) is some(dish) and dish.restaurant_id == restaurant_id and dish.is_served
+}
+
+pub fn State.is_in_a_placed_order(self, dish_id: Str) -> Bool {
+  @orders.count_by(it => it.dish, dish_id) > 0
 }
 
 pub fn State.has_person_named(self, name: Str) -> Bool {
@@ -136,6 +153,7 @@ pub State is saved_state.Stored {
       ticks,
       lunches,
       picks,
+      orders,
     } = after
 
     is_organizer = tx.role >= Role.organizer.rank()
@@ -277,12 +295,28 @@ pub State is saved_state.Stored {
       goes_with_tick and goes_with_plan and goes_with_dish,
     )
     proved require kept_drops
+
+    stay_as_placed = orders.all_changes(before.orders, (day, was, now) => {
+      day == today and (was is none or now is none)
+    })
+
+    kept_orders =
+      tx.keeps_rule("an order is only placed or reopened, on its own day", stay_as_placed)
+    proved require kept_orders
+
+    same_plan = lunches.all_changes(before.lunches, (_, _, _) => false)
+    no_new_pick = picks.all_changes(before.picks, (_, _, pick) => pick?.dish_id is none)
+    kept_placed = tx.keeps_rule(
+      "nobody picks or changes the plan while the order is placed",
+      not orders.has(today) or (same_plan and no_new_pick),
+    )
+    proved require kept_placed
   }
 
   // These say how rows agree with one another. A release also tests them on the rows it starts
   // with.
   fn invariants(before: State, after: State, edit checks: saved_state.Checks) {
-    State { people, restaurants, dishes, ratings, notes, ticks, lunches, .. } = after
+    State { people, restaurants, dishes, ratings, notes, ticks, lunches, orders, .. } = after
 
     has_restaurant =
       dishes.all_new_values(before.dishes, dish => dish.restaurant_id, id => restaurants.has(id))
@@ -324,6 +358,19 @@ pub State is saved_state.Stored {
 
     kept_notes = checks.keeps_rule("every note has a dish", is_about_a_dish and leaves_no_notes)
     proved require kept_notes
+
+    has_dishes = orders.all_new_values(
+      before.orders,
+      placed => placed.order.lines,
+      lines => lines.all(line => line.dish is not some(dish) or dishes.has(dish.id)),
+    )
+    leaves_no_orders = dishes.all_changes(before.dishes, (id, _, _) => {
+      dishes.has(id) or not after.is_in_a_placed_order(id)
+    })
+
+    kept_orders =
+      checks.keeps_rule("a placed order's dishes exist", has_dishes and leaves_no_orders)
+    proved require kept_orders
 
     is_coworker =
       ticks.all_changes(before.ticks, (id, _, day) => day is none or after.works_here(id))

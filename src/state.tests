@@ -281,3 +281,55 @@ test "a pick is dropped with its person's tick, the plan or its dish" {
 
   expect is_saved == is_dropped
 }
+
+fn order_of(dish_id: Str) -> PlacedOrder {
+  dish = rows.OrderedDish { id: dish_id, name: "Tart", price: none }
+  line = rows.OrderLine { person_id: "cy", person: "Cy", dish }
+  order = rows.Order { day: first_day, restaurant_id: "zuni", restaurant: "Zuni", lines: [line] }
+  PlacedOrder { id: "first", placed_by: "Cy", order }
+}
+
+// Cy has gone on to place an order for the tart.
+fn placed_state() -> State {
+  var sample = picking_state()
+  sample.orders.insert(first_day, order_of("tart"))
+  sample
+}
+
+test "an order is only placed or reopened, on its own day" {
+  days = each(-1, 0, 1)
+  day = first_day.plus_days(days) else never
+  var placed = picking_state()
+  expect is_allowed_from(placed, "ann", :admin, db => db.orders.put(day, order_of("tart")))
+    == (days == 0)
+  placed.orders.insert(day, order_of("tart"))
+  expect is_allowed_from(placed, "ann", :admin, db => db.orders.remove(day)) == (days == 0)
+  expect not is_allowed_from(placed, "ann", :admin, db => db.orders.put(day, order_of("soup")))
+}
+
+test "nobody picks or changes the plan while the order is placed" {
+  is_placed = each(false, true)
+  sample = if is_placed { placed_state() } else { picking_state() }
+  expect is_allowed_from(sample, "cy", :admin, db => db.picks.put("cy", pick_of("soup")))
+    != is_placed
+  is_undone = is_allowed_from(sample, "cy", :admin, db => {
+    db.lunches.remove(first_day)
+    db.picks.remove("cy")
+  })
+
+  expect is_undone != is_placed
+}
+
+test "a placed order's dishes exist" {
+  expect not is_allowed_from(
+    picking_state(),
+    "cy",
+    :admin,
+    db => db.orders.put(first_day, order_of("pie")),
+  )
+  expect not is_allowed_from(placed_state(), "cy", :admin, db => {
+    db.notes.remove(("tart", "ann"))
+    db.picks.remove("cy")
+    db.dishes.remove("tart")
+  })
+}
