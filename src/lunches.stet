@@ -11,7 +11,7 @@ import ./rows
 import ./state { State }
 
 // What someone has to have seen before they change the day's choice.
-pub data Decision { day: time.Date, restaurant_id: Text? }
+pub data Decision { day: time.Date, restaurant_id: Text?, is_ordered: Bool = false }
 
 pub data Lunch { key day: time.Date, place: Place, chosen_by: Text }
 
@@ -40,7 +40,9 @@ export mutation choose(edit db: State, edit tx: Tx, seen: Seen<Decision>, restau
     true
   }
 
-  spec may_change = planned == seen.value.restaurant_id and (old db).orders.row(seen.value.day) is none
+  spec is_ordered = (old db).orders.row(seen.value.day) is not none
+  spec has_seen_it = planned == seen.value.restaurant_id and is_ordered == seen.value.is_ordered
+  spec may_change = has_seen_it and not is_ordered
   claim succeeds == (is_today and (planned == restaurant_id or (may_change and is_possible)))
   claim if succeeds {
     db.lunches.row(seen.value.day)?.restaurant_id == restaurant_id
@@ -67,7 +69,11 @@ export mutation choose(edit db: State, edit tx: Tx, seen: Seen<Decision>, restau
 }
 
 fn decision_on(db: State, day: time.Date) -> Decision {
-  Decision { day, restaurant_id: db.lunches.get(day)?.restaurant_id }
+  Decision {
+    day,
+    restaurant_id: db.lunches.get(day)?.restaurant_id,
+    is_ordered: db.orders.has(day),
+  }
 }
 
 fn describe(db: State, day: time.Date, saved: rows.Lunch) -> Lunch {

@@ -2,13 +2,14 @@
 // sample.tests.
 import calls { Edit }
 import test_tabs { BrowserTab, css }
-import server/scenarios { TestClient, wait }
+import server/scenarios { TestClient, kill, start, wait }
 import ./account { rename_to }
 import ./dishes { add_dish, change_dish, dish_named }
 import ./group { tick }
 import ./lunches { go_to }
 import ./main { play, race }
 import ./sample { Sample, sample_office }
+import ./people { id_of }
 import ./picks { pick }
 import ./ratings
 import ./restaurants { change_place }
@@ -120,6 +121,99 @@ test "only your own line has a note, which is about the dish on it" with test_ta
 }
 
 // ## Placing it
+
+test "someone whose order changes on its way is told, and their next press places it once"
+    with test_tabs {
+  play(() => {
+    office = going_to("Deli")
+    tab = office.bo.open_tab("/")
+    expect order_on(tab)[3] == "Total 24.50"
+    tab.set_network(:late_request(5s))
+    tab.click("We've ordered")
+    pick(office.ann, office.id("Wrap"))
+    tab.set_network(:ok)
+    expect scenarios.becomes_true(
+      10s,
+      () => tab.is_visible("The order has changed. Have a look, and try again."),
+    )
+    wait(5s)
+    expect scenarios.stored_rows("orders").is_empty() and order_on(tab)[3] == "Total 27.00"
+
+    tab.set_network(:lost_reply(1))
+    tab.click("We've ordered")
+    wait(45s)
+    expect order_on(tab) == ["ann Wrap 9.00", "bo Wrap 9.00", "cy Wrap 9.00", "Total 27.00"]
+    expect tab.is_visible("Placed by bo") and not tab.screen().contains("already placed")
+  })
+}
+
+test "a placed order stays as it was, until someone reopens it" with test_tabs {
+  play(() => {
+    office = going_to("Deli")
+    place_order(office.cy)
+    ratings.give_stars(office.ann, office.id("Soup"), 1)
+    change_dish(office.admin, office.id("Deli"), "Wrap", it => {
+      it.name = "Club wrap"
+      it.price = 10.00
+    })
+
+    rename_to(office.cy, "Cyril")
+    office.admin.send(Server.people.set_disabled(id_of(office.admin, "cy"), true))
+    tick(office.admin, ["Admin"])
+    kill()
+    start([])
+
+    tab = office.bo.open_tab("/")
+    expect order_on(tab) == ["ann Soup 6.50", "bo Wrap 9.00", "cy Wrap 9.00", "Total 24.50"]
+    expect tab.is_visible("Placed by cy")
+      and tab.is_visible("Admin is coming, but isn't in this order.")
+    buttons: [Str] = ["Pick your dish", "Undo", "Go here instead: Grill", "We've ordered"]
+    expect buttons.all(label => not tab.is_visible(label))
+    tab.click("Copy the order for Deli")
+    expect tab.copied() == "Deli\n1 × Soup (ann)\n2 × Wrap (bo, cy)"
+
+    tab.click("Reopen")
+    tab.click("Cancel")
+    expect tab.is_visible("Placed by cy")
+    tab.click("Reopen")
+    tab.click("Discard and reopen")
+    expect order_on(tab) == [
+      "Admin Still to choose",
+      "ann Club wrap Favorite 10.00",
+      "bo Club wrap Favorite 10.00",
+      "At least 20.00",
+    ]
+    expect buttons.all(label => tab.is_visible(label))
+  })
+}
+
+test "anyone still to choose is saved with no dish" with test_tabs {
+  play(() => {
+    office = going_to("Sushi")
+    tab = office.admin.open_tab("/")
+    pick(office.bo, office.id("Miso"))
+    wait(5s)
+    tab.click("We've ordered")
+    expect order_on(tab) == ["ann Roll", "bo Miso 4.00", "cy No dish", "At least 4.00"]
+    expect tab.count(css(".left-out")) == 0
+  })
+}
+
+test "confirming Reopen doesn't discard an order that was placed while it asked" with test_tabs {
+  play(() => {
+    office = going_to("Deli")
+    place_order(office.bo)
+    tab = office.ann.open_tab("/")
+    tab.click("Reopen")
+    reopen_order(office.cy)
+    wait(each(0s, 5s))
+    place_order(office.cy)
+    wait(5s)
+    if tab.is_visible("Discard and reopen") { tab.click("Discard and reopen") }
+    wait(5s)
+    expect placed_order(office.ann).placed_by == "cy"
+  })
+}
 
 type Difference = pick | price | dish_name | tick | untick | person_name | place_name | plan
 

@@ -13,7 +13,7 @@ pub view PickButtons(order: Order, picked_id: Text?) {
   var is_picking = false
 
   <div class="row">
-    <button class.primary={picked_id is none} on.click={@is_picking = true}>
+    <button on.click={@is_picking = true}>
       if picked_id is none { "Pick your dish" } else { "Change your pick" }
     </button>
     if picked_id is not none {

@@ -13,7 +13,7 @@ pub view ChooseButton(place: Place, decision: Decision, label: Str = "Let's go h
 
   if decision.restaurant_id == place.id {
     <span class="badge success"><Icon name={icons.check}/>"Today's choice"</span>
-  } else {
+  } else if not decision.is_ordered {
     // allow(unchecked-edit): The plan changes as people watch, and this button's words follow it.
     <button
       aria-label="{@words}: {place.details.name}"
@@ -37,10 +37,12 @@ pub view ChosenBanner(lunch: Lunch, decision: Decision, suggested: Suggestions) 
     </div>
     <div class="row">
       <a class="button" href="/restaurants/{lunch.place.id}">"Rate what you ate"</a>
-      // allow(unchecked-edit): This button is beside the plan that it takes back.
-      <button class="ghost" on.click={await Server.lunches.choose(Seen.of(decision), none)}>
-        "Undo"
-      </button>
+      if not decision.is_ordered {
+        // allow(unchecked-edit): This button is beside the plan that it takes back.
+        <button class="ghost" on.click={await Server.lunches.choose(Seen.of(decision), none)}>
+          "Undo"
+        </button>
+      }
     </div>
   </div>
 }

@@ -1,13 +1,23 @@
 // The order for the place that the group has chosen.
 import avatar { Avatar }
-import ../../src/orders { OpenOrder, Viewer }
+import calls { Seen }
+import locale
+import widgets/dialog
+import ../../src/orders { OpenOrder, PlacedOrder, TodaysOrder, Viewer }
 import ../../src/rows { Order, OrderLine }
 import ./copy_button { CopyButton, Serving }
 import ./dish_note { NoteText }
 import ./dish_picker { PickButtons }
 import ./parts { price_text, total_text }
 
-pub view OrderCard(open: OpenOrder) {
+pub view OrderCard(today: TodaysOrder) {
+  match today {
+    :open(open) => <OpenCard open={open}/>
+    :placed(placed, left_out) => <PlacedCard placed={placed} left_out={left_out}/>
+  }
+}
+
+view OpenCard(open: OpenOrder) {
   live my_id = open.viewer.id
   live my_line = open.order.lines.first_where(line => line.person_id == @my_id)
   live picked_id = if open.have_picked.has(@my_id) { @my_line?.dish?.id } else { none }
@@ -38,11 +48,53 @@ pub view OrderCard(open: OpenOrder) {
         }
       </ul>
       <div class="row">
+        // allow(unchecked-edit): The order is meant to change as people watch, and this is under it.
+        <button class="primary" on.click={await Server.orders.place(Seen.of(open.order))}>"We've ordered"</button>
         <CopyButton restaurant={open.order.restaurant} servings={servings(open.order)}/>
         <Total order={open.order}/>
       </div>
     }
   </section>
+}
+
+view PlacedCard(placed: PlacedOrder, left_out: [Text]) {
+  live decision = calls.deciding_on(placed.placing)
+
+  <section class="card stack the-order" aria-label="The order">
+    <header>
+      <h2>"The order"</h2>
+      <span class="placed-by success">"Placed by {placed.placed_by}"</span>
+    </header>
+    <PlacedLines placed={placed}/>
+    if not left_out.is_empty() {
+      verb = if left_out.size == 1 { "is coming, but isn't" } else { "are coming, but aren't" }
+      <p class="left-out alert warning">"{locale.list(left_out)} {verb} in this order."</p>
+    }
+    <div class="row">
+      <button
+        on.click={
+          if await dialog.confirm(
+            "Reopen the order?",
+            detail: "The order that was placed will be discarded. Picks that still stand are kept.",
+            accept: "Discard and reopen",
+            is_destructive: true,
+          ) {
+            await Server.orders.reopen(@decision.seen)
+          }
+        }
+      >
+        "Reopen"
+      </button>
+      <CopyButton restaurant={placed.order.restaurant} servings={servings(placed.order)}/>
+      <Total order={placed.order}/>
+    </div>
+  </section>
+}
+
+view PlacedLines(placed: PlacedOrder) {
+  <ul class="lines">
+    for line in placed.order.lines { <Line line={line} viewer={placed.viewer} without_dish="No dish"/> }
+  </ul>
 }
 
 // `children` follows the dish.

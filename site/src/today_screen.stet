@@ -39,7 +39,7 @@ view TodayScreen() at "/" in Shell {
       if @plans.today is some(lunch) {
         <ChosenBanner lunch={lunch} decision={@plans.decision} suggested={@suggested}/>
       }
-      if @order is some(:open(open)) { <OrderCard open={open}/> }
+      if @order is some(order) { <OrderCard today={order}/> }
       if @roster.coworkers.any(it => it.is_coming) {
         <Ranking suggested={@suggested} decision={@plans.decision}/>
       } else {
