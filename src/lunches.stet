@@ -4,7 +4,7 @@ import time
 import server/backend { Now, Tx, User }
 import ./account
 import ./group
-import ./orders
+import ./orders { PlacedOrder }
 import ./ranking
 import ./restaurants { Place }
 import ./rows
@@ -13,20 +13,20 @@ import ./state { State }
 // What someone has to have seen before they change the day's choice.
 pub data Decision { day: time.Date, restaurant_id: Text?, is_ordered: Bool = false }
 
-pub data Lunch { key day: time.Date, place: Place, chosen_by: Text }
+pub data Lunch { key day: time.Date, place: Place, chosen_by: Text, placed: PlacedOrder? }
 
 // `recent` has the lunches before today's, latest first.
 pub data Plans { decision: Decision, today: Lunch?, recent: List<Lunch> }
 
 const recent_count = 5
 
-export query plans(_: User, db: State, now: Now) -> Plans {
+export query plans(user: User, db: State, now: Now) -> Plans {
   day = db.day_at(now)
   earlier = db.lunches.all().before(day).reversed().limit(recent_count).to_list()
   Plans {
     decision: decision_on(db, day),
-    today: db.lunches.get(day).map(saved => describe(db, day, saved)),
-    recent: earlier.map(((earlier_day, saved)) => describe(db, earlier_day, saved)),
+    today: db.lunches.get(day).map(saved => describe(db, user, day, saved)),
+    recent: earlier.map(((earlier_day, saved)) => describe(db, user, earlier_day, saved)),
   }
 }
 
@@ -76,10 +76,11 @@ fn decision_on(db: State, day: time.Date) -> Decision {
   }
 }
 
-fn describe(db: State, day: time.Date, saved: rows.Lunch) -> Lunch {
+fn describe(db: State, user: User, day: time.Date, saved: rows.Lunch) -> Lunch {
   Lunch {
     day,
     place: restaurants.find(db, saved.restaurant_id),
     chosen_by: account.name_of(db, saved.chosen_by),
+    placed: orders.placed_on(db, user, day),
   }
 }

@@ -351,3 +351,44 @@ test "of two who place the order just as someone picks, only one of the three ge
     }
   })
 }
+
+// ## Afterwards
+
+// Ann's Roll, Bo's Bento and Cy's Miso have been ordered.
+pub fn ordered_sushi() -> Sample {
+  office = going_to("Sushi")
+  pick(office.bo, office.id("Bento"))
+  pick(office.cy, office.id("Miso"))
+  place_order(office.ann)
+  office
+}
+
+test "an earlier lunch shows its order as it was placed, which can't be reopened" with test_tabs {
+  play(() => {
+    office = ordered_sushi()
+    wait(24h)
+    change_dish(office.admin, office.id("Sushi"), "Miso", it => { it.price = 5.00 })
+    tab = office.admin.open_tab("/")
+    tab.click("See the order for Mon, Mar 1")
+    expect order_on(tab, within: ".past-order")
+      == ["ann Roll", "bo Bento 12.00", "cy Miso 4.00", "At least 16.00"]
+    expect tab.is_visible("Placed by ann") and not tab.is_visible("Reopen")
+    tab.click("Close")
+    expect tab.count(css(".past-order, .the-order")) == 0
+  })
+}
+
+test "a lunch whose order wasn't placed, or was left reopened, shows only its place"
+    with test_tabs {
+  play(() => {
+    office = going_to("Sushi")
+    if each(false, true) {
+      place_order(office.ann)
+      reopen_order(office.bo)
+    }
+
+    wait(24h)
+    tab = office.ann.open_tab("/")
+    expect tab.texts(css(".recent strong")) == ["Sushi"] and tab.count(css(".recent button")) == 0
+  })
+}

@@ -5,5 +5,7 @@
 .caution { color: var(--warning); font-weight: 600 }
 
 .recent { display: grid; grid-template-columns: repeat(auto-fill, minmax(9.5rem, 1fr)); gap: 0.5rem }
-.recent a { display: grid; align-content: start; padding: 0.6rem 0.8rem; border: 1px solid var(--border); border-radius: var(--radius); color: inherit; text-decoration: none; overflow-wrap: anywhere }
-.recent a:hover { border-color: var(--primary) }
+.lunch { display: flex; flex-direction: column; border: 1px solid var(--border); border-radius: var(--radius) }
+.lunch > a { flex: 1; display: grid; align-content: start; padding: 0.6rem 0.8rem; color: inherit; text-decoration: none; overflow-wrap: anywhere }
+.lunch:has(> a:hover) { border-color: var(--primary) }
+.lunch > button { margin: 0 0.3rem 0.3rem; color: var(--primary-text) }

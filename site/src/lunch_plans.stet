@@ -6,6 +6,7 @@ import ../../src/lunches { Decision, Lunch }
 import ../../src/restaurants { Place }
 import ../../src/suggestions { Suggestions }
 import ./food_tile { FoodTile }
+import ./order_card { PastOrder }
 import ./stars { is_poor, meaning }
 
 pub view ChooseButton(place: Place, decision: Decision, label: Str = "Let's go here", ...button) {
@@ -62,14 +63,25 @@ pub view RecentLunches(recent: [Lunch]) {
   <div class="stack">
     <h2>"Where we went lately"</h2>
     <div class="recent">
-      for lunch in recent {
-        <a href="/restaurants/{lunch.place.id}">
-          <small class="muted">
-            "{locale.date(lunch.day, :short_weekday)}, {locale.date(lunch.day, :month_and_day)}"
-          </small>
-          <strong>{lunch.place.details.name}</strong>
-        </a>
-      }
+      for lunch in recent { <RecentLunch lunch={lunch}/> }
     </div>
+  </div>
+}
+
+view RecentLunch(lunch: Lunch) {
+  live date = "{locale.date(lunch.day, :short_weekday)}, {locale.date(lunch.day, :month_and_day)}"
+  var is_showing_order = false
+
+  <div class="lunch">
+    <a href="/restaurants/{lunch.place.id}">
+      <small class="muted">{@date}</small>
+      <strong>{lunch.place.details.name}</strong>
+    </a>
+    if lunch.placed is some(placed) {
+      <button class="ghost small" aria-label="See the order for {@date}" on.click={@is_showing_order = true}>
+        "See the order"
+      </button>
+      if @is_showing_order { <PastOrder placed={placed} on.close={@is_showing_order = false}/> }
+    }
   </div>
 }

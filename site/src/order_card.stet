@@ -91,6 +91,21 @@ view PlacedCard(placed: PlacedOrder, left_out: [Text]) {
   </section>
 }
 
+pub view PastOrder(placed: PlacedOrder, on.close) {
+  live title = "{placed.order.restaurant}, {locale.date(placed.order.day, :month_and_day)}"
+
+  <dialog.Dialog aria-label={@title} on.close={on.close()}>
+    <div class="stack past-order">
+      <hgroup><h2>{@title}</h2><p>"Placed by {placed.placed_by}"</p></hgroup>
+      <PlacedLines placed={placed}/>
+      <div class="row">
+        <button on.click={on.close()}>"Close"</button>
+        <Total order={placed.order}/>
+      </div>
+    </div>
+  </dialog.Dialog>
+}
+
 view PlacedLines(placed: PlacedOrder) {
   <ul class="lines">
     for line in placed.order.lines { <Line line={line} viewer={placed.viewer} without_dish="No dish"/> }
