@@ -27,6 +27,8 @@ test "each route keeps users apart" with scenarios {
     :shared("/_calls/lunches/*"),
     :shared("/_calls/orders/*"),
     :shared_input("/_calls/picks/set", "dish_id"),
+    :shared_input("/_calls/questions/skip", "dish_id"),
+    :shared_input("/_calls/questions/skip", "day"),
     :shared_input("/_calls/ratings/*", "dish_id"),
     :shared("/_calls/restaurants/one"),
     :shared("/_calls/suggestions/today"),
@@ -87,8 +89,8 @@ test "a visitor can't see or change anything that the office shares" with scenar
   play(() => {
     for call in [
       "group/roster", "group/set_coming", "guide/menu", "guide/overviews", "lunches/choose",
-      "lunches/plans", "orders/place", "orders/reopen", "orders/today", "picks/set", "ratings/mine",
-      "restaurants/one", "suggestions/today",
+      "lunches/plans", "orders/place", "orders/reopen", "orders/today", "picks/set",
+      "questions/mine", "questions/skip", "ratings/mine", "restaurants/one", "suggestions/today",
     ] {
       expect anonymous().post("/_calls/{call}", "\{\}").status() == 401
     }

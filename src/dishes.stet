@@ -77,6 +77,7 @@ export mutation delete(_: Staff, edit db: State, seen: Seen<Dish>) {
 
   db.dishes.remove(id)
   db.remove_notes_about(id)
+  _ = db.skips.remove_range(:under(id))
   picks.drop_dish(edit db, id)
 }
 

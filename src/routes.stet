@@ -12,6 +12,7 @@ import ./orders
 import ./pasted_menu
 import ./people
 import ./picks
+import ./questions
 import ./ratings
 import ./reset
 import ./restaurants
@@ -37,6 +38,7 @@ pub fn add(edit router: backend.Router) {
   pasted_menu.add_routes(edit router)
   people.add_routes(edit router)
   picks.add_routes(edit router)
+  questions.add_routes(edit router)
   ratings.add_routes(edit router)
   reset.add_routes(edit router)
   restaurants.add_routes(edit router)

@@ -34,6 +34,9 @@ pub type State {
   pub lunches: Table<time.Date, Lunch, InMemory, LunchIndexes> = Table(),
   pub picks: Table<Text, Pick> = Table(),  // by user id
   pub orders: Table<time.Date, PlacedOrder, InMemory, OrderIndexes> = Table(),
+
+  // By dish id and user id, the day of the latest lunch whose question they've skipped.
+  pub skips: Table<(Text, Text), time.Date> = Table(),
 }
 
 pub State is store.Tables
@@ -154,6 +157,7 @@ pub State is saved_state.Stored {
       lunches,
       picks,
       orders,
+      skips,
     } = after
 
     is_organizer = tx.role >= Role.organizer.rank()
@@ -311,6 +315,13 @@ pub State is saved_state.Stored {
       not orders.has(today) or (same_plan and no_new_pick),
     )
     proved require kept_placed
+
+    only_own_skips = skips.all_changes(before.skips, (key, _, day) => {
+      key.1 == tx.user_id or (day is none and not dishes.has(key.0))
+    })
+
+    kept_skips = tx.keeps_rule("only you can skip your question", only_own_skips)
+    proved require kept_skips
   }
 
   // These say how rows agree with one another. A release also tests them on the rows it starts

@@ -333,3 +333,13 @@ test "a placed order's dishes exist" {
     db.dishes.remove("tart")
   })
 }
+
+test "only you can skip your question" {
+  user_id = each("cy", "ann")
+  var skipped = sample_state()
+  skipped.skips.insert(("tart", "cy"), first_day)
+  expect is_allowed(user_id, :admin, db => db.skips.put(("tart", "cy"), first_day))
+    == (user_id == "cy")
+  expect is_allowed_from(skipped, user_id, :admin, db => db.skips.remove(("tart", "cy")))
+    == (user_id == "cy")
+}

@@ -11,3 +11,6 @@
 .picker .star:has(:focus-visible) { outline: 2px solid var(--ring) }
 .picker input { position: absolute; inset: 0; width: 100%; height: 100%; margin: 0; opacity: 0; cursor: pointer }
 .picker button { color: var(--muted-foreground) }
+
+.buttons .star { padding: 0.45rem; font-size: 1.6rem; border-radius: 6px }
+.buttons .star:is(:hover, :focus-visible, :has(~ :hover), :has(~ :focus-visible)) { color: var(--warning-mark) }

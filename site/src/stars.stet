@@ -39,6 +39,22 @@ pub view StarRow(stars: Stars) {
   </span>
 }
 
+// For a question that goes once it's answered. An arrow key would answer a StarPicker on its way.
+pub view StarButtons(dish_name: Str, on.rate: Stars) {
+  <div class="stars buttons" role="group" aria-label="Rate {dish_name}">
+    for star in scale {
+      <button
+        class="plain star"
+        aria-label="{stars_text(star)} for {dish_name}"
+        data-tip={meaning(star)}
+        on.click={await on.rate(star)}
+      >
+        <Icon name={icons.star}/>
+      </button>
+    }
+  </div>
+}
+
 // The viewer's own rating of a dish. A new one shows at once, and goes back if it isn't saved.
 pub view StarPicker(dish_id: Str, dish_name: Str, saved: Stars?) {
   live chosen = if Server.ratings.rate.pending_for(dish_id) is some(call) {

@@ -4,11 +4,13 @@ import locale
 import ../../src/group
 import ../../src/lunches { Decision }
 import ../../src/orders
+import ../../src/questions
 import ../../src/suggestions { Suggestions }
 import ./group_picker { GroupPicker }
 import ./layout { Shell }
 import ./lunch_plans { ChosenBanner, RecentLunches }
 import ./order_card { OrderCard }
+import ./question_list { QuestionList }
 import ./ranked_places { BestPlace, RunnerUp }
 import ./unranked_places { UnrankedPlaces }
 
@@ -17,6 +19,7 @@ view TodayScreen() at "/" in Shell {
   live suggested = await Server.suggestions.today()
   live plans = await Server.lunches.plans()
   live order = await Server.orders.today()
+  live to_rate = await Server.questions.mine()
 
   // Nothing is saved at midnight, so a screen that's left open has to ask whether it's a new day.
   task notice_new_day {
@@ -40,6 +43,7 @@ view TodayScreen() at "/" in Shell {
         <ChosenBanner lunch={lunch} decision={@plans.decision} suggested={@suggested}/>
       }
       if @order is some(order) { <OrderCard today={order}/> }
+      if not @to_rate.is_empty() { <QuestionList questions={@to_rate}/> }
       if @roster.coworkers.any(it => it.is_coming) {
         <Ranking suggested={@suggested} decision={@plans.decision}/>
       } else {
