@@ -10,5 +10,6 @@ header { display: flex; flex-wrap: wrap; justify-content: space-between; align-i
 
 @media (max-width: 40rem) {
   .who-and-what { grid-template-columns: minmax(0, 1fr) }
+  .total { order: -1; flex-basis: 100%; text-align: end }
   .person { font-size: 0.8rem }
 }
