@@ -120,13 +120,18 @@ fn set_up_users(name: Str) -> Customer {
     (invited("clerk-{name}", :organizer), invited("left-{name}", :organizer))
   move_office(admin, "Europe/London")
   place_id = add_place(admin, "{name}'s")
-  soup = add_dish(admin, place_id, "Soup")
-  give_stars(user, soup, 3)
-  wait(24h)  // so that each user's order has just one line
-  tick(user, [name])
-  go_to(user, place_id)
-  pick(user, soup)
-  place_order(user)
+  give_stars(user, add_dish(admin, place_id, "Soup"), 3)
+  pie = add_dish(admin, place_id, "Pie")
+
+  // Each order has a day to itself. The first one stays, so there's a question about the pie.
+  for _ in 0..2 {
+    wait(24h)
+    tick(user, [name])
+    go_to(user, place_id)
+    pick(user, pie)
+    place_order(user)
+  }
+
   reopen_order(user)
   go_to(user, none)  // Each user has to find the day undecided.
   Customer {
