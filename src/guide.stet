@@ -11,7 +11,13 @@ import ./state { State }
 pub data Opinion { key person_id: Text, name: Text, stars: Stars }
 
 // `opinions` has everyone's rating, including the viewer's, with the highest first.
-pub data RatedDish { dish: Dish, my_stars: Stars?, my_note: Remark, opinions: List<Opinion>, was_ordered: Bool }
+pub data RatedDish {
+  dish: Dish,
+  my_stars: Stars?,
+  my_note: Remark,
+  opinions: List<Opinion>,
+  was_ordered: Bool,
+}
 
 pub data Favorite { dish: Text, stars: Stars }
 

@@ -3,7 +3,6 @@ import test_tabs { BrowserTab, css }
 import server/scenarios { TestClient, wait }
 import ./dishes { add_dish }
 import ./group { tick }
-import ./guide
 import ./lunches { go_to }
 import ./main { play, race }
 import ./office { move_office }

@@ -17,10 +17,14 @@ pub view PickButtons(order: Order, picked_id: Text?) {
       if picked_id is none { "Pick your dish" } else { "Change your pick" }
     </button>
     if picked_id is not none {
-      <button class="ghost" on.click={await Server.picks.set(order.day, none)}>"Clear your pick"</button>
+      <button class="ghost" on.click={await Server.picks.set(order.day, none)}>
+        "Clear your pick"
+      </button>
     }
   </div>
-  if @is_picking { <DishPicker order={order} picked_id={picked_id} on.close={@is_picking = false}/> }
+  if @is_picking {
+    <DishPicker order={order} picked_id={picked_id} on.close={@is_picking = false}/>
+  }
 }
 
 view DishPicker(order: Order, picked_id: Text?, on.close) {
@@ -29,7 +33,9 @@ view DishPicker(order: Order, picked_id: Text?, on.close) {
   <dialog.Dialog aria-label="Pick your dish" on.close={on.close()}>
     <header>
       <h2>"Your dish at {order.restaurant}"</h2>
-      <button class="ghost icon" aria-label="Close" on.click={on.close()}><Icon name={icons.x}/></button>
+      <button class="ghost icon" aria-label="Close" on.click={on.close()}>
+        <Icon name={icons.x}/>
+      </button>
     </header>
     if @menu is some(menu) {
       served = best_first(menu)
@@ -60,9 +66,13 @@ fn best_first(menu: [RatedDish]) -> List<RatedDish> {
 view Choice(rated: RatedDish, ...button) {
   <button class="plain choice" ...>
     <strong class="name">{rated.dish.details.name}</strong>
-    if rated.dish.details.price is some(price) { <span class="price number">{price_text(price)}</span> }
+    if rated.dish.details.price is some(price) {
+      <span class="price number">{price_text(price)}</span>
+    }
     <small class="average muted">{average_text(rated.opinions)}</small>
-    if rated.my_stars is some(stars) { <small class="mine muted">"You " <StarRow stars={stars}/></small> }
+    if rated.my_stars is some(stars) {
+      <small class="mine muted">"You " <StarRow stars={stars}/></small>
+    }
     <NoteText note={rated.my_note}/>
   </button>
 }

@@ -27,7 +27,10 @@ pub view DishRow(rated: RatedDish, is_organizer: Bool) {
     <StarPicker dish_id={rated.dish.id} dish_name={@details.name} saved={rated.my_stars}/>
     <NoteButton dish_id={rated.dish.id} dish_name={@details.name} note={rated.my_note}/>
     if is_organizer {
-      <DishActions dish={rated.dish} may_delete={rated.opinions.is_empty() and not rated.was_ordered}/>
+      <DishActions
+        dish={rated.dish}
+        may_delete={rated.opinions.is_empty() and not rated.was_ordered}
+      />
     }
   </li>
 }

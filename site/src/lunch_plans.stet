@@ -78,10 +78,16 @@ view RecentLunch(lunch: Lunch) {
       <strong>{lunch.place.details.name}</strong>
     </a>
     if lunch.placed is some(placed) {
-      <button class="ghost small" aria-label="See the order for {@date}" on.click={@is_showing_order = true}>
+      <button
+        class="ghost small"
+        aria-label="See the order for {@date}"
+        on.click={@is_showing_order = true}
+      >
         "See the order"
       </button>
-      if @is_showing_order { <PastOrder placed={placed} on.close={@is_showing_order = false}/> }
+      if @is_showing_order {
+        <PastOrder placed={placed} on.close={@is_showing_order = false}/>
+      }
     }
   </div>
 }

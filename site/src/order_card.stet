@@ -49,7 +49,9 @@ view OpenCard(open: OpenOrder) {
       </ul>
       <div class="row">
         // allow(unchecked-edit): The order is meant to change as people watch, and this is under it.
-        <button class="primary" on.click={await Server.orders.place(Seen.of(open.order))}>"We've ordered"</button>
+        <button class="primary" on.click={await Server.orders.place(Seen.of(open.order))}>
+          "We've ordered"
+        </button>
         <CopyButton restaurant={open.order.restaurant} servings={servings(open.order)}/>
         <Total order={open.order}/>
       </div>
@@ -108,7 +110,9 @@ pub view PastOrder(placed: PlacedOrder, on.close) {
 
 view PlacedLines(placed: PlacedOrder) {
   <ul class="lines">
-    for line in placed.order.lines { <Line line={line} viewer={placed.viewer} without_dish="No dish"/> }
+    for line in placed.order.lines {
+      <Line line={line} viewer={placed.viewer} without_dish="No dish"/>
+    }
   </ul>
 }
 
@@ -119,12 +123,16 @@ view Line(line: OrderLine, viewer: Viewer, without_dish: Str, children: view()) 
     <div class="who-and-what">
       <span class="person muted">{line.person}</span>
       <div>
-        <span class="dish" class.muted={line.dish is none}>{line.dish?.name else without_dish}</span>
+        <span class="dish" class.muted={line.dish is none}>
+          {line.dish?.name else without_dish}
+        </span>
         children()
         if line.person_id == viewer.id { <NoteText note={viewer.note}/> }
       </div>
     </div>
-    if line.dish?.price is some(price) { <span class="price muted number">{price_text(price)}</span> }
+    if line.dish?.price is some(price) {
+      <span class="price muted number">{price_text(price)}</span>
+    }
   </li>
 }
 

@@ -84,7 +84,9 @@ view GroupOrder(ranked: RankedPlace, decision: Decision, children: view()) {
       />
     }
     <a class="button ghost" href="/restaurants/{ranked.place.id}">"See the menu"</a>
-    if @prices.any(price => price is not none) { <span class="total end muted">{total_text(@prices)}</span> }
+    if @prices.any(price => price is not none) {
+      <span class="total end muted">{total_text(@prices)}</span>
+    }
   </div>
 }
 
