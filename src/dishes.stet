@@ -59,7 +59,7 @@ export mutation set_served(_: Staff, edit db: State, id: Text, is_served: Bool) 
   }
 
   db.dishes.put(id, rows.Dish { ..find(db, id), is_served })
-  if not is_served { picks.drop_dish(edit db, id) }
+  if not is_served { picks.drop_dish(edit db.picks, id) }
 }
 
 // This is for a dish that was added by mistake.
@@ -78,7 +78,7 @@ export mutation delete(_: Staff, edit db: State, seen: Seen<Dish>) {
   db.dishes.remove(id)
   db.remove_notes_about(id)
   _ = db.skips.remove_range(:under(id))
-  picks.drop_dish(edit db, id)
+  picks.drop_dish(edit db.picks, id)
 }
 
 // Tidies what was typed, and refuses a new name that another of the restaurant's dishes has.

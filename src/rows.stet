@@ -9,7 +9,7 @@ pub data Person { name: UserName, has_left: Bool = false }
 
 // An invitation that hasn't been accepted. Sending it again replaces all of this.
 pub data Invitation {
-  sender_id: Text?,  // This is none if it was sent before senders were saved.
+  sender_id: Text?,                  // This is none if it was sent before senders were saved.
   was_sender_demoted: Bool = false,  // No longer used. Dropping it would prevent a rollback.
   has_ended: Bool = false,
 }
@@ -95,5 +95,15 @@ pub data OrderedDish { id: Text, name: Text, price: Price? }
 pub data PlacedOrder { id: Text, placed_by: Text, order: Order }
 
 pub fn Order.dish_for(self, person_id: Str) -> OrderedDish? {
+  claim if result is not none {
+    any line in @lines { line.person_id == person_id and line.dish == result }
+  }
+
+  claim if @lines.all_distinct(line => line.person_id) {
+    every line in @lines {
+      if line.person_id == person_id { result == line.dish }
+    }
+  }
+
   copy @lines.first_where(line => line.person_id == person_id)?.dish
 }

@@ -255,7 +255,7 @@ spec fn is_true_closed(db: State, day: time.Date, closed: [Place]) -> Bool {
     }
 }
 
-spec fn saved_name(db: State, person_id: Str) -> Text { db.people.row(person_id)?.name else "" }
+pub spec fn saved_name(db: State, person_id: Str) -> Text { db.people.row(person_id)?.name else "" }
 
 // ## From ranking.stet's claims to these
 
