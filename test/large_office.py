@@ -1,5 +1,5 @@
 #!/usr/bin/env python3
-"""Fills the built server with a large office, and checks its ranking against one worked out here."""
+"""Fills the built server with a large office, and checks its ranking and order against those worked out here."""
 import http.client
 import json
 import os
@@ -70,13 +70,28 @@ def rate_everywhere(name, client, menus):
     return stars
 
 
+def check_order(admin, people, place_id, menu):
+    decision = admin.call("lunches/plans")["decision"]
+    admin.call("lunches/choose", seen=decision, restaurant_id=place_id)
+    picks = random.Random("picks").sample(menu, PEOPLE)
+    with ThreadPoolExecutor(8) as pool:
+        list(pool.map(lambda client, dish: client.call("picks/set", day=decision["day"], dish_id=dish), people, picks))
+
+    order = admin.call("orders/today")["open"]["order"]
+    assert [line["dish"]["id"] for line in order["lines"]] == picks
+    admin.call("orders/place", seen=order)
+    assert admin.call("lunches/plans")["today"]["placed"]["order"] == order
+    assert [[asked["dish_id"] for asked in client.call("questions/mine")] for client in people] == [[dish] for dish in picks]
+
+
 def check():
     admin = signed_in("admin")
     people = invite_everyone(admin)
     menu_text = "\n".join(f"Dish {i} 9.50" for i in range(DISHES))
     menus = {f"Place {i:02}": add_place(admin, f"Place {i:02}", menu_text) for i in range(PLACES)}
     longest_paste = "".join(f"{i:04}\n" for i in range(4000))
-    assert len(add_place(admin, "Untried", longest_paste)) == 4000
+    longest_menu = add_place(admin, "Untried", longest_paste)
+    assert len(longest_menu) == 4000
 
     with ThreadPoolExecutor(8) as pool:
         ratings = list(pool.map(lambda name: rate_everywhere(name, people[name], menus), people))
@@ -97,6 +112,9 @@ def check():
     ranked = [(row["place"]["details"]["name"], [plate["stars"] for plate in row["plates"]]) for row in today["ranked"]]
     assert 0 < len(expected) < PLACES and ranked == expected
     assert len(today["unranked"]) == PLACES + 1 - len(expected)
+
+    untried = next(row["place"]["id"] for row in today["unranked"] if row["place"]["details"]["name"] == "Untried")
+    check_order(admin, list(people.values()), untried, longest_menu)
 
 
 settings = {"ADMIN_EMAIL": "admin@example.com", "ADMIN_PASSWORD": PASSWORD, "SMTP": "log"}
