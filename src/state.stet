@@ -74,6 +74,10 @@ pub data OrderIndexes { dish: store.Index<Text> }
 
 pub OrderIndexes is store.Indexes<time.Date, PlacedOrder> {
   fn add_keys(edit self, _day: time.Date, placed: PlacedOrder) {
+    claim every id: Text {
+      @dish.has(id) == ((old @dish).has(id) or placed.order.lines.any(line => line.dish?.id == id))
+    }
+
     for line in placed.order.lines {
       if line.dish is some(dish) { @dish.add(dish.id) }
     }
@@ -101,6 +105,13 @@ pub fn State.serves(self, restaurant_id: Str, dish_id: Str) -> Bool {
 }
 
 pub fn State.is_in_a_placed_order(self, dish_id: Str) -> Bool {
+  claim every day: time.Date {
+    if @orders.row(day) is some(placed)
+        and placed.order.lines.any(line => line.dish?.id == dish_id) {
+      result
+    }
+  }
+
   @orders.count_by(it => it.dish, dish_id) > 0
 }
 
