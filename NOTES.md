@@ -1,7 +1,7 @@
 # Notes
 
 ## Open questions
-- **Should a new time zone be able to bring back a day whose order was placed?** It can, as it already could for the day's choice. If an organizer's change of zone makes yesterday today again, that day's order can be reopened. Refusing would leave the office with an order that nobody could change for the rest of that day.
+- **Is it right that a whole menu only takes off an old dish that has been rated or ordered?** The ticket for pasting one says that every other dish is deleted. But no change to a menu may lose a rating, and a dish in a placed order can't be deleted, so those rules were kept. Such dishes do pile up under "Off the menu".
 
 ## Rules that always hold
 Who may do what:
@@ -25,6 +25,11 @@ Ratings:
 - A dish never moves to another restaurant, so a rating only counts where it was given.
 - A note that you keep about a dish is seen only by you. Nothing shows an organizer whether anyone else has one.
 
+Whole menus:
+- After a whole menu is pasted, the restaurant serves exactly the dishes in it, and no other restaurant changes.
+- No dish goes that the organizer wasn't told about, and none is deleted that they were told would only be taken off.
+- A paste that's refused or cancelled changes nothing.
+
 Recommendations:
 - A dish that's off the menu never supports a recommendation.
 - A restaurant is ranked only when every person going has rated at least one dish that it still serves.
@@ -47,7 +52,7 @@ Days:
 - Only today's lunch can be changed.
 
 ## Other rules that a user would notice
-- The office has one group and one lunch a day. Both start afresh at midnight in the office's time zone, which is UTC until an organizer sets it. If setting it changes the date, everyone is unticked, and the app shows any place that was chosen for the new date, and any order that was placed on it.
+- The office has one group and one lunch a day. Both start afresh at midnight in the office's time zone, which is UTC until an organizer sets it. If setting it changes the date, everyone is unticked, and the app shows any place that was chosen for the new date, and any order that was placed on it. That order can then be reopened.
 - With nobody ticked, nothing is ranked.
 - A place where someone has rated only dishes that are off the menu is listed apart, with the untried places, and says that what they rated is gone.
 - If two places are level for the worst-served person, the next worst-served person decides, and so on up. Then the shorter walk wins, and then the name.
@@ -80,7 +85,13 @@ Days:
 - A restaurant can be closed on certain weekdays, or until further notice. It can be deleted only if it has no dishes and isn't any day's choice.
 - Deleting an unrated dish deletes any notes about it. Its confirmation says so, and that taking it off the menu would keep them, in the same words whether or not anyone has a note.
 - No two restaurants share a name, and nor do two dishes on one menu. Capitals, the kind or number of spaces, invisible characters, a curly apostrophe and a final dot make no difference, but accents do. Namesakes that are already saved stay, and can be edited.
-- Pasting a menu only adds dishes. It doesn't change a price, or put back a dish that was taken off.
+- Pasting a menu only adds dishes, unless "This is the whole menu" is ticked. That box is unticked whenever the form opens.
+- In a whole menu, a dish that's already there takes its line's price, or keeps its own if the line has none. It keeps its spelling and description, and is put back if it was off the menu. If several lines name one dish, the first counts, even if it has no price.
+- A served dish that a whole menu leaves out is deleted, or taken off the menu if it has been rated or is in a placed order. One that was already off the menu is left alone.
+- If any dish would go, the organizer is asked first. The question names those to be deleted, with the warning about notes, apart from those to be taken off. Cancelling it keeps the pasted text.
+- A whole menu is refused, saying that the menu has changed, if other dishes would go than were named, or one of them has been renamed. One that has been rated or ordered in the meantime is taken off instead of deleted.
+- Afterwards, the organizer is told how many dishes were added, repriced, put back and removed. One that's put back counts only as that, and one that's taken off counts as removed.
+- If a line of a whole menu names saved namesakes, each one that's served stays and takes its price. If none is served, only the oldest is put back.
 - A pasted line's price is its last number, if that has two decimals or $, € or £ beside it. Other forms, such as 12€50 and 1,200.00, stay in the name. A plain space always ends a name, so "Chicken 65 250.00" costs 250.
 - A click outside a form's dialog does nothing. Cancel and Escape close it, and drop what was typed.
 - Prices are optional, and have no currency. An order's total says "At least" if a price or a dish is missing. With no price at all, a card in the ranking has no total, and the chosen place's order says "At least 0.00".
