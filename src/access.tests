@@ -104,6 +104,7 @@ const only_for_organizers: List<Text> = [
   "/_calls/pasted_menu/*",
   "/_calls/people/*",
   "/_calls/restaurants/* except /_calls/restaurants/one",
+  "/_calls/whole_menu/*",
 ]
 
 const only_for_admins = """

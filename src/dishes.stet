@@ -19,6 +19,11 @@ pub fn find(db: State, id: Str) -> rows.Dish {
   db.dishes.get(id) else fail calls.not_found("That dish has been deleted.")
 }
 
+// A dish that has been rated or ordered can only be taken off the menu.
+pub fn may_delete(db: State, id: Str) -> Bool {
+  db.ratings.count_under(id) == 0 and not db.is_in_a_placed_order(id)
+}
+
 export mutation add(
   _: Staff,
   edit db: State,

@@ -1,4 +1,4 @@
-// Adds a whole menu at once, from text that an organizer has pasted.
+// Reads the text that an organizer has pasted, and adds several dishes at once from it.
 import calls
 import unicode
 import server/backend { Staff, Tx }
@@ -8,6 +8,8 @@ import ./state { State }
 
 pub type MenuText = Text
   where not it.is_blank() and it.char_count() <= 20_000, "Paste up to 20,000 characters."
+
+pub data Line { name: Name, price: Price? }
 
 // `left_off` names the pasted dishes that an organizer had taken off the menu.
 pub data Pasted { added: Int = 0, already_there: Int = 0, left_off: List<Text> = [] }
@@ -26,6 +28,23 @@ export mutation add(
 
   _ = restaurants.saved_row(db, restaurant_id)
   var pasted = Pasted {}
+  for line in read_lines(text) {
+    match db.dishes_named(restaurant_id, line.name).first() {
+      some((_, known)) if known.is_served => pasted.already_there += 1
+      some((_, known)) => pasted.left_off.push(known.name)
+      none => {
+        db.dishes.insert(tx.new_id(), Dish { restaurant_id, name: line.name, price: line.price })
+        pasted.added += 1
+      }
+    }
+  }
+
+  pasted
+}
+
+// Skips blank lines, and refuses the text if any other has no name that a dish can have.
+pub fn read_lines(text: Str) -> List<Line> {
+  var lines = List<Line>()
   for i, line in text.lines() {
     if line.is_blank() { continue }
     (typed_name, price) = split_price(line)
@@ -34,17 +53,10 @@ export mutation add(
       field: "text",
     )
 
-    match db.dishes_named(restaurant_id, name).first() {
-      some((_, known)) if known.is_served => pasted.already_there += 1
-      some((_, known)) => pasted.left_off.push(known.name)
-      none => {
-        db.dishes.insert(tx.new_id(), Dish { restaurant_id, name, price })
-        pasted.added += 1
-      }
-    }
+    lines.push(Line { name, price })
   }
 
-  pasted
+  lines
 }
 
 // Returns a line's name, and the price that it ends with, if it has one.

@@ -18,6 +18,7 @@ import ./reset
 import ./restaurants
 import ./state { database }
 import ./suggestions
+import ./whole_menu
 
 // To keep one user from filling the server, add `calls_per_tenant` (`stet doc OVERLOAD`).
 pub fn config() -> http.Config {
@@ -43,6 +44,7 @@ pub fn add(edit router: backend.Router) {
   reset.add_routes(edit router)
   restaurants.add_routes(edit router)
   suggestions.add_routes(edit router)
+  whole_menu.add_routes(edit router)
   backend.add_sign_out(edit router, database)
   router.background(() => account_mail.send_codes(database))
   router.background(() => account_mail.send_links(database))
