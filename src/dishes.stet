@@ -63,6 +63,10 @@ export mutation set_served(_: Staff, edit db: State, id: Text, is_served: Bool) 
       and db.dishes.differs_only_at(old db.dishes, id)
   }
 
+  save_served(edit db, id, is_served: is_served)
+}
+
+pub fn save_served(edit db: State, id: Str, is_served: Bool) {
   db.dishes.put(id, rows.Dish { ..find(db, id), is_served })
   if not is_served { picks.drop_dish(edit db.picks, id) }
 }
@@ -80,6 +84,11 @@ export mutation delete(_: Staff, edit db: State, seen: Seen<Dish>) {
     fail calls.invalid("{saved.name} has been ordered, so it can only be taken off the menu.")
   }
 
+  erase(edit db, id)
+}
+
+// Deletes a dish that nobody has rated or ordered, with all that rests on it.
+pub fn erase(edit db: State, id: Str) {
   db.dishes.remove(id)
   db.remove_notes_about(id)
   _ = db.skips.remove_range(:under(id))
