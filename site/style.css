@@ -16,7 +16,8 @@ h3 { margin: 0; font-size: 1.2rem }
 .list > li { align-items: center; column-gap: 0.85rem }
 .list > li > div { overflow-wrap: anywhere }
 .list .invitation { white-space: normal }
-[role=alertdialog] h2 + p { margin-top: 0.5rem }
+/* A long list of dishes scrolls by itself, so that the question opens at its warning. */
+[role=alertdialog] h2 + p { max-height: 55vh; margin-top: 0.5rem; overflow-y: auto; overflow-wrap: anywhere; white-space: pre-line }
 
 .facts { display: flex; margin: 0; flex-wrap: wrap; align-items: center; gap: 0.1rem 0.9rem; color: var(--muted-foreground); font-size: 0.875rem }
 .facts > span { display: inline-flex; align-items: center; gap: 0.3rem }

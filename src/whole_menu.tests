@@ -1,11 +1,13 @@
 // The answers are worked out by hand from sample.tests.
 import calls { Edit }
+import test_tabs { BrowserTab, becomes_true, css }
 import server/saved_state
-import server/scenarios
+import server/scenarios { kill, start, wait }
 import ./dishes { add_dish, change_dish, dish_named }
 import ./guide { RatedDish }
 import ./main { play }
-import ./orders { going_to, place_order, placed_order }
+import ./orders { going_to, order_on, place_order, placed_order }
+import ./people { invited }
 import ./picks { pick }
 import ./questions { asked }
 import ./ratings { give_stars }
@@ -180,4 +182,194 @@ test "saved namesakes that are served stay, and if none is, only the oldest is p
   for (id, dish) in db.dishes_at("zuni") {
     expect dish.is_served == (was_served == (id != "1")) and (dish.price == 9.00) == dish.is_served
   }
+}
+
+const box = "This is the whole menu"
+const field = "One dish on each line"
+
+fn menu_tab(office: Sample, place: Str) -> BrowserTab {
+  office.admin.open_tab("/restaurants/{office.id(place)}")
+}
+
+fn paste_on(tab: BrowserTab, text: Str, is_whole_menu: Bool = true) {
+  tab.click("Paste a menu")
+  tab.type(field, text)
+  if is_whole_menu { tab.click(box) }
+  tab.click("Add these")
+}
+
+fn question_on(tab: BrowserTab) -> Text {
+  tab.texts(css("[role=alertdialog] :is(h2, p)")).join(" ").words().list().join(" ")
+}
+
+fn cancel_question(tab: BrowserTab) { tab.click(css("[role=alertdialog] button", text: "Cancel")) }
+
+// Returns the stars and the total on the card of Deli, which is the best place.
+fn deli_card(office: Sample) -> (Int, Text) {
+  tab = office.ann.open_tab("/")
+  expect tab.has_text(css(".best"), "Deli")
+  (tab.count(css(".best .lowest .lit")), tab.texts(css(".best .total")).join(""))
+}
+
+const deleting = "Each dish below will be deleted. Any notes that people have about it will be "
+  + "deleted too. Taking it off the menu would keep them."
+
+test "an organizer is asked about what goes, and can cancel or confirm" with test_tabs {
+  play(() => {
+    office = going_to("Sushi")
+    (sushi, deli) = (rated_menu(office, "Sushi"), rated_menu(office, "Deli"))
+    tab = menu_tab(office, "Sushi")
+    paste_on(tab, new_sushi)
+    expect question_on(tab) == "Remove 1 dish? {deleting} • Bento"
+    if each(true, false) { cancel_question(tab) } else { tab.press("escape") }
+    expect question_on(tab) == "" and rated_menu(office, "Sushi") == sushi
+    expect tab.value(field) == new_sushi and tab.is_checked(box)
+
+    tab.click("Add these")
+    tab.click("Remove")
+    expect tab.texts(css(".served :is(h3, .price)"))
+      == ["Miso", "4.50", "Ramen", "11.00", "Roll", "7.00"]
+    expect not tab.screen().contains("Bento")
+    expect tab.is_visible("1 added, 2 repriced, 0 put back and 1 removed.")
+    expect rated_menu(office, "Sushi")[2].my_stars == 5 and rated_menu(office, "Deli") == deli
+
+    tab.click("Paste a menu")
+    expect not tab.is_checked(box)
+  })
+}
+
+test "closing the form while it finds out what would go changes nothing" with test_tabs {
+  play(() => {
+    office = going_to("Sushi")
+    (before, tab) = (rated_menu(office, "Sushi"), office.admin.open_tab("/restaurants"))
+    tab.click(css("a[href$='{office.id("Sushi")}']"))
+    tab.set_network(:late_request(5s), only: "/_calls/whole_menu/preview")
+    paste_on(tab, each(Text(new_sushi), "{new_sushi}\nBento"))
+    if each(true, false) { tab.press("escape") } else { tab.back() }  // Cancel is disabled by now.
+    expect not tab.is_visible("Add several dishes")
+    wait(45s)
+    expect question_on(tab) == "" and rated_menu(office, "Sushi") == before
+  })
+}
+
+test "the box is unticked again however the form was left" with test_tabs {
+  play(() => {
+    tab = menu_tab(going_to("Sushi"), "Sushi")
+    tab.click("Paste a menu")
+    tab.type(field, new_sushi)
+    tab.click(box)
+    if each(true, false) { tab.click("Cancel") } else { tab.reload() }
+    tab.click("Paste a menu")
+    expect not tab.is_checked(box)
+  })
+}
+
+test "with the box unticked, nothing is asked, repriced or removed" with test_tabs {
+  play(() => {
+    office = going_to("Sushi")
+    paste_on(menu_tab(office, "Sushi"), new_sushi, is_whole_menu: false)
+    expect menu_of(office, "Sushi") == ["Bento 12.00", "Miso 4.00", "Ramen 11.00", "Roll"]
+  })
+}
+
+test "new prices need no question, and pasting them again changes nothing" with test_tabs {
+  play(() => {
+    office = going_to("Sushi")
+    tab = menu_tab(office, "Deli")
+    for repriced in [2, 0] {
+      paste_on(tab, "Soup\nWrap 9.50\nPie 5.00\nwrap 12.00")
+      expect tab.is_visible("0 added, {repriced} repriced, 0 put back and 0 removed.")
+      expect menu_of(office, "Deli") == ["Pie 5.00", "Soup 6.50", "Wrap 9.50"]
+      expect deli_card(office) == (4, "Total 25.50")
+    }
+  })
+}
+
+test "a dish that's off the menu is put back if it's named, or else left alone" with test_tabs {
+  play(() => {
+    office = going_to("Sushi")
+    office.take_off("Wrap")
+    expect deli_card(office).0 == 3
+    deli = menu_tab(office, "Deli")
+    paste_on(deli, "Soup 6.50\nWrap 10.00\nPie")
+    expect deli.is_visible("0 added, 0 repriced, 1 put back and 0 removed.")
+    expect deli_card(office) == (4, "Total 26.50")
+
+    office.take_off("Bento")
+    sushi = menu_tab(office, "Sushi")
+    paste_on(sushi, new_sushi)
+    expect sushi.is_visible("1 added, 2 repriced, 0 put back and 0 removed.")
+    expect sushi.texts(css(".taken-off h3")) == ["Bento"]
+  })
+}
+
+test "an open order takes the new prices, and loses a pick that went" with test_tabs {
+  play(() => {
+    office = going_to("Sushi")
+    pick(office.bo, office.id("Bento"))
+    pick(office.cy, office.id("Miso"))
+    if each(false, true) { give_stars(office.admin, office.id("Bento"), 3) }
+    (ann, admin) = (office.ann.open_tab("/"), menu_tab(office, "Sushi"))
+    paste_on(admin, new_sushi)
+    admin.click("Remove")
+    wait(5s)
+    expect order_on(ann)
+      == ["ann Roll Favorite 7.00", "bo Still to choose", "cy Miso 4.50", "At least 11.50"]
+    expect ann.texts(css(".the-order li:nth-child(2) .lost")) == ["Their pick went off the menu."]
+  })
+}
+
+test "the question says which dishes will only be taken off" with test_tabs {
+  play(() => {
+    tab = menu_tab(going_to("Sushi"), "Sushi")
+    paste_on(tab, "Ramen")
+    expect question_on(tab)
+      == "Remove 3 dishes? {deleting} • Bento • Miso Each dish below has "
+        + "been rated or ordered, so it will only be taken off the menu, and keeps its ratings and "
+        + "notes. • Roll"
+    tab.click("Remove")
+    expect tab.is_visible("1 added, 0 repriced, 0 put back and 3 removed.")
+    expect tab.texts(css(".served h3")) == ["Ramen"] and tab.texts(css(".taken-off h3")) == ["Roll"]
+  })
+}
+
+test "a bad line or blank text is refused before anything is asked" with test_tabs {
+  play(() => {
+    office = going_to("Sushi")
+    (before, tab) = (rated_menu(office, "Sushi"), menu_tab(office, "Sushi"))
+    (text, message) = each(
+      (
+        Text("{new_sushi}\n{"x".repeat(81)}"),
+        "Line 4 needs a dish's name, of up to 80 characters.",
+      ),
+      (Text(" \n"), "Paste up to 20,000 characters."),
+    )
+
+    paste_on(tab, text)
+    expect tab.texts(css(".field-error")) == [message] and question_on(tab) == ""
+    expect tab.value(field) == text and rated_menu(office, "Sushi") == before
+  })
+}
+
+test "a menu that changes during the question is refused, and the next try is saved once"
+    with test_tabs {
+  play(() => {
+    office = going_to("Sushi")
+    (tab, (di, _)) = (menu_tab(office, "Sushi"), invited("di", :organizer))
+    paste_on(tab, new_sushi)
+    _ = add_dish(di, office.id("Sushi"), "Gyoza")
+    wait(5s)
+    tab.click("Remove")
+    expect tab.has_text(css(".form-error"), "The menu has changed")
+    expect menu_of(office, "Sushi") == ["Bento 12.00", "Gyoza", "Miso 4.00", "Roll"]
+
+    tab.click("Add these")
+    expect question_on(tab) == "Remove 2 dishes? {deleting} • Bento • Gyoza"
+    tab.set_network(:lost_reply(1))
+    tab.click("Remove")
+    expect becomes_true(45s, () => tab.is_visible("1 added, 2 repriced, 0 put back and 2 removed."))
+    kill()
+    start([])
+    expect menu_of(office, "Sushi") == ["Miso 4.50", "Ramen 11.00", "Roll 7.00"]
+  })
 }

@@ -6,7 +6,7 @@ import widgets/menus
 import widgets/toasts
 import ../../src/dishes { Dish }
 import ../../src/guide { Opinion, RatedDish }
-import ./dish_forms { DishEditor }
+import ./dish_forms { DishEditor, notes_warning }
 import ./dish_note { NoteButton, NoteText }
 import ./parts { price_text }
 import ./stars { StarPicker, StarRow, average_text }
@@ -50,10 +50,6 @@ view Opinions(opinions: [Opinion]) {
     </menus.Popover>
   }
 }
-
-// Every dish gets this, since an organizer mustn't learn whether anyone has a note.
-const notes_warning =
-  "Any notes that people have about it will be deleted too. Taking it off the menu would keep them."
 
 view DishActions(dish: Dish, may_delete: Bool) {
   live name = dish.details.name
