@@ -1,17 +1,20 @@
-// Draws histories of lunches, and compares the order and the questions with a plain model.
+// Draws histories of lunches, and compares the menus, the order and the questions with a plain
+// model.
 import calls { CallError, Seen }
 import server/scenarios { move_clock, wait }
 import ./account { signed_in }
-import ./dishes { change_dish }
+import ./dishes { change_dish, dish_named }
 import ./group { tick }
 import ./lunches { go_to }
 import ./main { play }
 import ./orders { going_to, open_order, place_order, reopen_order }
+import ./pasted_menu { MenuText }
 import ./picks { pick }
 import ./questions { asked }
 import ./ratings { give_stars }
 import ./rows { Order, Price, Stars }
 import ./sample { Sample }
+import ./whole_menu { Counts, confirm, menu_of, would_go }
 
 with scenarios
 
@@ -29,6 +32,7 @@ table Food | title: Str | place: Place | price: Price? {
   roll     | "Roll"     | :sushi       | none
   miso     | "Miso"     | :sushi       | 4.00
   bento    | "Bento"    | :sushi       | 12.00
+  ramen    | "Ramen"    | :sushi       | none
 }
 
 type Days = Int where 1 <= it <= 7
@@ -40,6 +44,7 @@ type Step =
   | clear(Eater)
   | serve(Food, Bool)
   | reprice(Food, Price?)
+  | paste(Place, List<(Food, Price?)>)
   | rate(Eater, Food, Stars?)
   | place
   | reopen
@@ -55,7 +60,8 @@ data Model {
   day: Int = 0,
   plan: Place? = some(:sushi),
   going: List<Eater> = [:ann, :bo, :cy],
-  off_the_menu: List<Food> = [],
+  off_the_menu: List<Food> = [],  // including those that are deleted
+  deleted: List<Food> = [],
   prices: List<Price?>,
   ratings: List<Rated>,  // oldest first
   picks: List<(Eater, Food)> = [],
@@ -105,6 +111,50 @@ fn Model.start_plan(edit self, plan: Place?) {
   for eater in Eater.all { @drop_pick(eater) }
 }
 
+fn Model.take_off(edit self, food: Food) {
+  if not @off_the_menu.has(food) { @off_the_menu.push(food) }
+  @lost_picks.append(@picks.filter(it => it.1 == food).map(it => it.0))
+  @picks.retain(it => it.1 != food)
+}
+
+// Returns the dishes that go, and the counts.
+fn Model.paste(edit self, place: Place, lines: [(Food, Price?)]) -> (List<Food>, Counts) {
+  var gone = List<Food>(), counts = Counts {}
+  for food in Food.all.filter(it => it.place == place) {
+    if lines.first_where(it => it.0 == food) is some((_, given)) {
+      price = given else @prices[Int(food)]
+      if @deleted.has(food) {
+        counts.added += 1
+      } else if @off_the_menu.has(food) {
+        counts.put_back += 1
+      } else if price != @prices[Int(food)] {
+        counts.repriced += 1
+      }
+
+      @prices[Int(food)] = price
+      @deleted.retain(it => it != food)
+      @off_the_menu.retain(it => it != food)
+    } else if not @off_the_menu.has(food) {
+      gone.push(food)
+      @take_off(food)
+      if @ratings.any(it => it.food == food) or @eaten.any(it => it.food == food) { continue }
+      @deleted.push(food)
+      @prices[Int(food)] = none
+      @skipped.retain(it => it.food != food)
+    }
+  }
+
+  (gone, Counts { ..counts, removed: gone.size })
+}
+
+fn Model.menu(self, place: Place) -> List<Text> {
+  Food.all.filter(it => it.place == place and not @deleted.has(it)).map(food => {
+    priced(food, @prices[Int(food)]) + if @off_the_menu.has(food) { " (off)" } else { "" }
+  })
+}
+
+fn priced(food: Food, price: Price?) -> Text { food.title + (price.map(it => " {it}") else "") }
+
 fn line_text(person: Str, dish: Text?, price: Price?) -> Text {
   "{person} {dish else "-"} {price.map(it => "{it}") else "-"}"
 }
@@ -125,6 +175,10 @@ fn is_accepted(call: fn() fails CallError) -> Bool {
 fn take_step(edit office: Sample, edit model: Model, step: Step) {
   people = [copy office.ann, copy office.bo, copy office.cy]
   is_open = model.placed is none
+  if step is :pick(_, food) | :serve(food, _) | :reprice(food, _) | :rate(_, food, _) {
+    if model.deleted.has(food) { return }
+  }
+
   match step {
     :tick(eater, is_coming) => {
       tick(office.admin, [eater.name], is_coming: is_coming)
@@ -149,15 +203,23 @@ fn take_step(edit office: Sample, edit model: Model, step: Step) {
     }
     :serve(food, is_served) => {
       office.admin.send(Server.dishes.set_served(office.id(food.title), is_served))
-      model.off_the_menu.retain(it => it != food)
-      if is_served { return }
-      model.off_the_menu.push(food)
-      model.lost_picks.append(model.picks.filter(it => it.1 == food).map(it => it.0))
-      model.picks.retain(it => it.1 != food)
+      if is_served { model.off_the_menu.retain(it => it != food) } else { model.take_off(food) }
     }
     :reprice(food, price) => {
       change_dish(office.admin, office.id(food.place.title), food.title, it => { it.price = price })
       model.prices[Int(food)] = price
+    }
+    :paste(place, drawn) => {
+      lines = drawn.filter(it => it.0.place == place)
+      text = MenuText.of(lines.map(it => priced(it.0, it.1)).join("\n")) else return
+      (gone, counts) = model.paste(place, lines)
+      told = would_go(office, place.title, text)
+      expect told.map(it => (it.name, it.may_delete))
+        == gone.map(it => (Text(it.title), model.deleted.has(it))).sorted()
+      expect confirm(office, place.title, text, told) == counts
+      for (food, _) in lines {
+        office.ids[food.title] = dish_named(office.admin, office.id(place.title), food.title).id
+      }
     }
     :rate(eater, food, stars) => {
       wait(1s)
@@ -200,6 +262,10 @@ fn take_step(edit office: Sample, edit model: Model, step: Step) {
 }
 
 fn expect_agreement(office: Sample, model: Model) {
+  for place in Place.all {
+    expect menu_of(office, place.title) == model.menu(place).sorted()
+  }
+
   match office.admin.send(Server.orders.today()) {
     none => expect model.plan is none
     some(:placed(placed, _)) => expect model.placed == lines_of(placed.order)
@@ -219,11 +285,13 @@ fn expect_agreement(office: Sample, model: Model) {
   }
 }
 
-test "the order and the questions agree with a plain model" (steps: Steps) {
+test "the menus, the order and the questions agree with a plain model" (steps: Steps) {
   set_time_limit(120s)
   play(() => {
     var office = going_to("Sushi")
     var model = Model {
+      off_the_menu: [:ramen],
+      deleted: [:ramen],
       prices: Food.all.map(it => it.price),
       ratings: [
         Rated { eater: :ann, food: :soup, stars: 4 },
@@ -236,11 +304,17 @@ test "the order and the questions agree with a plain model" (steps: Steps) {
       ],
     }
 
-    // Every history begins with questions to ask and picks to drop, which few would reach by
-    // chance.
+    // Every history begins with questions to ask, picks to drop and a dish that can be deleted,
+    // which few would reach by chance.
     opening: List<Step> = [
-      :pick(:bo, :bento), :pick(:cy, :miso), :place, :later_lunch(1, :sushi),
-      :pick(:ann, :bento), :pick(:bo, :miso), :pick(:cy, :miso),
+      :pick(:bo, :bento),
+      :pick(:cy, :miso),
+      :place,
+      :later_lunch(1, :sushi),
+      :pick(:ann, :bento),
+      :pick(:bo, :miso),
+      :pick(:cy, :miso),
+      :paste(:sushi, [(:roll, none), (:miso, none), (:bento, none), (:ramen, 11.00)]),
     ]
 
     for step in opening + steps {

@@ -5,7 +5,7 @@ import server/saved_state
 import server/scenarios { kill, start, wait }
 import ./dishes { add_dish, change_dish, dish_named }
 import ./guide { RatedDish }
-import ./main { play }
+import ./main { play, race }
 import ./orders { going_to, order_on, place_order, placed_order }
 import ./people { invited }
 import ./picks { pick }
@@ -18,11 +18,11 @@ with scenarios
 
 const new_sushi = "Roll 7.00\nMISO 4.50\nRamen 11.00"
 
-fn would_go(office: Sample, place: Str, text: MenuText) -> List<OldDish> {
+pub fn would_go(office: Sample, place: Str, text: MenuText) -> List<OldDish> {
   office.admin.send(Server.whole_menu.preview(office.id(place), text))
 }
 
-fn confirm(office: Sample, place: Str, text: MenuText, told: List<OldDish>) -> Counts {
+pub fn confirm(office: Sample, place: Str, text: MenuText, told: List<OldDish>) -> Counts {
   office.admin.send(Server.whole_menu.save(office.id(place), text, Seen.of(told)))
 }
 
@@ -34,7 +34,7 @@ fn rated_menu(office: Sample, place: Str) -> List<RatedDish> {
   office.ann.send(Server.guide.menu(office.id(place)))
 }
 
-fn menu_of(office: Sample, place: Str) -> List<Text> {
+pub fn menu_of(office: Sample, place: Str) -> List<Text> {
   rated_menu(office, place).map(rated => {
     var words: List<Text> = [rated.dish.details.name]
     if rated.dish.details.price is some(price) { words.push("{price}") }
@@ -165,6 +165,40 @@ test "a bad line, blank text, a coworker or another place's dishes change nothin
     refusal = office.admin.post("/_calls/whole_menu/save", blank)
     expect refusal.status() == 400 and refusal.contains("Paste up to")
     expect (rated_menu(office, "Sushi"), rated_menu(office, "Deli")) == before
+  })
+}
+
+test "of two menus pasted at once, one is saved whole and the other is refused" {
+  set_time_limit(120s)
+  play(() => {
+    office = going_to("Sushi")
+    (di, _) = invited("di", :organizer)
+    (organizers, texts) = ([copy office.admin, di], [new_sushi, "Roll 8.00\nGyoza"])
+    saves = texts.map(text => {
+      Server.whole_menu.save(office.id("Sushi"), text, Seen.of(would_go(office, "Sushi", text)))
+    })
+
+    statuses = race(2, i => organizers[i].post_call(saves[i]).status())
+    expect statuses.sorted() == [200, 400]
+    expect menu_of(office, "Sushi").join(", ")
+      == if statuses[0] == 200 { "Miso 4.50, Ramen 11.00, Roll 7.00" } else { "Gyoza, Roll 8.00" }
+  })
+}
+
+test "a rating that's given just as its dish goes is kept or refused, and never lost" {
+  set_time_limit(120s)
+  play(() => {
+    office = going_to("Sushi")
+    told = Seen.of(would_go(office, "Sushi", new_sushi))
+    statuses = race(2, i => match i {
+      0 => office.admin.post_call(Server.whole_menu.save(office.id("Sushi"), new_sushi, told))
+      else => office.bo.post_call(Server.ratings.rate(office.id("Bento"), 4))
+    }).map(reply => reply.status())
+
+    expect statuses is [200, 200 | 404]
+    kept: List<Text> = if statuses[1] == 200 { ["Bento 12.00 (off)"] } else { [] }
+    expect menu_of(office, "Sushi") == kept + ["Miso 4.50", "Ramen 11.00", "Roll 7.00"]
+    expect office.bo.send(Server.ratings.mine()).count(it => it.dish == "Bento") == kept.size
   })
 }
 
