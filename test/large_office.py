@@ -1,5 +1,5 @@
 #!/usr/bin/env python3
-"""Fills the built server with a large office, and checks its ranking and order against those worked out here."""
+"""Fills the built server with a large office, and checks its ranking, order and menus against those worked out here."""
 import http.client
 import json
 import os
@@ -84,6 +84,22 @@ def check_order(admin, people, place_id, menu):
     assert [[asked["dish_id"] for asked in client.call("questions/mine")] for client in people] == [[dish] for dish in picks]
 
 
+def check_whole_menus(admin, place_id, served_count):
+    """Pastes two menus of one-letter names, which is the most dishes that a paste can have."""
+    for first_letter in [0x4E00, 0x4E00 + 10_000]:
+        names = [chr(first_letter + i) for i in range(10_000)]
+        paste = {"restaurant_id": place_id, "text": "".join(f"{name}\n" for name in names)}
+        started = time.monotonic()
+        counts = admin.call("whole_menu/save", **paste, seen=admin.call("whole_menu/preview", **paste))
+        print(f"Replacing {served_count} dishes took {1000 * (time.monotonic() - started):.0f} ms.")
+        assert counts == {"added": len(names), "repriced": 0, "put_back": 0, "removed": served_count}
+
+        menu = admin.call("guide/menu", restaurant_id=place_id)
+        assert sorted(row["dish"]["details"]["name"] for row in menu if row["dish"]["is_served"]) == names
+        assert [row["was_ordered"] for row in menu if not row["dish"]["is_served"]] == [True] * PEOPLE
+        served_count = len(names)
+
+
 def check():
     admin = signed_in("admin")
     people = invite_everyone(admin)
@@ -115,6 +131,7 @@ def check():
 
     untried = next(row["place"]["id"] for row in today["unranked"] if row["place"]["details"]["name"] == "Untried")
     check_order(admin, list(people.values()), untried, longest_menu)
+    check_whole_menus(admin, untried, len(longest_menu))
 
 
 settings = {"ADMIN_EMAIL": "admin@example.com", "ADMIN_PASSWORD": PASSWORD, "SMTP": "log"}
