@@ -24,6 +24,18 @@ pub fn State.remove_notes_about(edit self, dish_id: Str) fails nothing {
   _ = @notes.remove_range(:under(dish_id))
 }
 
+// These two are for proofs in other modules, which can't name the table.
+pub spec fn State.has_no_notes_about(self, dish_id: Str) -> Bool {
+  @notes.count_in(:under(dish_id)) == 0
+}
+
+pub spec fn State.lost_only_notes_of_deleted_dishes(self, before: State) -> Bool {
+  every key: (Text, Text) {
+    identical(@notes.row(key), before.notes.row(key))
+      or (@notes.row(key) is none and @dishes.row(key.0) is none)
+  }
+}
+
 // Adding, changing or removing someone else's note makes no difference to what a user can read.
 // Nothing calls this, but `stet prove` proves it.
 pub fn hides_other_notes(

@@ -63,10 +63,6 @@ export mutation set_served(_: Staff, edit db: State, id: Text, is_served: Bool) 
       and db.dishes.differs_only_at(old db.dishes, id)
   }
 
-  save_served(edit db, id, is_served: is_served)
-}
-
-pub fn save_served(edit db: State, id: Str, is_served: Bool) {
   db.dishes.put(id, rows.Dish { ..find(db, id), is_served })
   if not is_served { picks.drop_dish(edit db.picks, id) }
 }

@@ -44,6 +44,10 @@ export mutation add(
 
 // Skips blank lines, and refuses the text if any other has no name that a dish can have.
 pub fn read_lines(text: Str) -> List<Line> {
+  claim if succeeds {
+    result.size == text.lines().count(line => not line.is_blank())
+  }
+
   var lines = List<Line>()
   for i, line in text.lines() {
     if line.is_blank() { continue }

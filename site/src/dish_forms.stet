@@ -72,6 +72,8 @@ pub view PasteMenu(restaurant_id: Str, on.close) {
     outcome = if is_whole_menu {
       going = await Server.whole_menu.preview(restaurant_id, text)
       if @is_closed or not await agrees_to_remove(going) { return }
+
+      // allow(unchecked-edit): No refresh changes `going`, which is just what they were asked about.
       counts_text(await Server.whole_menu.save(restaurant_id, text, Seen.of(going)))
     } else {
       summary(await Server.pasted_menu.add(restaurant_id, text))
@@ -119,12 +121,13 @@ fn counts_text(counts: Counts) -> Text {
 }
 
 fn agrees_to_remove(going: List<OldDish>) -> Bool {
-  going.is_empty() or await dialog.confirm(
-    "Remove {going.size.with_noun("dish", "dishes")}?",
-    detail: what_goes(going),
-    accept: "Remove",
-    is_destructive: true,
-  )
+  going.is_empty()
+    or await dialog.confirm(
+      "Remove {going.size.with_noun("dish", "dishes")}?",
+      detail: what_goes(going),
+      accept: "Remove",
+      is_destructive: true,
+    )
 }
 
 // Each name has its own line, since a name can have a comma in it.
