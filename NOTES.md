@@ -88,8 +88,8 @@ Days:
 - Pasting a menu only adds dishes, unless "This is the whole menu" is ticked. That box is unticked whenever the form opens.
 - In a whole menu, a dish that's already there takes its line's price, or keeps its own if the line has none. It keeps its spelling and description, and is put back if it was off the menu. If several lines name one dish, the first counts, even if it has no price.
 - A served dish that a whole menu leaves out is deleted, or taken off the menu if it has been rated or is in a placed order. One that was already off the menu is left alone.
-- If any dish would go, the organizer is asked first. The question names those to be deleted, with the warning about notes, apart from those to be taken off. Cancelling it keeps the pasted text.
-- A whole menu is refused, saying that the menu has changed, if other dishes would go than were named, or one of them has been renamed. One that has been rated or ordered in the meantime is taken off instead of deleted.
+- If any dish would go, the organizer is asked first. The question names those to be deleted, with the warning about notes, apart from those to be taken off. Cancelling it keeps the pasted text. Closing the form before the server has said what would go cancels the paste.
+- A whole menu is refused, saying that the menu has changed, if other dishes would go than were named, or one of them has been renamed. One that has been rated or ordered in the meantime is taken off instead of deleted, and one that was to be taken off still is, even if its last rating has gone.
 - Afterwards, the organizer is told how many dishes were added, repriced, put back and removed. One that's put back counts only as that, and one that's taken off counts as removed.
 - If a line of a whole menu names saved namesakes, each one that's served stays and takes its price. If none is served, only the oldest is put back.
 - A pasted line's price is its last number, if that has two decimals or $, € or £ beside it. Other forms, such as 12€50 and 1,200.00, stay in the name. A plain space always ends a name, so "Chicken 65 250.00" costs 250.
