@@ -407,3 +407,52 @@ test "a menu that changes during the question is refused, and the next try is sa
     expect menu_of(office, "Sushi") == ["Miso 4.50", "Ramen 11.00", "Roll 7.00"]
   })
 }
+
+const deli_menu: List<Text> = ["Pie", "Soup 6.50", "Wrap 9.00"]
+
+fn expect_refusal_of_second(line: Str) {
+  office = going_to("Sushi")
+  (tab, text) = (menu_tab(office, "Deli"), "Wrap 10.00\n{line}")
+  paste_on(tab, text, is_whole_menu: each(true, false))
+  expect tab.texts(css(".field-error")) == [
+    "Line 2 can't be read. Write the dish's name, a space, and one price such as 6.50 or 1200.00, "
+      + "with nothing after it.",
+  ]
+  expect question_on(tab) == ""
+    and tab.value(field) == text
+    and menu_of(office, "Deli") == deli_menu
+}
+
+test "a line that can't be read refuses the paste, and stays in the form" with test_tabs {
+  set_time_limit(120s)
+  play(() => {
+    expect_refusal_of_second(
+      each(
+        "6.50",
+        "$9.50",
+        "Soup 4.50 / 6.50",
+        "Soup 4.50-6.50",
+        "Soup 7.50 (v)",
+        "Soup $6.5",
+        "Soup 12€50",
+        "Feast 1,200.00",
+        "Refund -3.00",
+        "Soup......14",
+      )
+    )
+  })
+}
+
+test "a name can have a number in it, or even a price if the line ends with another"
+    with test_tabs {
+  play(() => {
+    office = going_to("Sushi")
+    text = "Satay 7\nChicken 65 250.00\nCola 0,33 2.50\n2 for $5 deal 5.00"
+    paste_on(menu_tab(office, "Deli"), text, is_whole_menu: false)
+    added = rated_menu(office, "Deli")
+      .map(it => it.dish.details)
+      .filter(it => it.name is not "Pie" | "Soup" | "Wrap")
+    expect added.map(it => it.name) == ["2 for $5 deal", "Chicken 65", "Cola 0,33", "Satay 7"]
+    expect added.map(it => it.price) == [5.00, 250.00, 2.50, none]
+  })
+}
