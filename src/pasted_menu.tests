@@ -84,6 +84,70 @@ test "a price in several pieces is read whole or not at all" (cents: Cents) {
   }
 }
 
+// Each way to write this price, with or without its cents.
+fn written_prices(cents: Cents) -> List<(Text, Int)> {
+  (whole, part) = (cents / 100, (cents % 100).zero_pad(2))
+  var amounts: List<(Text, Int)> = [("{whole}.{part}", cents), ("{whole},{part}", cents)]
+  var prices = copy amounts
+  amounts.push(("{whole}", whole * 100))
+  for (amount, units) in amounts {
+    for sign in ["$", "€", "£"] {
+      signed: List<Text> = [
+        "{sign}{amount}",
+        "{sign} {amount}",
+        "{amount}{sign}",
+        "{amount} {sign}",
+      ]
+      prices.append(signed.map(text => (text, units)))
+    }
+  }
+
+  prices
+}
+
+// Returns a line's name and its price in cents, or none if it's refused as one that can't be read.
+fn reading(line: Str) -> (Text, Int?)? {
+  lines = read_lines("Tea 2.00\n\n{line}") catch e {
+    expect e.message.starts_with("Line 3 can't be read.")
+    return none
+  }
+
+  (lines[1].name, lines[1].price?.units)
+}
+
+test "a line with a price is refused unless it's a name and then just that" (
+  cents: Cents,
+  space: Space,
+) {
+  for (price, _) in written_prices(cents) {
+    var lines: List<Text> = [price, "+{price}", "... {price}", "{price} Soup", "Soup{price}"]
+    for after in [" (v)", "*", ".", " each", "/kg"] { lines.push("Soup {price}{after}") }
+    for other in ["4.50", "$4", "4 €"] {
+      for slash in ["/", " /", "/ ", " / "] {
+        lines.extend(["Soup {price}{slash}{other}", "Soup {other}{slash}{price}"])
+      }
+    }
+
+    for line in lines { expect reading(line.replace(" ", space.text)) is none }
+  }
+}
+
+test "a line whose numbers aren't prices is a name" (number: Cents) {
+  names: List<Text> = [
+    "{number}", "Satay {number}", "No.{number}", "Wings,{number}", "Burger {number}.5",
+    "Feast {number},200", "Half / whole {number}", "{number} for a few $", "Set 1-{number}",
+  ]
+
+  for name in names {
+    expect reading(name) == some((name, none))
+    expect reading("{name} - 9.00") == some((name, some(900)))
+  }
+}
+
+test "the first line that can't be read is the one that's named" {
+  expect read_lines("Soup\n6.50\nPie $3 each") fails e and e.message.starts_with("Line 2 can't")
+}
+
 test "whatever a line holds, its name is a part of it" (drawn: List<u8>) {
   pieces: [Str] = ["é", "1", "50", "200", ".", ",", "…", " ", "\u{a0}", "€", "$", "+", "-"]
   line = drawn.map(n => pieces[Int(n) % pieces.size]).join("")
