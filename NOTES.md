@@ -92,6 +92,7 @@ Days:
 - A whole menu is refused, saying that the menu has changed, if other dishes would go than were named, or one of them has been renamed. One that has been rated or ordered in the meantime is taken off instead of deleted, and one that was to be taken off still is, even if its last rating has gone.
 - Afterwards, the organizer is told how many dishes were added, repriced, put back and removed. One that's put back counts only as that, and one that's taken off counts as removed.
 - If a line of a whole menu names saved namesakes, each one that's served stays and takes its price. If none is served, only the oldest is put back.
-- A pasted line's price is its last number, if that has two decimals or $, € or £ beside it. Other forms, such as 12€50 and 1,200.00, stay in the name. A plain space always ends a name, so "Chicken 65 250.00" costs 250.
+- A pasted line's price is the number that it ends with, if that has two decimals or $, € or £ beside it. A plain space always ends a name, so "Chicken 65 250.00" costs 250.
+- A paste is refused if a line is only a price, ends with two prices that have a slash between them, or has no price that can be read at its end but holds a number with two decimals or a sign beside it. That includes 12€50, 1,200.00 and "7.50 (v)", but not "No.12". The refusal names the first such line and says how to write it, and the text stays in the form.
 - A click outside a form's dialog does nothing. Cancel and Escape close it, and drop what was typed.
 - Prices are optional, and have no currency. An order's total says "At least" if a price or a dish is missing. With no price at all, a card in the ranking has no total, and the chosen place's order says "At least 0.00".

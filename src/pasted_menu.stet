@@ -26,6 +26,8 @@ export mutation add(
     if (old db).dishes.row(id) is some(dish) { db.dishes.row(id) == dish }
   }
 
+  claim if fails { identical(db, old db) }
+
   _ = restaurants.saved_row(db, restaurant_id)
   var pasted = Pasted {}
   for line in read_lines(text) {
@@ -42,7 +44,7 @@ export mutation add(
   pasted
 }
 
-// Skips blank lines, and refuses the text if any other has no name that a dish can have.
+// Skips blank lines. Refuses the text if any other is unclear, or has no name that a dish can have.
 pub fn read_lines(text: Str) -> List<Line> {
   claim if succeeds {
     result.size == text.lines().count(line => not line.is_blank())
@@ -52,6 +54,14 @@ pub fn read_lines(text: Str) -> List<Line> {
   for i, line in text.lines() {
     if line.is_blank() { continue }
     (typed_name, price) = split_price(line)
+    if is_unclear(typed_name, price) {
+      fail calls.invalid(
+        "Line {i + 1} can't be read. Write the dish's name, a space, and one price such as 6.50 or "
+          + "1200.00, with nothing after it.",
+        field: "text",
+      )
+    }
+
     name = Name.of(typed_name) else fail calls.invalid(
       "Line {i + 1} needs a dish's name, of up to 80 characters.",
       field: "text",
@@ -61,6 +71,30 @@ pub fn read_lines(text: Str) -> List<Line> {
   }
 
   lines
+}
+
+// A line that was split like this has a price with no dish, two prices, or one that wasn't read.
+fn is_unclear(name: Str, price: Price?) -> Bool {
+  if price is none { return holds_a_price(name) }
+  before_slash = name.strip_suffix("/") else return name.is_empty()
+  cut_price(without_gap(before_slash)) is not none
+}
+
+// Looks for a number with two decimals, or with a currency sign beside it. "No.12" has neither.
+fn holds_a_price(text: Str) -> Bool {
+  for (at, letter) in unicode.char_indices(text) {
+    (before, after) = (text[..at], text[at + letter.utf8_size()..])
+    if is_sign(letter) {
+      (_, number) = unicode.split_prefix_where(after, it => is_gap(it) or it == '.')
+      if count_digits(number) > 0 or ends_in(without_gap(before), it => it.is_digit()) {
+        return true
+      }
+    } else if letter is '.' | ',' and count_digits(after) == 2 {
+      if not ends_in(before, unicode.is_letter) { return true }
+    }
+  }
+
+  false
 }
 
 // Returns a line's name, and the price that it ends with, if it has one.
@@ -102,17 +136,27 @@ fn splits_a_number(name: Str, rest: Str) -> Bool {
   if cut_digits(name).1.is_empty() { return false }
   if unicode.words(rest) is ["€", cents] { return cents.size == 2 }
   (gap, amount) = unicode.split_prefix_where(rest, is_gap)
-  (whole, _) = unicode.split_prefix_where(amount, letter => letter.is_digit())
-  gap is "\u{a0}" | "\u{202f}" | "\u{2009}" and whole.size == 3
+  gap is "\u{a0}" | "\u{202f}" | "\u{2009}" and count_digits(amount) == 3
 }
 
 fn cut_digits(text: Str) -> (Str, Str) {
   unicode.split_suffix_where(text, letter => letter.is_digit())
 }
 
+// Counts only those at the start.
+fn count_digits(text: Str) -> Int {
+  unicode.split_prefix_where(text, letter => letter.is_digit()).0.size
+}
+
+fn ends_in(text: Str, is_wanted: fn(Char) -> Bool) -> Bool {
+  not unicode.split_suffix_where(text, is_wanted).1.is_empty()
+}
+
 fn without_sign(text: Str) -> Str? {
   text.strip_suffix("$") else text.strip_suffix("€") else text.strip_suffix("£")
 }
+
+fn is_sign(letter: Char) -> Bool { letter is '$' | '€' | '£' }
 
 fn without_gap(text: Str) -> Str { unicode.split_suffix_where(text, is_gap).0 }
 

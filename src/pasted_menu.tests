@@ -23,7 +23,7 @@ test "a name can end with a number, and still have a price" {
   expect name == "Chicken 65" and price == 250.00
 }
 
-test "any other number is part of the name" {
+test "any other number isn't taken for the price" {
   line = each("Soup", "Chicken 65", "Burger 2.0", "Feast $1,200", "Refund -3.00", "12.50", "Tip $")
   (name, price) = split_price(line)
   expect name == line and price is none
