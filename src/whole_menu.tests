@@ -163,7 +163,7 @@ test "a bad line, blank text, a coworker or another place's dishes change nothin
     // Blank text doesn't fit the call's type, so this is sent by hand.
     blank = `{"restaurant_id": "ID", "text": " ", "seen": []}`.replace("ID", sushi)
     refusal = office.admin.post("/_calls/whole_menu/save", blank)
-    expect refusal.status() == 400 and refusal.contains("Paste up to")
+    expect refusal.status() == 400 and refusal.contains("Paste at least one dish.")
     expect (rated_menu(office, "Sushi"), rated_menu(office, "Deli")) == before
   })
 }
@@ -376,7 +376,8 @@ test "a bad line or blank text is refused before anything is asked" with test_ta
         Text("{new_sushi}\n{"x".repeat(81)}"),
         "Line 4 needs a dish's name, of up to 80 characters.",
       ),
-      (Text(" \n"), "Paste up to 20,000 characters."),
+      (Text(" \n"), "Paste at least one dish."),
+      (Text("   "), "Paste at least one dish."),
     )
 
     paste_on(tab, text)
