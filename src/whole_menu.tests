@@ -457,3 +457,20 @@ test "a name can have a number in it, or even a price if the line ends with anot
     expect added.map(it => it.price) == [5.00, 250.00, 2.50, none]
   })
 }
+
+test "text that's blank or too long is told which it is" with test_tabs {
+  set_time_limit(120s)
+  play(() => {
+    office = going_to("Sushi")
+    (tab, blank) = (menu_tab(office, "Deli"), "Paste at least one dish.")
+    (text, message) = each(
+      (Text(""), blank),
+      (Text("\t\u{a0}\n\u{200b}"), blank),
+      (" ".repeat(20_001), blank),
+      ("Soup\n".repeat(4000) + "x", "Paste up to 20,000 characters."),
+    )
+
+    paste_on(tab, text, is_whole_menu: each(true, false))
+    expect tab.texts(css(".field-error")) == [message] and menu_of(office, "Deli") == deli_menu
+  })
+}
