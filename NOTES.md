@@ -85,6 +85,7 @@ Days:
 - A restaurant can be closed on certain weekdays, or until further notice. It can be deleted only if it has no dishes and isn't any day's choice.
 - Deleting an unrated dish deletes any notes about it. Its confirmation says so, and that taking it off the menu would keep them, in the same words whether or not anyone has a note.
 - No two restaurants share a name, and nor do two dishes on one menu. Capitals, the kind or number of spaces, invisible characters, a curly apostrophe and a final dot make no difference, but accents do. Namesakes that are already saved stay, and can be edited.
+- A blank paste is told "Paste at least one dish."
 - Pasting a menu only adds dishes, unless "This is the whole menu" is ticked. That box is unticked whenever the form opens.
 - In a whole menu, a dish that's already there takes its line's price, or keeps its own if the line has none. It keeps its spelling and description, and is put back if it was off the menu. If several lines name one dish, the first counts, even if it has no price.
 - A served dish that a whole menu leaves out is deleted, or taken off the menu if it has been rated or is in a placed order. One that was already off the menu is left alone.

@@ -6,8 +6,8 @@ import ./restaurants
 import ./rows { Dish, Money, Name, Price }
 import ./state { State }
 
-pub type MenuText = Text
-  where not it.is_blank() and it.char_count() <= 20_000, "Paste up to 20,000 characters."
+pub type FilledText = Text where not it.is_blank(), "Paste at least one dish."
+pub type MenuText = FilledText where it.char_count() <= 20_000, "Paste up to 20,000 characters."
 
 pub data Line { name: Name, price: Price? }
 

@@ -227,7 +227,7 @@ fn menu_tab(office: Sample, place: Str) -> BrowserTab {
 
 fn paste_on(tab: BrowserTab, text: Str, is_whole_menu: Bool = true) {
   tab.click("Paste a menu")
-  tab.type(field, text)
+  tab.paste(field, text)
   if is_whole_menu { tab.click(box) }
   tab.click("Add these")
 }
