@@ -439,6 +439,7 @@ test "a line that can't be read refuses the paste, and stays in the form" with t
         "Feast 1,200.00",
         "Refund -3.00",
         "Soup......14",
+        "Soup . . . . . .14",
       )
     )
   })
@@ -472,5 +473,16 @@ test "text that's blank or too long is told which it is" with test_tabs {
 
     paste_on(tab, text, is_whole_menu: each(true, false))
     expect tab.texts(css(".field-error")) == [message] and menu_of(office, "Deli") == deli_menu
+  })
+}
+
+test "the last of a row of dots isn't a decimal point, but a dot by itself is" with test_tabs {
+  play(() => {
+    office = going_to("Sushi")
+    tab = menu_tab(office, "Deli")
+    paste_on(tab, "Soup . . . . . .7.50\nWrap . . . . . .14 €\nPie .75")
+    expect tab.is_visible("0 added, 3 repriced, 0 put back and 0 removed.")
+    expect menu_of(office, "Deli") == ["Pie 0.75", "Soup 7.50", "Wrap 14.00"]
+    expect deli_card(office) == (4, "Total 35.50")
   })
 }
