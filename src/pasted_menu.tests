@@ -132,6 +132,36 @@ test "a line with a price is refused unless it's a name and then just that" (
   }
 }
 
+type Dot = dot | spaced_dot | ellipsis
+type Dots = List<Dot> where 2 <= it.size <= 8
+
+test "a row of dots never changes a price" (cents: Cents, dots: Dots, space: Space) {
+  row = dots
+    .map(dot => match dot {
+      :dot => Text(".")
+      :spaced_dot => "{space.text}."
+      :ellipsis => "…"
+    })
+    .join("")
+
+  for name in ["Wrap", "Chicken 65"] {
+    for (price, units) in written_prices(cents) {
+      expect reading("{name}{row}{price}") == some((name, some(units)))
+    }
+
+    // With no sign, this could be a whole price or just its cents.
+    expect reading("{name}{row}{(cents % 100).zero_pad(2)}") is none
+  }
+}
+
+test "a dot by itself is a decimal point" (cents: Cents, space: Space) {
+  part = (cents % 100).zero_pad(2)
+  prices: List<Text> = [".{part}", ".{part} €", "$.{part}", "£.{part}", ". . . $.{part}"]
+  for price in prices {
+    expect reading("Pie{space.text}{price}") == some(("Pie", some(cents % 100)))
+  }
+}
+
 test "a line whose numbers aren't prices is a name" (number: Cents) {
   names: List<Text> = [
     "{number}", "Satay {number}", "No.{number}", "Wings,{number}", "Burger {number}.5",
