@@ -25,10 +25,11 @@ Ratings:
 - A dish never moves to another restaurant, so a rating only counts where it was given.
 - A note that you keep about a dish is seen only by you. Nothing shows an organizer whether anyone else has one.
 
-Whole menus:
+Pasted menus:
 - After a whole menu is pasted, the restaurant serves exactly the dishes in it, and no other restaurant changes.
 - No dish goes that the organizer wasn't told about, and none is deleted that they were told would only be taken off.
 - A paste that's refused or cancelled changes nothing.
+- A row of dots before a price never changes the value that's saved.
 
 Recommendations:
 - A dish that's off the menu never supports a recommendation.
@@ -94,6 +95,7 @@ Days:
 - Afterwards, the organizer is told how many dishes were added, repriced, put back and removed. One that's put back counts only as that, and one that's taken off counts as removed.
 - If a line of a whole menu names saved namesakes, each one that's served stays and takes its price. If none is served, only the oldest is put back.
 - A pasted line's price is the number that it ends with, if that has two decimals or $, € or £ beside it. A plain space always ends a name, so "Chicken 65 250.00" costs 250.
+- A row of dots is two or more, with or without spaces, or an ellipsis. Its last dot is never a decimal point, so "Wrap . . .14 €" costs 14, and "Wrap . . .14" is refused. "Pie .75" costs 0.75.
 - A paste is refused if a line is only a price, ends with two prices that have a slash between them, or has no price that can be read at its end but holds a number with two decimals or a sign beside it. That includes 12€50, 1,200.00 and "7.50 (v)", but not "No.12". The refusal names the first such line and says how to write it, and the text stays in the form.
 - A click outside a form's dialog does nothing. Cancel and Escape close it, and drop what was typed.
 - Prices are optional, and have no currency. An order's total says "At least" if a price or a dish is missing. With no price at all, a card in the ranking has no total, and the chosen place's order says "At least 0.00".

@@ -80,7 +80,8 @@ fn is_unclear(name: Str, price: Price?) -> Bool {
   cut_price(without_gap(before_slash)) is not none
 }
 
-// Looks for a number with two decimals, or with a currency sign beside it. "No.12" has neither.
+// Looks for a number that may have two decimals, or has a currency sign beside it. "No.12" has
+// neither, but "Soup...12" may.
 fn holds_a_price(text: Str) -> Bool {
   for (at, letter) in unicode.char_indices(text) {
     (before, after) = (text[..at], text[at + letter.utf8_size()..])
@@ -89,8 +90,8 @@ fn holds_a_price(text: Str) -> Bool {
       if count_digits(number) > 0 or ends_in(without_gap(before), it => it.is_digit()) {
         return true
       }
-    } else if letter is '.' | ',' and count_digits(after) == 2 {
-      if not ends_in(before, unicode.is_letter) { return true }
+    } else if letter is '.' | ',' | '…' and count_digits(after) == 2 {
+      if letter == '…' or not ends_in(before, unicode.is_letter) { return true }
     }
   }
 
@@ -102,7 +103,7 @@ fn split_price(line: Str) -> (Text, Price?) {
   tidy = unicode.trim_where(line, is_gap).replace("\t", " ")
   (start, price) = cut_price(tidy) else return (tidy, none)
   (name, leader) = unicode.split_suffix_where(start.strip_suffix("+") else start, is_leader)
-  is_set_apart = without_gap(leader) != leader or leader.ends_with("..") or leader.ends_with("…")
+  is_set_apart = without_gap(leader) != leader or ends_in_a_row_of_dots(leader)
   if not is_set_apart or splits_a_number(name, tidy[name.size..]) { return (tidy, none) }
   (name, price)
 }
@@ -123,12 +124,19 @@ fn cut_amount(text: Str) -> (Str, Str) {
   (start, digits) = cut_digits(text)
   if digits.size == 2 and (start.ends_with(".") or start.ends_with(",")) {
     (earlier, whole) = cut_digits(start[..start.size - 1])
-    if not whole.is_empty() or earlier.ends_with("$") or earlier.ends_with(" ") {
+    starts_a_price = ends_in(earlier, letter => is_gap(letter) or is_sign(letter))
+    if not whole.is_empty() or (starts_a_price and not ends_in_a_row_of_dots(start)) {
       return (earlier, text[earlier.size..])
     }
   }
 
   (start, digits)
+}
+
+// The dots may have spaces between them.
+fn ends_in_a_row_of_dots(text: Str) -> Bool {
+  before_last = text.strip_suffix(".") else return text.ends_with("…")
+  ends_in(without_gap(before_last), letter => letter is '.' | '…')
 }
 
 // In "1 200,00" with a no-break space, and in "12 € 50", the first digits are part of the price.
