@@ -1,4 +1,5 @@
 // The server starts on what was saved before names were unique and invitations had senders.
+import calls { Seen }
 import test_tabs
 import server/members
 import server/password_reset
@@ -7,19 +8,28 @@ import server/saved_state
 import server/scenarios { checkpoint, start }
 import server/store
 import ./account { mailed_code, name_refusal, rename_to, signed_in }
-import ./dishes { add_dish }
+import ./dishes { add_dish, change_dish }
 import ./group { names_coming }
+import ./guide
 import ./invitations { accept, invite_again, statuses }
 import ./main
 import ./people { id_of, names_in_office }
 import ./ratings { give_stars }
 import ./restaurants { add_place }
+import ./rows { Dish, Rating, Restaurant }
 import ./state
+import ./whole_menu { Counts }
 
 with scenarios
 
 data EarlierPerson { name: Text, has_left: Bool = false }
-type EarlierState { people: store.Table<Text, EarlierPerson> = store.Table() }
+
+type EarlierState {
+  people: store.Table<Text, EarlierPerson> = store.Table(),
+  restaurants: store.Table<Text, Restaurant> = store.Table(),
+  dishes: store.Table<Text, Dish> = store.Table(),
+  ratings: store.Table<(Text, Text), Rating> = store.Table(),
+}
 
 EarlierState is store.Tables
 
@@ -50,19 +60,51 @@ fn save_earlier_office() {
   }
 }
 
+const twins: List<Text> = ["Mac 'n' cheese", "Mac ‘n’ cheese"]
+
+// Ann has rated each of Deli's dishes, and two of those differ only in their apostrophes.
+fn save_twin_dishes() {
+  with saved_state.Store = earlier_database.open(state.store_options) {
+    earlier_database.change(rules.no_caller(), (db, tx) => {
+      ann = password_reset.invite(
+        edit tx,
+        "ann@example.com",
+        members.allowed_by_app(),
+        earlier_database,
+      )
+      db.people.insert(ann.id, EarlierPerson { name: "Ann" })
+      db.restaurants.insert("deli", Restaurant { name: "Deli", walk_minutes: 5 })
+      for i, name in twins + ["Soup", "Wrap", "Pie"] {
+        id = tx.new_id()
+        db.dishes.insert(id, Dish { restaurant_id: "deli", name })
+        db.ratings.insert((id, ann.id), Rating { stars: 5 - i, rated_at: tx.now })
+      }
+    })
+  }
+}
+
 fn either_release() -> u8 {
-  if Env.get("RELEASE") != "earlier" { return main.main() }
-  save_earlier_office() catch e { panic("the earlier office wasn't saved: {e}") }
+  release = Env.get("RELEASE")
+  if release == "this" or release is none { return main.main() }
+  (if release == "twins" { save_twin_dishes() } else { save_earlier_office() }) catch e {
+    panic("the earlier office wasn't saved: {e}")
+  }
+
   0
+}
+
+fn upgrade_from(release: Str) {
+  since = checkpoint()
+  start(["RELEASE={release}"])
+  expect scenarios.becomes_true(20s, () => since.exit_codes() == [0])
+  start(["RELEASE=this"])
 }
 
 // The scene is given the codes that the two named Bo were mailed.
 fn play_after_upgrade(scene: fn(List<Text>)) {
   main.play_with(either_release, autostart: false, () => {
     since = checkpoint()
-    start(["RELEASE=earlier"])
-    expect scenarios.becomes_true(20s, () => since.exit_codes() == [0])
-    start(["RELEASE=this"])
+    upgrade_from("earlier")
     scene([mailed_code("bo1", since), mailed_code("bo2", since)])
   })
 }
@@ -104,5 +146,24 @@ test "an earlier invitation has no known sender, and works unless its holder was
 
     expect statuses(ann.open_tab("/office")) == expected
     expect accept(links[0]) and accept(invite_again(ann, "di"))
+  })
+}
+
+test "saved twin dishes keep their ratings, can be edited, and both follow a whole menu" {
+  main.play_with(either_release, autostart: false, () => {
+    since = checkpoint()
+    upgrade_from("twins")
+    expect accept(mailed_code("ann", since))
+    (admin, ann) = (signed_in("admin"), signed_in("ann"))
+    change_dish(admin, "deli", twins[each(0, 1)], it => { it.price = 8.00 })
+
+    text = "Soup\nWrap\nPie\nMac 'n' cheese 9.50"
+    expect admin.send(Server.whole_menu.preview("deli", text)) == []
+    expect admin.send(Server.whole_menu.save("deli", text, Seen.of([]))) == Counts { repriced: 2 }
+    menu = ann.send(Server.guide.menu("deli"))
+    for i, name in twins {
+      twin = menu.first_where(it => it.dish.details.name == name) else panic("a twin has gone")
+      expect twin.dish.is_served and twin.dish.details.price == 9.50 and twin.my_stars == 5 - i
+    }
   })
 }

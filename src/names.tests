@@ -2,9 +2,9 @@ import calls { Edit }
 import unicode
 import server/scenarios
 import ./account { name_refusal, rename_to, signed_in }
-import ./dishes { DishDetails, add_dish }
+import ./dishes { DishDetails, add_dish, dish_named }
 import ./main { play }
-import ./pasted_menu
+import ./pasted_menu { Pasted }
 import ./people
 import ./restaurants { add_place, change_place }
 
@@ -83,5 +83,24 @@ test "a person can have a name whose key is empty or very long" with scenarios {
     (admin, name) = (signed_in("admin"), each(".", "\u{fdfa}").repeat(100))
     admin.send(Server.people.invite(name, "bo@example.com", :coworker))
     expect rename_to(admin, name) fails e and e.message == name_refusal
+  })
+}
+
+test "a pasted name matches whatever its apostrophes, quotes and hyphens" with scenarios {
+  play(() => {
+    admin = signed_in("admin")
+    deli = add_place(admin, "Deli")
+    ids = ["Mac 'n' cheese", "Stir-fry", "12\" pizza"].map(name => add_dish(admin, deli, name))
+    admin.send(Server.dishes.set_served(ids[0], false))
+
+    text = "Mac ‘n’ cheese 9.00\nStir\u{2011}fry\n12” pizza\nStir fry"
+    expect admin.send(Server.pasted_menu.add(deli, text))
+      == Pasted { added: 1, already_there: 2, left_off: ["Mac 'n' cheese"] }
+    expect dish_named(admin, deli, "Stir fry").is_served
+    expect not dish_named(admin, deli, "Mac 'n' cheese").is_served
+
+    admin.send(Server.people.invite("Pat O'Neil", "pat@example.com", :coworker))
+    expect admin.send(Server.people.invite("Pat O‘Neil", "twin@example.com", :coworker)) fails e
+      and e.message == name_refusal
   })
 }
