@@ -11,6 +11,7 @@ import ./restaurants { add_place, change_place }
 // A reader would take these for different dishes, however they're written.
 const distinct_names: List<Text> = [
   "Chef's pâté", "Chef's pâte", "Kıymalı pide", "Steak 8 oz", "Steak 18 oz", "Set 1 2", "Set 12",
+  "12\" stir-fry", "12' stir-fry", "12\" stir fry",
 ]
 
 // What a keyboard, a web page or a printed menu may do to a name.
@@ -23,6 +24,10 @@ type Respelling =
   | soft_hyphen
   | zero_width_space
   | curly_apostrophe
+  | opening_apostrophe
+  | curly_quote
+  | no_break_hyphen
+  | long_dash
   | final_dot
 
 fn respell(name: Str, how: Respelling) -> Text {
@@ -35,7 +40,43 @@ fn respell(name: Str, how: Respelling) -> Text {
     :soft_hyphen => name.replace("t", "\u{ad}t")
     :zero_width_space => "\u{200b}{name}"
     :curly_apostrophe => name.replace("'", "’")
+    :opening_apostrophe => name.replace("'", "‘")
+    :curly_quote => name.replace("\"", "”")
+    :no_break_hyphen => name.replace("-", "\u{2011}")
+    :long_dash => name.replace("-", "—")
     :final_dot => "{name}."
+  }
+}
+
+// Returns all that Unicode counts as a hyphen or a dash.
+pub fn dashes() -> List<Char> {
+  ranges = unicode.property_ranges("Dash") else panic("Unicode has that property")
+  var found = List<Char>()
+  for range in ranges.chunks(2) {
+    for code in range[0]..=range[1] {
+      found.push(Char.of(u32(code)) else panic("it's a character"))
+    }
+  }
+
+  found
+}
+
+test "two marks in a name count as one exactly when they're of the same sort" {
+  sorts: List<Text> = [
+    "'‘’‚‛‹›ʼʻʹ′`´＇",
+    "\"“”„\u{201f}«»\u{02ba}\u{2033}\u{301d}\u{301e}\u{301f}\u{ff02}",
+    dashes().map(it => "{it}").join(""),
+    " ",
+    ",",
+    "_",
+  ]
+
+  for i, marks in sorts {
+    for j, others in sorts {
+      for mark in marks.chars {
+        for other in others.chars { expect (key("a{mark}b") == key("a{other}b")) == (i == j) }
+      }
+    }
   }
 }
 
