@@ -30,6 +30,7 @@ Pasted menus:
 - No dish goes that the organizer wasn't told about, and none is deleted that they were told would only be taken off.
 - A paste that's refused or cancelled changes nothing.
 - A row of dots before a price never changes the value that's saved.
+- A whole menu never removes a dish because of the kind of apostrophe, quote or hyphen in its name.
 
 Recommendations:
 - A dish that's off the menu never supports a recommendation.
@@ -85,7 +86,7 @@ Days:
 - Each lunch in "Where we went lately" can show its placed order, if it had one.
 - A restaurant can be closed on certain weekdays, or until further notice. It can be deleted only if it has no dishes and isn't any day's choice.
 - Deleting an unrated dish deletes any notes about it. Its confirmation says so, and that taking it off the menu would keep them, in the same words whether or not anyone has a note.
-- No two restaurants share a name, and nor do two dishes on one menu. Capitals, the kind or number of spaces, invisible characters, a curly apostrophe and a final dot make no difference, but accents do. Namesakes that are already saved stay, and can be edited.
+- No two restaurants share a name, and nor do two dishes on one menu. Capitals, the kind or number of spaces, invisible characters, the kind of apostrophe, of double quote or of hyphen or dash, and a final dot make no difference. Accents do, and a hyphen differs from a space. Namesakes that are already saved stay, and can be edited.
 - A blank paste is told "Paste at least one dish."
 - Pasting a menu only adds dishes, unless "This is the whole menu" is ticked. That box is unticked whenever the form opens.
 - In a whole menu, a dish that's already there takes its line's price, or keeps its own if the line has none. It keeps its spelling and description, and is put back if it was off the menu. If several lines name one dish, the first counts, even if it has no price.
