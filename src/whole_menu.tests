@@ -486,3 +486,40 @@ test "the last of a row of dots isn't a decimal point, but a dot by itself is" w
     expect deli_card(office) == (4, "Total 35.50")
   })
 }
+
+fn expect_wrap_to_cost_14(line: Str) {
+  office = going_to("Sushi")
+  tab = menu_tab(office, "Deli")
+  paste_on(tab, "Soup\nPie\n{line}")
+  expect tab.is_visible("0 added, 1 repriced, 0 put back and 0 removed.")
+  expect deli_card(office) == (4, "Total 34.50")
+}
+
+test "a dash, a colon, a comma or a row of dots needs no space before a price" with test_tabs {
+  play(() => {
+    expect_wrap_to_cost_14(
+      each(
+        "Wrap—14.00",
+        "Wrap-14.00",
+        "Wrap:$14",
+        "Wrap,14.00",
+        "Wrap . . . . . .14$",
+        "Wrap . . . . . .14.00",
+      )
+    )
+  })
+}
+
+test "an invisible character beside a price doesn't hide it" with test_tabs {
+  play(() => {
+    expect_wrap_to_cost_14(
+      each(
+        "Wrap \u{200e}14.00",
+        "Wrap 14.00\u{200e}",
+        "Wrap 14.00\u{202c}",
+        "Wrap 14.00\u{ad}",
+        "Wrap 14.00\u{200f} €",
+      )
+    )
+  })
+}
