@@ -4,6 +4,8 @@ import ./account { joined, signed_in }
 import ./dishes { add_dish }
 import ./guide
 import ./main { play }
+import ./names
+import ./names { dashes }
 import ./restaurants { add_place }
 
 test "a line's last word is its price, if it looks like one" {
@@ -162,13 +164,103 @@ test "a dot by itself is a decimal point" (cents: Cents, space: Space) {
   }
 }
 
+test "any dash, colon or comma sets a price apart, unless it's between digits" (cents: Cents) {
+  marks = dashes() + [':', ',']
+  for mark in marks {
+    for (price, units) in written_prices(cents) {
+      for name in ["Wrap", "Stir-fry", "Pâté (6)"] {
+        expect reading("{name}{mark}{price}") == some((name, some(units)))
+      }
+
+      for leader in [Text("{mark} "), " {mark} ", "{mark}{mark}", ".{mark}"] {
+        expect reading("Chicken 65{leader}{price}") == some(("Chicken 65", some(units)))
+      }
+
+      if not price[0].is_digit() {
+        expect reading("Chicken 65{mark}{price}") == some(("Chicken 65", some(units)))
+      } else if mark != ',' or price.contains(".") {
+        expect reading("Chicken 65{mark}{price}") is none
+      }
+    }
+
+    part = (cents % 100).zero_pad(2)
+    expect reading("Pie{mark}.{part} €") == some(("Pie", some(cents % 100)))
+  }
+}
+
+test "a minus or a range is refused, but a long dash is no minus" (cents: Cents, space: Space) {
+  for (price, units) in written_prices(cents) {
+    for before in [
+      "Refund ", "Refund:", "Refund . . .", "Refund $", "Soup 4.50", "Soup $4", "Soup 4€",
+    ] {
+      for minus in ["-", "−", "–"] {
+        expect reading("{before}{minus}{price}".replace(" ", space.text)) is none
+      }
+    }
+
+    expect reading("Wrap{space.text}—{price}") == some(("Wrap", some(units)))
+  }
+}
+
+table Invisible    | text: Str {
+  left_to_right    | "\u{200e}"
+  right_to_left    | "\u{200f}"
+  pop_direction    | "\u{202c}"
+  isolate          | "\u{2066}"
+  arabic_mark      | "\u{61c}"
+  soft_hyphen      | "\u{ad}"
+  zero_width_space | "\u{200b}"
+  word_joiner      | "\u{2060}"
+  variation        | "\u{fe0f}"
+}
+
+fn as_matched(line: Str) -> (Text, Int?)? {
+  reading(line).map(((name, units)) => (names.key(name), units))
+}
+
+test "an invisible character, wherever it is, doesn't change how a line is read" (
+  cents: Cents,
+  invisible: Invisible,
+) {
+  var lines: List<Text> = [
+    "Satay 7",
+    "Pie .75",
+    "Soup . . .14",
+    "Soup 12€50",
+    "Soup 12 € 50",
+    "Feast 1\u{a0}200,00",
+  ]
+  for (price, _) in written_prices(cents) {
+    for before in ["", "Wrap ", "Wrap-", "Wrap . .", "Chicken 65 ", "Refund -", "Soup 4.50 / "] {
+      lines.push("{before}{price} ")
+    }
+  }
+
+  for line in lines {
+    expected = as_matched(line)
+    for (at, _) in unicode.char_indices(line) {
+      expect as_matched("{line[..at]}{invisible.text}{line[at..]}") == expected
+    }
+
+    expect as_matched("{line}{invisible.text}") == expected
+  }
+}
+
+test "a name keeps its own invisible characters, and one can set a price apart" {
+  for name in ["Chili 🌶\u{fe0f}", "Brat\u{ad}wurst", "👩\u{200d}🍳 special"] {
+    expect reading("{name} 9.00\u{200e}") == some((name, some(900)))
+  }
+
+  expect reading("Wrap\u{200b}14.00") == some(("Wrap", some(1400)))
+}
+
 test "a line whose numbers aren't prices is a name" (number: Cents) {
-  names: List<Text> = [
+  plain_names: List<Text> = [
     "{number}", "Satay {number}", "No.{number}", "Wings,{number}", "Burger {number}.5",
     "Feast {number},200", "Half / whole {number}", "{number} for a few $", "Set 1-{number}",
   ]
 
-  for name in names {
+  for name in plain_names {
     expect reading(name) == some((name, none))
     expect reading("{name} - 9.00") == some((name, some(900)))
   }
