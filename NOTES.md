@@ -30,7 +30,7 @@ Pasted menus:
 - No dish goes that the organizer wasn't told about, and none is deleted that they were told would only be taken off.
 - A paste that's refused or cancelled changes nothing.
 - A row of dots before a price never changes the value that's saved.
-- A whole menu never removes a dish because of the kind of apostrophe, quote or hyphen in its name.
+- A whole menu never removes a dish because of the kind of apostrophe, quote or hyphen in its name, or an invisible character beside its price.
 
 Recommendations:
 - A dish that's off the menu never supports a recommendation.
@@ -96,6 +96,8 @@ Days:
 - Afterwards, the organizer is told how many dishes were added, repriced, put back and removed. One that's put back counts only as that, and one that's taken off counts as removed.
 - If a line of a whole menu names saved namesakes, each one that's served stays and takes its price. If none is served, only the oldest is put back.
 - A pasted line's price is the number that it ends with, if that has two decimals or $, € or £ beside it. A plain space always ends a name, so "Chicken 65 250.00" costs 250.
+- A space, a dash, a colon, a comma or a row of dots sets a price apart from its name. One mark between two digits doesn't, nor does a dash between two prices, as in "$4-$6", nor a minus. That's one short dash that touches the price and not the name, as in "Refund -3.00" or "Refund:–3.00". A long dash (—) is never a minus.
+- A pasted line is read as it looks, whatever invisible characters it has, and its name keeps them. One between a letter and a price counts as a space.
 - A row of dots is two or more, with or without spaces, or an ellipsis. Its last dot is never a decimal point, so "Wrap . . .14 €" costs 14, and "Wrap . . .14" is refused. "Pie .75" costs 0.75.
 - A paste is refused if a line is only a price, ends with two prices that have a slash between them, or has no price that can be read at its end but holds a number with two decimals or a sign beside it. That includes 12€50, 1,200.00 and "7.50 (v)", but not "No.12". The refusal names the first such line and says how to write it, and the text stays in the form.
 - A click outside a form's dialog does nothing. Cancel and Escape close it, and drop what was typed.
