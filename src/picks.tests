@@ -2,14 +2,16 @@ import calls { Edit, Seen }
 import test_tabs { BrowserTab, css }
 import server/scenarios { TestClient, wait }
 import ./dishes { add_dish }
-import ./group { tick }
+import ./group { names_coming, tick }
 import ./lunches { go_to }
 import ./main { play, race }
 import ./office { move_office }
 import ./orders { dishes_in_order, going_to, open_order, order_on }
 import ./people { id_of }
 import ./ratings { give_stars }
+import ./sample { Sample }
 import ./suggestions
+import ./whole_menu { cancel_question, question_on }
 
 with scenarios
 
@@ -214,6 +216,65 @@ test "a pick that's made just as its dish, its person or its plan goes never com
     office.admin.send(Server.dishes.set_served(pie, true))
     tick(office.bo, ["ann"])
     go_to(office.bo, office.id("Deli"))
+    expect dishes_in_order(office.bo) == "Soup, Wrap, Wrap"
+  })
+}
+
+const presses: List<Text> = ["Nobody", "Undo", "Go here instead: Sushi"]
+
+fn confirm_question(tab: BrowserTab) {
+  tab.click(css("[role=alertdialog] button", text: "Drop the picks"))
+}
+
+// Says who is ticked, and where they're going.
+fn plan_of(office: Sample) -> Text {
+  place = office.ann.send(Server.lunches.plans()).today?.place.details.name
+  "{names_coming(office.ann).join(", ")} to {place else "nowhere"}"
+}
+
+const plans_after: List<Text> = [" to Deli", "ann, bo, cy to nowhere", "ann, bo, cy to Sushi"]
+
+test "a press that would drop picks asks first, and names whose they are" with test_tabs {
+  play(() => {
+    office = going_to("Deli")
+    pick(office.bo, office.id("Pie"))
+    pick(office.cy, office.id("Soup"))
+    (tab, i) = (office.ann.open_tab("/"), each(0..presses.size))
+    tab.click(presses[i])
+    title = ["Untick everyone?", "Undo the choice of Deli?", "Go to Sushi instead?"][i]
+    expect question_on(tab) == "{title} That drops what bo and cy picked."
+
+    if each(true, false) { cancel_question(tab) } else { tab.press("escape") }
+    expect question_on(tab) == "" and tab.is_visible("3 of 4")
+    expect plan_of(office) == "ann, bo, cy to Deli"
+      and dishes_in_order(office.bo) == "Soup, Pie, Soup"
+
+    tab.click(presses[i])
+    confirm_question(tab)
+    expect plan_of(office) == plans_after[i]
+    tick(office.ann, ["ann", "bo", "cy"])
+    go_to(office.ann, office.id("Deli"))
+    expect dishes_in_order(office.bo) == "Soup, Wrap, Wrap"
+  })
+}
+
+test "with no picks, a press asks nothing" with test_tabs {
+  play(() => {
+    office = going_to("Deli")
+    (tab, i) = (office.ann.open_tab("/"), each(0..presses.size))
+    tab.click(presses[i])
+    expect question_on(tab) == "" and plan_of(office) == plans_after[i]
+  })
+}
+
+test "unticking one person asks nothing, and drops their pick" with test_tabs {
+  play(() => {
+    office = going_to("Deli")
+    pick(office.bo, office.id("Pie"))
+    tab = office.ann.open_tab("/")
+    tab.click("bo is coming")
+    expect question_on(tab) == "" and plan_of(office) == "ann, cy to Deli"
+    tab.click("bo is coming")
     expect dishes_in_order(office.bo) == "Soup, Wrap, Wrap"
   })
 }
