@@ -6,7 +6,7 @@ import ./group { names_coming, tick }
 import ./lunches { go_to }
 import ./main { play, race }
 import ./office { move_office }
-import ./orders { dishes_in_order, going_to, open_order, order_on }
+import ./orders { dishes_in_order, going_to, open_order, order_on, reopen_order }
 import ./people { id_of }
 import ./ratings { give_stars }
 import ./sample { Sample }
@@ -276,5 +276,50 @@ test "unticking one person asks nothing, and drops their pick" with test_tabs {
     expect question_on(tab) == "" and plan_of(office) == "ann, cy to Deli"
     tab.click("bo is coming")
     expect dishes_in_order(office.bo) == "Soup, Wrap, Wrap"
+  })
+}
+
+// Returns the ids of those whose picks stand.
+fn pickers(office: Sample) -> List<Text> {
+  some(:open(open)) = office.ann.send(Server.orders.today()) else return []
+  open.have_picked
+}
+
+// Moves the focus on through the screen's buttons, passing over this many.
+fn focus_button(tab: BrowserTab, number: Int) {
+  for _ in 0..=number {
+    tab.press("tab")
+    while tab.count(css("main button:focus")) == 0 { tab.press("tab") }
+  }
+}
+
+test "no button drops a pick unasked, and a question names just whose would go" with test_tabs {
+  set_time_limit(120s)
+  play(() => {
+    (place, dish) = each(("Deli", "Pie"), ("Sushi", "Miso"))
+    (office, picking) = (going_to(place), each(0..3))
+    everyone = [("cy", copy office.cy), ("ann", copy office.ann)]
+    people = everyone[..picking]
+    tab = office.admin.open_tab("/")
+    tab.click(css(".runner-up summary"))
+    for number in 0..tab.count(css("main button:enabled")) {
+      tick(office.ann, ["ann", "bo", "cy"])
+      tick(office.ann, ["Admin"], is_coming: false)
+      go_to(office.ann, office.id(place))
+      for (_, client) in people { pick(client, office.id(dish)) }
+      tab.reload()
+      tab.click(css(".runner-up summary"))
+      focus_button(tab, number)
+      tab.press("enter")
+
+      if office.ann.send(Server.lunches.plans()).decision.is_ordered { reopen_order(office.ann) }
+      expect pickers(office).size == picking
+      if question_on(tab) != "" {
+        named = ["ann", "bo", "cy", "Admin"].filter(name => question_on(tab).contains(" {name} "))
+        expect picking > 0 and named == people.map(it => it.0).sorted()
+        confirm_question(tab)
+        expect pickers(office) == []
+      }
+    }
   })
 }
