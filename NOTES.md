@@ -43,6 +43,7 @@ Orders:
 - Only you can pick your dish, whatever anyone's role. No pick changes a rating or the ranking.
 - An order that isn't placed yet has exactly the people who are going, and only dishes that the chosen place serves.
 - A pick is for one day. It's dropped for good when its person is unticked for any reason, the plan is changed or undone, or its dish is taken off or deleted.
+- Cancelling the question about picks changes nothing.
 - A placed order is exactly what the person who placed it saw, and never changes unless it's reopened on its own day.
 - While an order is placed, nobody can pick, or change or undo the plan.
 - A dish in a placed order can be taken off the menu, but can't be deleted.
@@ -77,6 +78,8 @@ Days:
 - The group can choose any open place, ranked or not. A choice stays, with a warning, if its place closes, or if someone who's going has nothing rated there or a favorite of one or two stars. If two people choose at once, the first stands and the second is told.
 - Once a place is chosen, ranked or not, its order is above the ranking, and only it has "Copy the order". Each person going has their pick, or else their favorite there, marked as such, or else "Still to choose". Your own line shows your note. The copy ends by naming anyone who has no dish.
 - Anyone going can pick any dish that's served there, and change or clear their pick. The list has the best average first, unrated dishes last, and ties by name. It compares averages before they're rounded.
+- "Nobody", "Undo" and choosing another place ask first if the screen shows an unplaced order with any picks, and name the people whose picks would go, including you. With no picks they ask nothing, and unticking one person never asks.
+- Confirming that does what the press would have done, to the people and the plan that were then on the screen. It also drops a pick that was made during the question. If the button goes meanwhile, because the order is placed or the place moves in the ranking, the question closes and nothing changes.
 - If someone's pick is taken off or deleted, their line says so, even once it's put back. That lasts until they pick again, or until the pick would have been dropped anyway.
 - "We've ordered" is refused if nobody is going, the place is closed today, the order is already placed, or a person, dish, price or name in it differs from what was on the screen at the press. Picking the dish that you already had as your favorite changes none of those.
 - A placed order keeps its names and prices as they were, and the name of whoever placed it. It doesn't mark favorites, and says "No dish" for anyone who was still to choose. Today names anyone who's ticked but isn't in it.

@@ -1,12 +1,12 @@
 import calls { Edit, Seen }
 import test_tabs { BrowserTab, css }
-import server/scenarios { TestClient, wait }
+import server/scenarios { TestClient, move_clock, wait }
 import ./dishes { add_dish }
 import ./group { names_coming, tick }
 import ./lunches { go_to }
 import ./main { play, race }
 import ./office { move_office }
-import ./orders { dishes_in_order, going_to, open_order, order_on, reopen_order }
+import ./orders { dishes_in_order, going_to, open_order, order_on, place_order, reopen_order }
 import ./people { id_of }
 import ./ratings { give_stars }
 import ./sample { Sample }
@@ -276,6 +276,71 @@ test "unticking one person asks nothing, and drops their pick" with test_tabs {
     expect question_on(tab) == "" and plan_of(office) == "ann, cy to Deli"
     tab.click("bo is coming")
     expect dishes_in_order(office.bo) == "Soup, Wrap, Wrap"
+  })
+}
+
+test "your own pick is asked about, but not one that's lost or in a placed order" with test_tabs {
+  play(() => {
+    office = going_to("Deli")
+    pick(office.ann, office.id("Pie"))
+    tab = office.ann.open_tab("/")
+    tab.click("Nobody")
+    expect question_on(tab) == "Untick everyone? That drops what ann picked."
+    cancel_question(tab)
+
+    if each(true, false) { office.take_off("Pie") } else { place_order(office.bo) }
+    wait(5s)
+    tab.click("Nobody")
+    expect question_on(tab) == "" and plan_of(office) == " to Deli"
+  })
+}
+
+test "a plan that changes during the question stands, with its picks" with test_tabs {
+  play(() => {
+    office = going_to("Deli")
+    pick(office.bo, office.id("Pie"))
+    tab = office.ann.open_tab("/")
+    tab.click(presses[each(1, 2)])
+    go_to(office.bo, office.id("Grill"))
+    pick(office.bo, office.id("Salad"))
+    wait(5s)
+    confirm_question(tab)
+    expect tab.screen().contains("Someone has just changed the plan.")
+    expect plan_of(office) == "ann, bo, cy to Grill" and pickers(office).size == 1
+  })
+}
+
+test "a question goes with its button, and then nothing changes" with test_tabs {
+  play(() => {
+    office = going_to("Deli")
+    pick(office.bo, office.id("Pie"))
+    tab = office.ann.open_tab("/")
+    tab.click("Go here instead: Sushi")
+    if each(true, false) {
+      place_order(office.bo)
+    } else {
+      for client in [copy office.bo, copy office.cy] { give_stars(client, office.id("Roll"), 5) }
+    }
+
+    wait(5s)
+    expect question_on(tab) == "" and plan_of(office) == "ann, bo, cy to Deli"
+    expect tab.texts(css(".the-order .dish")) == ["Soup", "Pie", "Wrap"]
+  })
+}
+
+test "a question that's left open overnight changes nothing on the next day" with test_tabs {
+  play(() => {
+    office = going_to("Deli")
+    pick(office.bo, office.id("Pie"))
+    tab = office.ann.open_tab("/")
+    tab.click(presses[each(0..presses.size)])
+    move_clock(24h)
+    tick(office.bo, ["ann", "bo", "cy"])
+    go_to(office.bo, office.id("Deli"))
+    wait(5s)
+    confirm_question(tab)
+    expect tab.screen().contains("That was another day's lunch.")
+    expect plan_of(office) == "ann, bo, cy to Deli"
   })
 }
 

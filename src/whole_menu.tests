@@ -236,7 +236,9 @@ pub fn question_on(tab: BrowserTab) -> Text {
   tab.texts(css("[role=alertdialog] :is(h2, p)")).join(" ").words().list().join(" ")
 }
 
-pub fn cancel_question(tab: BrowserTab) { tab.click(css("[role=alertdialog] button", text: "Cancel")) }
+pub fn cancel_question(tab: BrowserTab) {
+  tab.click(css("[role=alertdialog] button", text: "Cancel"))
+}
 
 // Returns the stars and the total on the card of Deli, which is the best place.
 fn deli_card(office: Sample) -> (Int, Text) {

@@ -1,8 +1,9 @@
 // The list where people tick who is coming.
 import avatar { Avatar }
 import ../../src/group { Coworker, Roster }
+import ./standing_picks { agrees_to_drop_picks }
 
-pub view GroupPicker(roster: Roster) {
+pub view GroupPicker(roster: Roster, pickers: [Text]) {
   // A tick shows at once, and goes back if it isn't saved.
   live coworkers = roster.coworkers.map(coworker => {
     var shown = copy coworker
@@ -15,6 +16,15 @@ pub view GroupPicker(roster: Roster) {
 
   live coming = @coworkers.filter(it => it.is_coming).map(it => it.id)
   live staying = @coworkers.filter(it => not it.is_coming).map(it => it.id)
+
+  // The screen may change during the question, so this keeps to the day and the people at the
+  // press.
+  fn untick_everyone() {
+    (day, ids) = (roster.day, copy @coming)
+    if await agrees_to_drop_picks("Untick everyone?", pickers) {
+      Server.group.set_coming(day, ids, false)
+    }
+  }
 
   <aside class="card group" aria-label="Who's coming?">
     <header>
@@ -46,11 +56,7 @@ pub view GroupPicker(roster: Roster) {
       >
         "Everyone"
       </button>
-      <button
-        class="small"
-        disabled={@coming.is_empty()}
-        on.click={Server.group.set_coming(roster.day, @coming, false)}
-      >
+      <button class="small" disabled={@coming.is_empty()} on.click={await untick_everyone()}>
         "Nobody"
       </button>
     </div>

@@ -7,18 +7,33 @@ import ../../src/restaurants { Place }
 import ../../src/suggestions { Suggestions }
 import ./food_tile { FoodTile }
 import ./order_card { PastOrder }
+import ./standing_picks { agrees_to_drop_picks }
 import ./stars { is_poor, meaning }
 
-pub view ChooseButton(place: Place, decision: Decision, label: Str = "Let's go here", ...button) {
+// `decision` is the plan as it was at the press, so one that changes during the question is
+// refused.
+fn choose(question: Str, take decision: Decision, pickers: [Text], take place_id: Text?) {
+  if await agrees_to_drop_picks(question, pickers) {
+    // allow(unchecked-edit): The plan changes as people watch, and the buttons follow it.
+    await Server.lunches.choose(Seen.of(decision), place_id)
+  }
+}
+
+pub view ChooseButton(
+  place: Place,
+  decision: Decision,
+  pickers: [Text],
+  label: Str = "Let's go here",
+  ...button,
+) {
   live words: Text = if decision.restaurant_id is none { label } else { "Go here instead" }
 
   if decision.restaurant_id == place.id {
     <span class="badge success"><Icon name={icons.check}/>"Today's choice"</span>
   } else if not decision.is_ordered {
-    // allow(unchecked-edit): The plan changes as people watch, and this button's words follow it.
     <button
       aria-label="{@words}: {place.details.name}"
-      on.click={await Server.lunches.choose(Seen.of(decision), place.id)}
+      on.click={await choose("Go to {place.details.name} instead?", decision, pickers, place.id)}
       ...
     >
       {@words}
@@ -26,7 +41,7 @@ pub view ChooseButton(place: Place, decision: Decision, label: Str = "Let's go h
   }
 }
 
-pub view ChosenBanner(lunch: Lunch, decision: Decision, suggested: Suggestions) {
+pub view ChosenBanner(lunch: Lunch, decision: Decision, pickers: [Text], suggested: Suggestions) {
   live caution = caution_for(lunch.place, suggested)
 
   <div class="chosen" class.doubtful={@caution is not none} role="status">
@@ -39,8 +54,12 @@ pub view ChosenBanner(lunch: Lunch, decision: Decision, suggested: Suggestions) 
     <div class="row">
       <a class="button" href="/restaurants/{lunch.place.id}">"Rate what you ate"</a>
       if not decision.is_ordered {
-        // allow(unchecked-edit): This button is beside the plan that it takes back.
-        <button class="ghost" on.click={await Server.lunches.choose(Seen.of(decision), none)}>
+        <button
+          class="ghost"
+          on.click={
+            await choose("Undo the choice of {lunch.place.details.name}?", decision, pickers, none)
+          }
+        >
           "Undo"
         </button>
       }

@@ -10,7 +10,7 @@ import ./lunch_plans { ChooseButton }
 import ./parts { PlaceFacts, price_text, total_text }
 import ./stars { StarRow, is_poor, meaning }
 
-pub view BestPlace(ranked: RankedPlace, decision: Decision) {
+pub view BestPlace(ranked: RankedPlace, decision: Decision, pickers: [Text]) {
   <article class="card best">
     <header>
       <FoodTile details={ranked.place.details}/>
@@ -28,13 +28,13 @@ pub view BestPlace(ranked: RankedPlace, decision: Decision) {
         </p>
       }
       <GroupOrder ranked={ranked} decision={decision}>
-        <ChooseButton class="primary" place={ranked.place} decision={decision}/>
+        <ChooseButton class="primary" place={ranked.place} decision={decision} pickers={pickers}/>
       </GroupOrder>
     </div>
   </article>
 }
 
-pub view RunnerUp(position: Int, ranked: RankedPlace, decision: Decision) {
+pub view RunnerUp(position: Int, ranked: RankedPlace, decision: Decision, pickers: [Text]) {
   <details class="runner-up">
     <summary>
       <span class="position">{position}</span>
@@ -47,7 +47,7 @@ pub view RunnerUp(position: Int, ranked: RankedPlace, decision: Decision) {
     </summary>
     <div class="stack">
       <GroupOrder ranked={ranked} decision={decision}>
-        <ChooseButton place={ranked.place} decision={decision}/>
+        <ChooseButton place={ranked.place} decision={decision} pickers={pickers}/>
       </GroupOrder>
     </div>
   </details>

@@ -12,6 +12,7 @@ import ./lunch_plans { ChosenBanner, RecentLunches }
 import ./order_card { OrderCard }
 import ./question_list { QuestionList }
 import ./ranked_places { BestPlace, RunnerUp }
+import ./standing_picks { pickers_in }
 import ./unranked_places { UnrankedPlaces }
 
 view TodayScreen() at "/" in Shell {
@@ -20,6 +21,7 @@ view TodayScreen() at "/" in Shell {
   live plans = await Server.lunches.plans()
   live order = await Server.orders.today()
   live to_rate = await Server.questions.mine()
+  live pickers = pickers_in(@order)
 
   // Nothing is saved at midnight, so a screen that's left open has to ask whether it's a new day.
   task notice_new_day {
@@ -37,15 +39,20 @@ view TodayScreen() at "/" in Shell {
     </hgroup>
   </header>
   <div class="today">
-    <GroupPicker roster={@roster}/>
+    <GroupPicker roster={@roster} pickers={@pickers}/>
     <div class="stack results">
       if @plans.today is some(lunch) {
-        <ChosenBanner lunch={lunch} decision={@plans.decision} suggested={@suggested}/>
+        <ChosenBanner
+          lunch={lunch}
+          decision={@plans.decision}
+          pickers={@pickers}
+          suggested={@suggested}
+        />
       }
       if @order is some(order) { <OrderCard today={order}/> }
       if not @to_rate.is_empty() { <QuestionList questions={@to_rate}/> }
       if @roster.coworkers.any(it => it.is_coming) {
-        <Ranking suggested={@suggested} decision={@plans.decision}/>
+        <Ranking suggested={@suggested} decision={@plans.decision} pickers={@pickers}/>
       } else {
         <NoRanking title="Tick who's coming">
           "You'll see the place where the worst-served person still eats well."
@@ -56,9 +63,9 @@ view TodayScreen() at "/" in Shell {
   </div>
 }
 
-view Ranking(suggested: Suggestions, decision: Decision) {
+view Ranking(suggested: Suggestions, decision: Decision, pickers: [Text]) {
   if suggested.ranked.first() is some(best) {
-    <BestPlace ranked={best} decision={decision}/>
+    <BestPlace ranked={best} decision={decision} pickers={pickers}/>
   } else {
     <NoRanking title="No open place has something for everyone">
       "A place is ranked once each of you has rated a dish on its menu."
@@ -69,13 +76,13 @@ view Ranking(suggested: Suggestions, decision: Decision) {
     <div>
       <h2>"Next best"</h2>
       for i, ranked in suggested.ranked[1..] key ranked.place.id {
-        <RunnerUp position={i + 2} ranked={ranked} decision={decision}/>
+        <RunnerUp position={i + 2} ranked={ranked} decision={decision} pickers={pickers}/>
       }
     </div>
   }
 
   if not suggested.unranked.is_empty() {
-    <UnrankedPlaces places={suggested.unranked} decision={decision}/>
+    <UnrankedPlaces places={suggested.unranked} decision={decision} pickers={pickers}/>
   }
   if not suggested.closed.is_empty() {
     <p class="muted">"Closed today: {locale.list(suggested.closed.map(it => it.details.name))}."</p>

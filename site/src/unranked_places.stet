@@ -6,7 +6,7 @@ import ./food_tile { FoodTile }
 import ./lunch_plans { ChooseButton }
 import ./parts { PlaceFacts }
 
-pub view UnrankedPlaces(places: [UnrankedPlace], decision: Decision) {
+pub view UnrankedPlaces(places: [UnrankedPlace], decision: Decision, pickers: [Text]) {
   <div class="stack unranked">
     <hgroup>
       <h2>"New to someone"</h2>
@@ -14,13 +14,13 @@ pub view UnrankedPlaces(places: [UnrankedPlace], decision: Decision) {
     </hgroup>
     <ul class="list">
       for unranked in places key unranked.place.id {
-        <UnrankedRow unranked={unranked} decision={decision}/>
+        <UnrankedRow unranked={unranked} decision={decision} pickers={pickers}/>
       }
     </ul>
   </div>
 }
 
-view UnrankedRow(unranked: UnrankedPlace, decision: Decision) {
+view UnrankedRow(unranked: UnrankedPlace, decision: Decision, pickers: [Text]) {
   live place = unranked.place
 
   <li>
@@ -38,6 +38,12 @@ view UnrankedRow(unranked: UnrankedPlace, decision: Decision) {
         </p>
       }
     </div>
-    <ChooseButton class="small" label="Try it anyway" place={@place} decision={decision}/>
+    <ChooseButton
+      class="small"
+      label="Try it anyway"
+      place={@place}
+      decision={decision}
+      pickers={pickers}
+    />
   </li>
 }
