@@ -193,4 +193,12 @@ export mutation set_disabled(
   }
 
   _ = db.people.update(id, person => { person.has_left = is_disabled })
+
+  // So whoever is still ticked hasn't just left, which a rule in state.stet needs.
+  prove every other_id: Text {
+    if db.ticks.row(other_id) is not none {
+      (old db).ticks.row(other_id) is not none
+        and (db.works_here(other_id) or not (old db).works_here(other_id))
+    }
+  }
 }
