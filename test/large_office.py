@@ -100,6 +100,15 @@ def check_whole_menus(admin, place_id, served_count):
         served_count = len(names)
 
 
+def check_longest_lines(admin):
+    """Pastes lines of 20,000 characters, with all but a few of them between a name and its price."""
+    for i, leader in enumerate([" .", "--", " \u200e"]):
+        place_id = admin.call("restaurants/add", details={"name": f"Long line {i}", "walk_minutes": 5})
+        admin.call("pasted_menu/add", restaurant_id=place_id, text=f"Wrap{leader * 9996}14 €")
+        [details] = [row["dish"]["details"] for row in admin.call("guide/menu", restaurant_id=place_id)]
+        assert (details["name"], details["price"]) == ("Wrap", 14)
+
+
 def check():
     admin = signed_in("admin")
     people = invite_everyone(admin)
@@ -132,6 +141,7 @@ def check():
     untried = next(row["place"]["id"] for row in today["unranked"] if row["place"]["details"]["name"] == "Untried")
     check_order(admin, list(people.values()), untried, longest_menu)
     check_whole_menus(admin, untried, len(longest_menu))
+    check_longest_lines(admin)
 
 
 settings = {"ADMIN_EMAIL": "admin@example.com", "ADMIN_PASSWORD": PASSWORD, "SMTP": "log"}
