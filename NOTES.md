@@ -1,7 +1,8 @@
 # Notes
 
 ## Open questions
-- **Is it right that a whole menu only takes off an old dish that has been rated or ordered?** The ticket for pasting one says that every other dish is deleted. But no change to a menu may lose a rating, and a dish in a placed order can't be deleted, so those rules were kept. Such dishes do pile up under "Off the menu".
+- **Should more lines with two prices be refused?** The ticket lists the lines to refuse, and says that others are read as before. So "Soup 4.50 - 6.50", "Soup 4.50 6.50" and "Soup 4 / 6.50" each cost 6.50, with the rest as their name. A line that has only a direction mark also still becomes a dish.
+- **Is a dot that stands apart from a row of dots its last?** It's taken to be, since a row may be spaced. So "Pie ..... .75 €" costs 75, and with no sign it's refused.
 
 ## Rules that always hold
 Who may do what:
