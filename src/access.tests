@@ -5,15 +5,16 @@ import server/two_worlds
 import ./account { joined, signed_in }
 import ./dishes { add_dish }
 import ./group { tick }
+import ./invitations { invited }
 import ./lunches { go_to }
 import ./main { play }
+import ./office { move_office }
 import ./orders { open_order, place_order, reopen_order }
-import ./people { invited }
+import ./people
 import ./picks { pick }
 import ./ratings { give_stars }
 import ./restaurants { add_place }
 import ./sample { sample_office }
-import ./office { move_office }
 
 // This fails if a user can see or change what's another's, or use what's only for staff. It finds
 // each export by itself. What the whole office is meant to share is listed here.

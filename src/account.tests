@@ -1,11 +1,12 @@
-// Scenes get their users from `joined`, `signed_in` and `join_by_form`, and from people.tests.
+// Scenes get their users from `joined`, `signed_in` and `join_by_form`, and from invitations.tests.
 import test_tabs { BrowserTab, css, open_tab }
 import server/scenarios {
   Checkpoint, Reply, TestClient, anonymous, as_user, becomes_true, checkpoint, last_as_reply,
 }
 import ./group
+import ./invitations { invited }
 import ./main { play }
-import ./people { invited }
+import ./screens { sign_in_by_form }
 
 // `Server.FILE.NAME(…)` makes the call that the page would. A client's `send` sends it and returns
 // the result, or fails as it would on the page. `post_call` returns the whole reply.
@@ -51,10 +52,10 @@ pub fn join_by_form(tab: BrowserTab, name: Str) {
   tab.click("Join")
 }
 
-pub fn sign_in_by_form(tab: BrowserTab, name: Str, password: Str) {
-  tab.type("Email", "{name}@example.com")
-  tab.type("Password", password)
-  tab.click("Sign in")
+pub const name_refusal = "Someone else in the office has that name. Add a surname or an initial."
+
+pub fn rename_to(client: TestClient, name: Str) {
+  _ = client.send(Server.account.rename(Edit.of(client.send(Server.account.my_name()), name)))
 }
 
 test "signing in takes the right password, which its owner can change" with scenarios, test_tabs {
@@ -115,10 +116,4 @@ test "nobody can take a coworker's name" with scenarios, test_tabs {
     for name in ["BO", "Cy"] { rename_to(bo, name) }
     expect cy.send(Server.group.roster()).coworkers.map(it => it.name) == ["Admin", "Bo K", "Cy"]
   })
-}
-
-pub const name_refusal = "Someone else in the office has that name. Add a surname or an initial."
-
-pub fn rename_to(client: TestClient, name: Str) {
-  _ = client.send(Server.account.rename(Edit.of(client.send(Server.account.my_name()), name)))
 }

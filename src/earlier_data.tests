@@ -11,12 +11,13 @@ import ./account { mailed_code, name_refusal, rename_to, signed_in }
 import ./dishes { add_dish, change_dish }
 import ./group { names_coming }
 import ./guide
-import ./invitations { accept, invite_again, statuses }
+import ./invitations { accept, invite_again, invited }
 import ./main
 import ./people { id_of, names_in_office }
 import ./ratings { give_stars }
 import ./restaurants { add_place }
 import ./rows { Dish, Rating, Restaurant }
+import ./screens { invitations_on }
 import ./state
 import ./whole_menu { Counts }
 
@@ -134,17 +135,17 @@ test "saved namesakes stay, and everything works for them, but there can't be a 
 test "an earlier invitation has no known sender, and works unless its holder was disabled"
     with test_tabs {
   play_after_upgrade(links => {
-    (ann, _) = people.invited("ann", :admin)
+    (ann, _) = invited("ann", :admin)
     ann.send(Server.people.set_disabled(id_of(ann, "admin"), true))
     waiting = "Invited by an unknown sender."
     expected: List<Text> = [waiting, waiting, "{waiting} Their link has ended."]
-    expect statuses(ann.open_tab("/office")) == expected
+    expect invitations_on(ann.open_tab("/office")) == expected
 
     for mailbox in ["bo1", "di"] {
       ann.send(Server.people.set_disabled(id_of(ann, mailbox), false))
     }
 
-    expect statuses(ann.open_tab("/office")) == expected
+    expect invitations_on(ann.open_tab("/office")) == expected
     expect accept(links[0]) and accept(invite_again(ann, "di"))
   })
 }

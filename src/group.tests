@@ -1,9 +1,10 @@
 import test_tabs { css }
 import server/scenarios { TestClient, wait }
 import ./account { joined, signed_in }
+import ./invitations { invited }
 import ./main { play, race }
 import ./office { move_office }
-import ./people { invited }
+import ./people
 import ./state { empty_state }
 
 with scenarios

@@ -9,7 +9,7 @@ with scenarios, test_tabs
 test "each restaurant shows what you'd order, and how much of its menu you've rated" {
   play(() => {
     office = sample_office()
-    office.take_off("Wrap")
+    for dish in ["Wrap", "Miso", "Bento"] { office.take_off(dish) }
     tab = office.bo.open_tab("/restaurants")
     expect tab.texts(css(".place h2")) == ["Deli", "Grill", "Sushi"]
     expect tab.texts(css(".favorite strong")) == ["Pie", "Steak"]

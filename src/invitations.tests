@@ -5,9 +5,10 @@ import server/scenarios {
 import ./account { mailed_code, signed_in }
 import ./group { names_coming, tick }
 import ./main { play, race }
-import ./people { id_of, invited }
+import ./people { id_of }
 import ./reset
 import ./roles { Role }
+import ./screens { invitations_on }
 
 with scenarios
 
@@ -34,8 +35,12 @@ pub fn accept(code: Str) -> Bool {
   true
 }
 
-// What Office says of each waiting invitation, oldest first.
-pub fn statuses(office: BrowserTab) -> List<Text> { office.texts(css(".invitation")) }
+// Returns someone who has accepted the admin's invitation, and their account's id.
+pub fn invited(name: Str, role: Role = :coworker) -> (TestClient, Text) {
+  admin = signed_in("admin")
+  expect accept(invite(admin, name, role))
+  (signed_in(name), id_of(admin, name))
+}
 
 test "an admin who is locked out can't come back by a link that she sent herself" {
   play(() => {
@@ -57,13 +62,13 @@ test "Office names each sender, and says when a link has ended, which is for goo
     (admin, (ann, ann_id)) = (signed_in("admin"), invited("ann", :admin))
     office = admin.open_tab("/office")
     (zed, dee) = (invite(ann, "Zed", :admin), invite(ann, "Dee"))
-    expect becomes_true(5s, () => statuses(office) == ["Invited by ann.", "Invited by ann."])
+    expect becomes_true(5s, () => invitations_on(office) == ["Invited by ann.", "Invited by ann."])
     expect accept(dee)
     tick(admin, ["Zed"])
 
     office.click("Manage ann@example.com")
     office.click("Disable")
-    expect statuses(office) == ["Invited by ann. Their link has ended."]
+    expect invitations_on(office) == ["Invited by ann. Their link has ended."]
     expect not accept(zed) and names_coming(signed_in("dee")) == ["Zed"]
 
     admin.send(Server.people.set_disabled(ann_id, false))
@@ -113,7 +118,7 @@ test "a promotion ends an organizer's link but not an admin's, and Invite again 
     }
 
     (office, since) = (admin.open_tab("/office"), checkpoint())
-    expect statuses(office) == ["Invited by olga. Their link has ended.", "Invited by Admin."]
+    expect invitations_on(office) == ["Invited by olga. Their link has ended.", "Invited by Admin."]
     expect not accept(dee) and accept(eve)
 
     office.click("Manage dee@example.com")
@@ -131,7 +136,7 @@ test "Invite again mails a new link, and keeps their name and role" with test_ta
     (office, since) = (admin.open_tab("/office"), checkpoint())
     office.click("Manage zed@example.com")
     office.click("Invite again")
-    expect statuses(office) == ["Invited by Admin."]
+    expect invitations_on(office) == ["Invited by Admin."]
     expect not accept(first) and accept(mailed_code("zed", since))
     zed = copy signed_in("zed").send(Server.people.list())[2]
     expect zed.name == "Zed" and zed.role is :organizer and zed.invited_by is none
@@ -215,7 +220,7 @@ test "disabling an invited person ends their link for good, even if its mail has
 
     set_peer("smtp", :ok)
     expect not accept(mailed_code("zed", since))
-    expect statuses(admin.open_tab("/office")) == ["Invited by Admin. Their link has ended."]
+    expect invitations_on(admin.open_tab("/office")) == ["Invited by Admin. Their link has ended."]
   })
 }
 

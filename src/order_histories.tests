@@ -7,14 +7,14 @@ import ./dishes { change_dish, dish_named }
 import ./group { tick }
 import ./lunches { go_to }
 import ./main { play }
-import ./orders { going_to, open_order, place_order, reopen_order }
+import ./orders { open_order, place_order, reopen_order }
 import ./pasted_menu { MenuText }
 import ./picks { pick }
 import ./questions { asked }
 import ./ratings { give_stars }
 import ./rows { Order, Price, Stars }
-import ./sample { Sample }
-import ./whole_menu { Counts, confirm, menu_of, would_go }
+import ./sample { Sample, going_to, menu_of }
+import ./whole_menu { Counts, confirm, would_go }
 
 with scenarios
 

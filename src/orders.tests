@@ -8,23 +8,14 @@ import ./dishes { add_dish, change_dish, dish_named }
 import ./group { tick }
 import ./lunches { go_to }
 import ./main { play, race }
-import ./sample { Sample, sample_office }
 import ./people { id_of }
 import ./picks { pick }
 import ./ratings
 import ./restaurants { change_place }
+import ./sample { going_to, ordered_sushi }
+import ./screens { order_on }
 
 with scenarios
-
-// Ann, Bo and Cy are going to this place. Sushi also has Miso at 4.00 and Bento at 12.00.
-pub fn going_to(place: Str) -> Sample {
-  var office = sample_office()
-  office.ids["Miso"] = add_dish(office.admin, office.id("Sushi"), "Miso", price: 4.00)
-  office.ids["Bento"] = add_dish(office.admin, office.id("Sushi"), "Bento", price: 12.00)
-  tick(office.ann, ["ann", "bo", "cy"])
-  go_to(office.ann, office.id(place))
-  office
-}
 
 pub fn open_order(client: TestClient) -> OpenOrder {
   some(:open(open)) = client.send(Server.orders.today()) else panic("no order is open")
@@ -46,16 +37,6 @@ pub fn reopen_order(client: TestClient) {
 
 pub fn dishes_in_order(client: TestClient) -> Text {
   open_order(client).order.lines.map(line => Text(line.dish?.name else "-")).join(", ")
-}
-
-// Returns each line of the order that's on the screen, and then its total.
-pub fn order_on(tab: BrowserTab, within: Str = ".the-order") -> List<Text> {
-  lines = List.filled_by(tab.count(css("{within} li")), i => {
-    parts = ":is(.person, .dish, .badge, .price)"
-    tab.texts(css("{within} li:nth-child({i + 1}) {parts}")).join(" ")
-  })
-
-  lines + tab.texts(css("{within} .total"))
 }
 
 test "the order has everyone's favorite, and follows the group and the plan" with test_tabs {
@@ -353,15 +334,6 @@ test "of two who place the order just as someone picks, only one of the three ge
 }
 
 // ## Afterwards
-
-// Ann's Roll, Bo's Bento and Cy's Miso have been ordered.
-pub fn ordered_sushi() -> Sample {
-  office = going_to("Sushi")
-  pick(office.bo, office.id("Bento"))
-  pick(office.cy, office.id("Miso"))
-  place_order(office.ann)
-  office
-}
 
 test "an earlier lunch shows its order as it was placed, which can't be reopened" with test_tabs {
   play(() => {

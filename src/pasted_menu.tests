@@ -7,6 +7,7 @@ import ./main { play }
 import ./names
 import ./names { dashes }
 import ./restaurants { add_place }
+import ./screens { paste_field }
 
 test "a line's last word is its price, if it looks like one" {
   line = each("Pad Thai 12.00", "Pad Thai $12", " Pad Thai\t12,00€\r", "Pad Thai   £12.00")
@@ -285,7 +286,7 @@ test "a pasted menu adds only the dishes that are new" with scenarios, test_tabs
 
     tab = admin.open_tab("/restaurants/{zuni}")
     tab.click("Paste a menu")
-    tab.type("One dish on each line", "Wrap 9.50\n\nsoup 6.00\n\u{200b}\nPie\nChicken 65\nwrap")
+    tab.type(paste_field, "Wrap 9.50\n\nsoup 6.00\n\u{200b}\nPie\nChicken 65\nwrap")
     tab.click("Add these")
     expect tab.texts(css(".served h3")) == ["Chicken 65", "Soup", "Wrap"]
     expect tab.texts(css(".price")) == ["5.00", "9.50"]
@@ -321,13 +322,13 @@ test "a click beside the dialog doesn't throw away the menu" with scenarios, tes
     admin = signed_in("admin")
     tab = admin.open_tab("/restaurants/{add_place(admin, "Zuni")}")
     tab.click("Paste a menu")
-    tab.type("One dish on each line", "Soup\nPie")
+    tab.type(paste_field, "Soup\nPie")
     tab.point_at(css("dialog"), -20.0, -20.0)
     tab.pointer_down()
     tab.pointer_up()
-    expect tab.value("One dish on each line") == "Soup\nPie"
+    expect tab.value(paste_field) == "Soup\nPie"
 
-    tab.press_in("One dish on each line", "escape")
+    tab.press_in(paste_field, "escape")
     expect not tab.is_visible("Add several dishes")
   })
 }

@@ -1,23 +1,17 @@
 import test_tabs { css, open_tab }
 import server/scenarios { TestClient, anonymous, checkpoint, start, wait }
 import ./account { joined, mailed_code, name_refusal, rename_to, signed_in }
-import ./invitations { accept }
+import ./invitations { accept, invite, invited }
 import ./main { play, race }
 import ./people
-import ./reset
-import ./roles { Role }
-
-// Returns someone whom the admin has invited, and their account's id.
-pub fn invited(name: Str, role: Role = :coworker) -> (TestClient, Text) {
-  (admin, since) = (signed_in("admin"), checkpoint())
-  admin.send(Server.people.invite(name, "{name}@example.com", role))
-  anonymous().send(Server.reset.set_password(mailed_code(name, since), "a-password"))
-  (signed_in(name), id_of(admin, name))
-}
 
 pub fn id_of(staff: TestClient, name: Str) -> Text {
   everyone = staff.send(Server.people.list())
   copy (everyone.first_where(it => it.email == "{name}@example.com") else panic("not listed")).id
+}
+
+pub fn names_in_office(staff: TestClient) -> List<Text> {
+  staff.send(Server.people.list()).map(it => it.name)
 }
 
 test "an admin invites an organizer, demotes them, and disables them" with scenarios, test_tabs {
@@ -28,7 +22,7 @@ test "an admin invites an organizer, demotes them, and disables them" with scena
     office.type("Their email", "ann@example.com")
     office.type("Their role", "organizer")
     office.click("Invite")
-    anonymous().send(Server.reset.set_password(mailed_code("ann", since), "a-password"))
+    expect accept(mailed_code("ann", since))
 
     ann = signed_in("ann")
     expect ann.send(Server.people.list()).size == 2
@@ -61,10 +55,6 @@ test "an admin can disable another, even the first, but not themselves" with sce
   })
 }
 
-pub fn names_in_office(staff: TestClient) -> List<Text> {
-  staff.send(Server.people.list()).map(it => it.name)
-}
-
 test "a disabled or invited person's name is taken, until it's withdrawn"
     with scenarios, test_tabs {
   play(() => {
@@ -77,7 +67,7 @@ test "a disabled or invited person's name is taken, until it's withdrawn"
     expect office.texts(css("label:has([name=name]) + .field-error")) == [name_refusal]
     expect names_in_office(admin) == ["Admin", "bo", "cy"]
 
-    _ = invitations.invite(admin, "Dee")
+    _ = invite(admin, "Dee")
     wait(1m)
     expect since.outgoing_calls("MAIL").size == 1
     expect rename_to(cy, "Dee") fails e and e.message == name_refusal
@@ -91,7 +81,7 @@ test "inviting an address again can rename them, and changes nothing if it's ref
     with scenarios {
   play(() => {
     (admin, cy) = (signed_in("admin"), joined("cy"))
-    (_, since) = (invitations.invite(admin, "Dee"), checkpoint())
+    (_, since) = (invite(admin, "Dee"), checkpoint())
     admin.send(Server.people.invite("Deirdre", "dee@example.com", :coworker))
     link = mailed_code("dee", since)
     rename_to(cy, "Dee")

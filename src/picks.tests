@@ -6,12 +6,12 @@ import ./group { names_coming, tick }
 import ./lunches { go_to }
 import ./main { play, race }
 import ./office { move_office }
-import ./orders { dishes_in_order, going_to, open_order, order_on, place_order, reopen_order }
+import ./orders { dishes_in_order, open_order, place_order, reopen_order }
 import ./people { id_of }
 import ./ratings { give_stars }
-import ./sample { Sample }
+import ./sample { Sample, going_to }
+import ./screens { answer_question, order_on, question_on }
 import ./suggestions
-import ./whole_menu { cancel_question, question_on }
 
 with scenarios
 
@@ -222,10 +222,6 @@ test "a pick that's made just as its dish, its person or its plan goes never com
 
 const presses: List<Text> = ["Nobody", "Undo", "Go here instead: Sushi"]
 
-fn confirm_question(tab: BrowserTab) {
-  tab.click(css("[role=alertdialog] button", text: "Drop the picks"))
-}
-
 // Says who is ticked, and where they're going.
 fn plan_of(office: Sample) -> Text {
   place = office.ann.send(Server.lunches.plans()).today?.place.details.name
@@ -244,13 +240,13 @@ test "a press that would drop picks asks first, and names whose they are" with t
     title = ["Untick everyone?", "Undo the choice of Deli?", "Go to Sushi instead?"][i]
     expect question_on(tab) == "{title} That drops what bo and cy picked."
 
-    if each(true, false) { cancel_question(tab) } else { tab.press("escape") }
+    if each(true, false) { answer_question(tab, "Cancel") } else { tab.press("escape") }
     expect question_on(tab) == "" and tab.is_visible("3 of 4")
     expect plan_of(office) == "ann, bo, cy to Deli"
       and dishes_in_order(office.bo) == "Soup, Pie, Soup"
 
     tab.click(presses[i])
-    confirm_question(tab)
+    answer_question(tab, "Drop the picks")
     expect plan_of(office) == plans_after[i]
     tick(office.ann, ["ann", "bo", "cy"])
     go_to(office.ann, office.id("Deli"))
@@ -286,7 +282,7 @@ test "your own pick is asked about, but not one that's lost or in a placed order
     tab = office.ann.open_tab("/")
     tab.click("Nobody")
     expect question_on(tab) == "Untick everyone? That drops what ann picked."
-    cancel_question(tab)
+    answer_question(tab, "Cancel")
 
     if each(true, false) { office.take_off("Pie") } else { place_order(office.bo) }
     wait(5s)
@@ -304,7 +300,7 @@ test "a plan that changes during the question stands, with its picks" with test_
     go_to(office.bo, office.id("Grill"))
     pick(office.bo, office.id("Salad"))
     wait(5s)
-    confirm_question(tab)
+    answer_question(tab, "Drop the picks")
     expect tab.screen().contains("Someone has just changed the plan.")
     expect plan_of(office) == "ann, bo, cy to Grill" and pickers(office).size == 1
   })
@@ -338,7 +334,7 @@ test "a question that's left open overnight changes nothing on the next day" wit
     tick(office.bo, ["ann", "bo", "cy"])
     go_to(office.bo, office.id("Deli"))
     wait(5s)
-    confirm_question(tab)
+    answer_question(tab, "Drop the picks")
     expect tab.screen().contains("That was another day's lunch.")
     expect plan_of(office) == "ann, bo, cy to Deli"
   })
@@ -382,7 +378,7 @@ test "no button drops a pick unasked, and a question names just whose would go" 
       if question_on(tab) != "" {
         named = ["ann", "bo", "cy", "Admin"].filter(name => question_on(tab).contains(" {name} "))
         expect picking > 0 and named == people.map(it => it.0).sorted()
-        confirm_question(tab)
+        answer_question(tab, "Drop the picks")
         expect pickers(office) == []
       }
     }

@@ -5,10 +5,10 @@ import ./dishes { dish_named }
 import ./group { tick }
 import ./lunches { go_to }
 import ./main { play }
-import ./orders { going_to, ordered_sushi, place_order, reopen_order }
+import ./orders { place_order, reopen_order }
 import ./picks { pick }
 import ./ratings
-import ./sample { Sample }
+import ./sample { Sample, going_to, ordered_sushi }
 
 with scenarios
 

@@ -3,9 +3,16 @@
 //     Grill   Steak  20.00   5 5 1      Deli   Soup   6.50   4 - 3
 //             Salad   8.25   - 1 2             Wrap   9.00   3 4 5
 //     Sushi   Roll       -   5 - -             Pie       -   - 3 -
+//             Miso    4.00   - - -
+//             Bento  12.00   - - -
 import server/scenarios { TestClient }
 import ./account { joined, signed_in }
 import ./dishes { add_dish }
+import ./group { tick }
+import ./guide { RatedDish }
+import ./lunches { go_to }
+import ./orders { place_order }
+import ./picks { pick }
 import ./ratings { give_stars }
 import ./restaurants { add_place }
 import ./rows { Price }
@@ -34,6 +41,25 @@ pub fn sample_office() -> Sample {
   office.serve("Deli", "Wrap", 9.00, [3, 4, 5])
   office.serve("Deli", "Pie", none, [0, 3, 0])
   office.serve("Sushi", "Roll", none, [5, 0, 0])
+  office.serve("Sushi", "Miso", 4.00, [0, 0, 0])
+  office.serve("Sushi", "Bento", 12.00, [0, 0, 0])
+  office
+}
+
+// Ann, Bo and Cy are ticked, and have chosen this place.
+pub fn going_to(place: Str) -> Sample {
+  office = sample_office()
+  tick(office.ann, ["ann", "bo", "cy"])
+  go_to(office.ann, office.id(place))
+  office
+}
+
+// Ann's Roll, Bo's Bento and Cy's Miso have been ordered.
+pub fn ordered_sushi() -> Sample {
+  office = going_to("Sushi")
+  pick(office.bo, office.id("Bento"))
+  pick(office.cy, office.id("Miso"))
+  place_order(office.ann)
   office
 }
 
@@ -46,4 +72,18 @@ fn Sample.serve(edit self, place: Str, dish: Str, price: Price?, stars: [Int]) {
   for i, person in [copy @ann, copy @bo, copy @cy] {
     if stars[i] > 0 { give_stars(person, @id(dish), stars[i]) }
   }
+}
+
+pub fn rated_menu(office: Sample, place: Str) -> List<RatedDish> {
+  office.ann.send(Server.guide.menu(office.id(place)))
+}
+
+// Returns each dish with its price, as in "Soup 6.50" or "Pie (off)".
+pub fn menu_of(office: Sample, place: Str) -> List<Text> {
+  rated_menu(office, place).map(rated => {
+    var words: List<Text> = [rated.dish.details.name]
+    if rated.dish.details.price is some(price) { words.push("{price}") }
+    if not rated.dish.is_served { words.push("(off)") }
+    words.join(" ")
+  })
 }

@@ -4,14 +4,17 @@ import test_tabs { BrowserTab, becomes_true, css }
 import server/saved_state
 import server/scenarios { kill, start, wait }
 import ./dishes { add_dish, change_dish, dish_named }
-import ./guide { RatedDish }
+import ./invitations { invited }
 import ./main { play, race }
-import ./orders { going_to, order_on, place_order, placed_order }
-import ./people { invited }
+import ./orders { place_order, placed_order }
 import ./picks { pick }
 import ./questions { asked }
 import ./ratings { give_stars }
-import ./sample { Sample }
+import ./sample { Sample, going_to, menu_of, rated_menu }
+import ./screens {
+  answer_question, deli_card, menu_tab, order_on, paste_field, paste_on, question_on,
+  whole_menu_box,
+}
 import ./state { empty_state }
 
 with scenarios
@@ -28,19 +31,6 @@ pub fn confirm(office: Sample, place: Str, text: MenuText, told: List<OldDish>) 
 
 fn paste(office: Sample, place: Str, text: MenuText) -> Counts {
   confirm(office, place, text, would_go(office, place, text))
-}
-
-fn rated_menu(office: Sample, place: Str) -> List<RatedDish> {
-  office.ann.send(Server.guide.menu(office.id(place)))
-}
-
-pub fn menu_of(office: Sample, place: Str) -> List<Text> {
-  rated_menu(office, place).map(rated => {
-    var words: List<Text> = [rated.dish.details.name]
-    if rated.dish.details.price is some(price) { words.push("{price}") }
-    if not rated.dish.is_served { words.push("(off)") }
-    words.join(" ")
-  })
 }
 
 test "the dishes that would go are those that are served there and that no line names" {
@@ -218,35 +208,6 @@ test "saved namesakes that are served stay, and if none is, only the oldest is p
   }
 }
 
-const box = "This is the whole menu"
-const field = "One dish on each line"
-
-fn menu_tab(office: Sample, place: Str) -> BrowserTab {
-  office.admin.open_tab("/restaurants/{office.id(place)}")
-}
-
-fn paste_on(tab: BrowserTab, text: Str, is_whole_menu: Bool = true) {
-  tab.click("Paste a menu")
-  tab.paste(field, text)
-  if is_whole_menu { tab.click(box) }
-  tab.click("Add these")
-}
-
-pub fn question_on(tab: BrowserTab) -> Text {
-  tab.texts(css("[role=alertdialog] :is(h2, p)")).join(" ").words().list().join(" ")
-}
-
-pub fn cancel_question(tab: BrowserTab) {
-  tab.click(css("[role=alertdialog] button", text: "Cancel"))
-}
-
-// Returns the stars and the total on the card of Deli, which is the best place.
-fn deli_card(office: Sample) -> (Int, Text) {
-  tab = office.ann.open_tab("/")
-  expect tab.has_text(css(".best"), "Deli")
-  (tab.count(css(".best .lowest .lit")), tab.texts(css(".best .total")).join(""))
-}
-
 const deleting = "Each dish below will be deleted. Any notes that people have about it will be "
   + "deleted too. Taking it off the menu would keep them."
 
@@ -257,9 +218,9 @@ test "an organizer is asked about what goes, and can cancel or confirm" with tes
     tab = menu_tab(office, "Sushi")
     paste_on(tab, new_sushi)
     expect question_on(tab) == "Remove 1 dish? {deleting} • Bento"
-    if each(true, false) { cancel_question(tab) } else { tab.press("escape") }
+    if each(true, false) { answer_question(tab, "Cancel") } else { tab.press("escape") }
     expect question_on(tab) == "" and rated_menu(office, "Sushi") == sushi
-    expect tab.value(field) == new_sushi and tab.is_checked(box)
+    expect tab.value(paste_field) == new_sushi and tab.is_checked(whole_menu_box)
 
     tab.click("Add these")
     tab.click("Remove")
@@ -270,7 +231,7 @@ test "an organizer is asked about what goes, and can cancel or confirm" with tes
     expect rated_menu(office, "Sushi")[2].my_stars == 5 and rated_menu(office, "Deli") == deli
 
     tab.click("Paste a menu")
-    expect not tab.is_checked(box)
+    expect not tab.is_checked(whole_menu_box)
   })
 }
 
@@ -292,11 +253,11 @@ test "the box is unticked again however the form was left" with test_tabs {
   play(() => {
     tab = menu_tab(going_to("Sushi"), "Sushi")
     tab.click("Paste a menu")
-    tab.type(field, new_sushi)
-    tab.click(box)
+    tab.type(paste_field, new_sushi)
+    tab.click(whole_menu_box)
     if each(true, false) { tab.click("Cancel") } else { tab.reload() }
     tab.click("Paste a menu")
-    expect not tab.is_checked(box)
+    expect not tab.is_checked(whole_menu_box)
   })
 }
 
@@ -384,7 +345,7 @@ test "a bad line or blank text is refused before anything is asked" with test_ta
 
     paste_on(tab, text)
     expect tab.texts(css(".field-error")) == [message] and question_on(tab) == ""
-    expect tab.value(field) == text and rated_menu(office, "Sushi") == before
+    expect tab.value(paste_field) == text and rated_menu(office, "Sushi") == before
   })
 }
 
@@ -422,7 +383,7 @@ fn expect_refusal_of_second(line: Str) {
       + "with nothing after it.",
   ]
   expect question_on(tab) == ""
-    and tab.value(field) == text
+    and tab.value(paste_field) == text
     and menu_of(office, "Deli") == deli_menu
 }
 
