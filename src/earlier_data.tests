@@ -1,11 +1,12 @@
-// The server starts on what was saved before names were unique and invitations had senders.
+// The server starts on what earlier releases could save, and this one can't: people who share a
+// name, invitations with no sender, and twin dishes whose names now count as one.
 import calls { Seen }
 import test_tabs
 import server/members
 import server/password_reset
 import server/rules
 import server/saved_state
-import server/scenarios { checkpoint, start }
+import server/scenarios { Checkpoint, checkpoint, start }
 import server/store
 import ./account { mailed_code, name_refusal, rename_to, signed_in }
 import ./dishes { add_dish, change_dish }
@@ -44,7 +45,7 @@ EarlierState is saved_state.Stored {
 const earlier_database = saved_state.Database<EarlierState>.new()
 
 // Two people named Bo have been invited, and so has Di, who is disabled.
-fn save_earlier_office() {
+fn save_namesakes() {
   with saved_state.Store = earlier_database.open(state.store_options) {
     for (name, mailbox) in [("Bo", "bo1"), ("Bo", "bo2"), ("Di", "di")] {
       earlier_database.change(rules.no_caller(), (db, tx) => {
@@ -84,34 +85,35 @@ fn save_twin_dishes() {
   }
 }
 
+type EarlierOffice = namesakes | twin_dishes
+
+// Runs as an earlier release if EARLIER_OFFICE names what to save, and otherwise as this one.
 fn either_release() -> u8 {
-  release = Env.get("RELEASE")
-  if release == "this" or release is none { return main.main() }
-  (if release == "twins" { save_twin_dishes() } else { save_earlier_office() }) catch e {
+  office = EarlierOffice.from_name(Env.get("EARLIER_OFFICE") else "") else return main.main()
+  match office {
+    :namesakes => save_namesakes()
+    :twin_dishes => save_twin_dishes()
+  } catch e {
     panic("the earlier office wasn't saved: {e}")
   }
 
   0
 }
 
-fn upgrade_from(release: Str) {
-  since = checkpoint()
-  start(["RELEASE={release}"])
-  expect scenarios.becomes_true(20s, () => since.exit_codes() == [0])
-  start(["RELEASE=this"])
-}
-
-// The scene is given the codes that the two named Bo were mailed.
-fn play_after_upgrade(scene: fn(List<Text>)) {
+// The scene is given a checkpoint from before the office was saved, to find its invitations by.
+fn play_after_upgrade(office: EarlierOffice, scene: fn(Checkpoint)) {
   main.play_with(either_release, autostart: false, () => {
     since = checkpoint()
-    upgrade_from("earlier")
-    scene([mailed_code("bo1", since), mailed_code("bo2", since)])
+    start(["EARLIER_OFFICE={office.name}"])
+    expect scenarios.becomes_true(20s, () => since.exit_codes() == [0])
+    start(["EARLIER_OFFICE=none"])
+    scene(since)
   })
 }
 
 test "saved namesakes stay, and everything works for them, but there can't be a third" {
-  play_after_upgrade(links => {
+  play_after_upgrade(:namesakes, since => {
+    links = ["bo1", "bo2"].map(mailbox => mailed_code(mailbox, since))
     (admin, cy) = (signed_in("admin"), account.joined("cy"))
     soup = add_dish(admin, add_place(admin, "Zuni"), "Soup")
     admin.send(Server.people.invite("Bo", "bo2@example.com", :coworker))
@@ -134,7 +136,8 @@ test "saved namesakes stay, and everything works for them, but there can't be a 
 
 test "an earlier invitation has no known sender, and works unless its holder was disabled"
     with test_tabs {
-  play_after_upgrade(links => {
+  play_after_upgrade(:namesakes, since => {
+    links = ["bo1", "bo2"].map(mailbox => mailed_code(mailbox, since))
     (ann, _) = invited("ann", :admin)
     ann.send(Server.people.set_disabled(id_of(ann, "admin"), true))
     waiting = "Invited by an unknown sender."
@@ -151,9 +154,7 @@ test "an earlier invitation has no known sender, and works unless its holder was
 }
 
 test "saved twin dishes keep their ratings, can be edited, and both follow a whole menu" {
-  main.play_with(either_release, autostart: false, () => {
-    since = checkpoint()
-    upgrade_from("twins")
+  play_after_upgrade(:twin_dishes, since => {
     expect accept(mailed_code("ann", since))
     (admin, ann) = (signed_in("admin"), signed_in("ann"))
     change_dish(admin, "deli", twins[each(0, 1)], it => { it.price = 8.00 })
