@@ -3,8 +3,12 @@ import server/scenarios { TestClient, wait }
 import ./account { joined, signed_in }
 import ./guide
 import ./main { play }
-import ./ratings
+import ./orders { place_order }
+import ./picks { pick }
+import ./ratings { give_stars }
 import ./restaurants { add_place }
+import ./sample { going_to }
+import ./screens { menu_tab }
 import ./state { empty_state }
 
 with scenarios
@@ -94,6 +98,26 @@ test "deleting a dish warns of its notes, in the same words if it has none" with
     tab.click("Take off the menu")
     expect tab.texts(css(".taken-off h3")) == ["Satay"]
     expect cy.send(Server.guide.menu(zuni))[0].my_note == "Ask for more sauce"
+  })
+}
+
+test "a dish that's rated and ordered can't be deleted, and the refusal gives one reason"
+    with test_tabs {
+  play(() => {
+    office = going_to("Deli")
+    pick(office.ann, office.id("Pie"))
+    place_order(office.bo)
+    is_rated = each(true, false)
+    if not is_rated { give_stars(office.bo, office.id("Pie"), none) }
+
+    pie = dish_named(office.admin, office.id("Deli"), "Pie")
+    reason = if is_rated { "Someone has rated Pie" } else { "Pie has been ordered" }
+    expect office.admin.send(Server.dishes.delete(Seen.of(pie))) fails e
+      and e.message == "{reason}, so it can only be taken off the menu."
+
+    tab = menu_tab(office, "Deli")
+    tab.click("Manage Pie")
+    expect tab.is_visible("Take off the menu") and not tab.is_visible("Delete…")
   })
 }
 

@@ -8,6 +8,7 @@ import ./dishes { add_dish, change_dish, dish_named }
 import ./group { tick }
 import ./lunches { go_to }
 import ./main { play, race }
+import ./office { move_office }
 import ./people { id_of }
 import ./picks { pick }
 import ./ratings
@@ -71,6 +72,18 @@ test "a place that isn't ranked has an order, whose copy names those still to ch
       == ["ann Roll Favorite", "bo Still to choose", "cy Still to choose", "At least 0.00"]
     tab.click("Copy the order for Sushi")
     expect tab.copied() == "Sushi\n1 × Roll (ann)\nStill to choose: bo, cy"
+  })
+}
+
+test "with no price at all, the ranking's card has no total, but the order has" with test_tabs {
+  play(() => {
+    office = going_to("Sushi")
+    tick(office.ann, ["bo", "cy"], is_coming: false)
+    tab = office.ann.open_tab("/")
+    expect tab.texts(css(".place-name")) == ["Grill", "Sushi", "Deli"]
+    tab.click(css(".runner-up:nth-of-type(1) summary"))
+    expect tab.texts(css(".runner-up[open] :is(.dish, .total)")) == ["Roll"]
+    expect order_on(tab) == ["ann Roll Favorite", "At least 0.00"]
   })
 }
 
@@ -177,6 +190,34 @@ test "anyone still to choose is saved with no dish" with test_tabs {
     tab.click("We've ordered")
     expect order_on(tab) == ["ann Roll", "bo Miso 4.00", "cy No dish", "At least 4.00"]
     expect tab.count(css(".left-out")) == 0
+  })
+}
+
+test "those who are ticked after the order is placed are named as not in it" with test_tabs {
+  play(() => {
+    office = going_to("Deli")
+    tick(office.ann, ["bo", "cy"], is_coming: false)
+    place_order(office.ann)
+    tick(office.ann, ["bo", "cy"])
+    tab = office.ann.open_tab("/")
+    expect order_on(tab) == ["ann Soup 6.50", "Total 6.50"]
+    expect tab.is_visible("bo and cy are coming, but aren't in this order.")
+  })
+}
+
+test "a placed order stays with its date, if the time zone changes and changes back"
+    with test_tabs {
+  play(() => {
+    office = going_to("Deli")
+    place_order(office.bo)
+    move_office(office.admin, "Pacific/Honolulu")  // It's still Sunday there.
+    tab = office.ann.open_tab("/")
+    expect tab.count(css(".chosen, .the-order")) == 0
+
+    move_office(office.admin, "UTC")
+    wait(5s)
+    expect tab.is_visible("0 of 4") and tab.is_visible("We're going to Deli")
+    expect order_on(tab)[3] == "Total 24.50" and tab.is_visible("Reopen")
   })
 }
 

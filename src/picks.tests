@@ -89,6 +89,19 @@ test "the list has what's served, by its average and then its name, with your st
   })
 }
 
+test "the list compares averages before they're rounded" with test_tabs {
+  play(() => {
+    office = going_to("Deli")
+    give_stars(office.admin, office.id("Soup"), 3)
+    give_stars(office.admin, office.id("Pie"), 4)
+    for person in [office.ann, office.cy] { give_stars(person, office.id("Pie"), 3) }
+    tab = office.ann.open_tab("/")
+    tab.click("Pick your dish")
+    expect tab.texts(css(".choice .name")) == ["Wrap", "Soup", "Pie"]
+    expect tab.texts(css(".choice .average"))[1..] == ["3.3 from 3 people", "3.3 from 4 people"]
+  })
+}
+
 test "a pick that goes off the menu doesn't come back, and its line says so" with test_tabs {
   play(() => {
     office = going_to("Deli")
@@ -288,6 +301,22 @@ test "your own pick is asked about, but not one that's lost or in a placed order
     wait(5s)
     tab.click("Nobody")
     expect question_on(tab) == "" and plan_of(office) == " to Deli"
+  })
+}
+
+test "confirming also drops a pick that was made during the question" with test_tabs {
+  play(() => {
+    office = going_to("Deli")
+    pick(office.bo, office.id("Pie"))
+    tab = office.ann.open_tab("/")
+    tab.click("Undo")
+    pick(office.cy, office.id("Soup"))
+    wait(5s)
+    expect question_on(tab) == "Undo the choice of Deli? That drops what bo picked."
+
+    answer_question(tab, "Drop the picks")
+    tab.click("Let's go here: Deli")
+    expect pickers(office) == [] and dishes_in_order(office.bo) == "Soup, Wrap, Wrap"
   })
 }
 

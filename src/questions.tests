@@ -1,14 +1,16 @@
 import calls { Seen }
 import test_tabs { css }
 import server/scenarios { TestClient, kill, start, wait }
-import ./dishes { dish_named }
+import ./dishes { change_dish, dish_named }
 import ./group { tick }
 import ./lunches { go_to }
 import ./main { play }
-import ./orders { place_order, reopen_order }
+import ./orders { place_order, placed_order, reopen_order }
 import ./picks { pick }
 import ./ratings
+import ./restaurants { change_place }
 import ./sample { Sample, going_to, ordered_sushi }
+import ./screens { order_on }
 
 with scenarios
 
@@ -41,6 +43,21 @@ test "each person is asked about their own unrated dish, and the answers rank th
     wait(5s)
     expect ann.texts(css(".place-name")) == ["Sushi", "Deli", "Grill"]
     expect [1, 2, 3].map(n => ann.count(css(".best li:nth-child({n}) .lit"))) == [5, 4, 5]
+  })
+}
+
+test "a question has the names as they are now, though the placed order keeps its own"
+    with test_tabs {
+  play(() => {
+    office = going_to("Deli")
+    pick(office.ann, office.id("Pie"))
+    place_order(office.bo)
+    change_place(office.admin, office.id("Deli"), it => { it.name = "Diner" })
+    change_dish(office.admin, office.id("Deli"), "Pie", it => { it.name = "Quiche" })
+
+    tab = office.ann.open_tab("/")
+    expect placed_order(office.ann).order.restaurant == "Deli" and order_on(tab)[0] == "ann Pie"
+    expect tab.texts(css(".questions h3")) == ["How was the Quiche at Diner?"]
   })
 }
 

@@ -486,3 +486,20 @@ test "an invisible character beside a price doesn't hide it" with test_tabs {
     )
   })
 }
+
+test "a plus is dropped, two prices with no slash are a name and a price, and .75 after dots is 75"
+    with test_tabs {
+  play(() => {
+    office = going_to("Deli")
+    tab = menu_tab(office, "Deli")
+    text = "Extra cheese +2.00\nStew 4.50 - 6.50\nTea 4.50 6.50\nRice 4 / 6.50\nTart ..... .75 €"
+    paste_on(tab, text, is_whole_menu: false)
+    expect tab.texts(css(".served h3"))
+      == ["Extra cheese", "Pie", "Rice 4 /", "Soup", "Stew 4.50", "Tart", "Tea 4.50", "Wrap"]
+    expect tab.texts(css(".served .price"))
+      == ["2.00", "6.50", "6.50", "6.50", "75.00", "6.50", "9.00"]
+
+    paste_on(tab, each("Tart ..... .75", "Tart|4.00"), is_whole_menu: false)
+    expect tab.has_text(css(".field-error"), "Line 1 can't be read.")
+  })
+}
