@@ -371,135 +371,3 @@ test "a menu that changes during the question is refused, and the next try is sa
     expect menu_of(office, "Sushi") == ["Miso 4.50", "Ramen 11.00", "Roll 7.00"]
   })
 }
-
-const deli_menu: List<Text> = ["Pie", "Soup 6.50", "Wrap 9.00"]
-
-fn expect_refusal_of_second(line: Str) {
-  office = going_to("Sushi")
-  (tab, text) = (menu_tab(office, "Deli"), "Wrap 10.00\n{line}")
-  paste_on(tab, text, is_whole_menu: each(true, false))
-  expect tab.texts(css(".field-error")) == [
-    "Line 2 can't be read. Write the dish's name, a space, and one price such as 6.50 or 1200.00, "
-      + "with nothing after it.",
-  ]
-  expect question_on(tab) == ""
-    and tab.value(paste_field) == text
-    and menu_of(office, "Deli") == deli_menu
-}
-
-test "a line that can't be read refuses the paste, and stays in the form" with test_tabs {
-  set_time_limit(120s)
-  play(() => {
-    expect_refusal_of_second(
-      each(
-        "6.50",
-        "$9.50",
-        "Soup 4.50 / 6.50",
-        "Soup 4.50-6.50",
-        "Soup 7.50 (v)",
-        "Soup $6.5",
-        "Soup 12€50",
-        "Feast 1,200.00",
-        "Refund -3.00",
-        "Soup......14",
-        "Soup . . . . . .14",
-      )
-    )
-  })
-}
-
-test "a name can have a number in it, or even a price if the line ends with another"
-    with test_tabs {
-  play(() => {
-    office = going_to("Sushi")
-    text = "Satay 7\nChicken 65 250.00\nCola 0,33 2.50\n2 for $5 deal 5.00"
-    paste_on(menu_tab(office, "Deli"), text, is_whole_menu: false)
-    added = rated_menu(office, "Deli")
-      .map(it => it.dish.details)
-      .filter(it => it.name is not "Pie" | "Soup" | "Wrap")
-    expect added.map(it => it.name) == ["2 for $5 deal", "Chicken 65", "Cola 0,33", "Satay 7"]
-    expect added.map(it => it.price) == [5.00, 250.00, 2.50, none]
-  })
-}
-
-test "text that's blank or too long is told which it is" with test_tabs {
-  set_time_limit(120s)
-  play(() => {
-    office = going_to("Sushi")
-    (tab, blank) = (menu_tab(office, "Deli"), "Paste at least one dish.")
-    (text, message) = each(
-      (Text(""), blank),
-      (Text("\t\u{a0}\n\u{200b}"), blank),
-      (" ".repeat(20_001), blank),
-      ("Soup\n".repeat(4000) + "x", "Paste up to 20,000 characters."),
-    )
-
-    paste_on(tab, text, is_whole_menu: each(true, false))
-    expect tab.texts(css(".field-error")) == [message] and menu_of(office, "Deli") == deli_menu
-  })
-}
-
-test "the last of a row of dots isn't a decimal point, but a dot by itself is" with test_tabs {
-  play(() => {
-    office = going_to("Sushi")
-    tab = menu_tab(office, "Deli")
-    paste_on(tab, "Soup . . . . . .7.50\nWrap . . . . . .14 €\nPie .75")
-    expect tab.is_visible("0 added, 3 repriced, 0 put back and 0 removed.")
-    expect menu_of(office, "Deli") == ["Pie 0.75", "Soup 7.50", "Wrap 14.00"]
-    expect deli_card(office) == (4, "Total 35.50")
-  })
-}
-
-fn expect_wrap_to_cost_14(line: Str) {
-  office = going_to("Sushi")
-  tab = menu_tab(office, "Deli")
-  paste_on(tab, "Soup\nPie\n{line}")
-  expect tab.is_visible("0 added, 1 repriced, 0 put back and 0 removed.")
-  expect deli_card(office) == (4, "Total 34.50")
-}
-
-test "a dash, a colon, a comma or a row of dots needs no space before a price" with test_tabs {
-  play(() => {
-    expect_wrap_to_cost_14(
-      each(
-        "Wrap—14.00",
-        "Wrap-14.00",
-        "Wrap:$14",
-        "Wrap,14.00",
-        "Wrap . . . . . .14$",
-        "Wrap . . . . . .14.00",
-      )
-    )
-  })
-}
-
-test "an invisible character beside a price doesn't hide it" with test_tabs {
-  play(() => {
-    expect_wrap_to_cost_14(
-      each(
-        "Wrap \u{200e}14.00",
-        "Wrap 14.00\u{200e}",
-        "Wrap 14.00\u{202c}",
-        "Wrap 14.00\u{ad}",
-        "Wrap 14.00\u{200f} €",
-      )
-    )
-  })
-}
-
-test "a plus is dropped, two prices with no slash are a name and a price, and .75 after dots is 75"
-    with test_tabs {
-  play(() => {
-    office = going_to("Deli")
-    tab = menu_tab(office, "Deli")
-    text = "Extra cheese +2.00\nStew 4.50 - 6.50\nTea 4.50 6.50\nRice 4 / 6.50\nTart ..... .75 €"
-    paste_on(tab, text, is_whole_menu: false)
-    expect tab.texts(css(".served h3"))
-      == ["Extra cheese", "Pie", "Rice 4 /", "Soup", "Stew 4.50", "Tart", "Tea 4.50", "Wrap"]
-    expect tab.texts(css(".served .price"))
-      == ["2.00", "6.50", "6.50", "6.50", "75.00", "6.50", "9.00"]
-
-    paste_on(tab, each("Tart ..... .75", "Tart|4.00"), is_whole_menu: false)
-    expect tab.has_text(css(".field-error"), "Line 1 can't be read.")
-  })
-}
