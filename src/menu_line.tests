@@ -6,35 +6,6 @@ import ./pasted_menu
 import ./sample { going_to, menu_of, rated_menu }
 import ./screens { deli_card, menu_tab, paste_field, paste_on, question_on }
 
-test "a line's last word is its price, if it looks like one" {
-  line = each("Pad Thai 12.00", "Pad Thai $12", " Pad Thai\t12,00€\r", "Pad Thai   £12.00")
-  (name, price) = split_price(line)
-  expect name == "Pad Thai" and price == 12.00
-}
-
-test "what a printed menu puts around a price is dropped" {
-  line = each("Stir-fry No. 2 .... 12.00", "Stir-fry No. 2 – 12 €", "Stir-fry No. 2: €12")
-  (name, price) = split_price(line)
-  expect name == "Stir-fry No. 2" and price == 12.00
-}
-
-test "a name can end with a number, and still have a price" {
-  (name, price) = split_price(each("Chicken 65 250.00", "Chicken 65 € 250", "Chicken 65\u{a0}$250"))
-  expect name == "Chicken 65" and price == 250.00
-}
-
-test "any other number isn't taken for the price" {
-  line = each("Soup", "Chicken 65", "Burger 2.0", "Feast $1,200", "Refund -3.00", "12.50", "Tip $")
-  (name, price) = split_price(line)
-  expect name == line and price is none
-}
-
-test "a price isn't multiplied, cut short or left in the name" {
-  expect split_price(each("Soup 12€50", "Feast 1\u{202f}200,00 €", "Soup 12 € 50")).1 is none
-  (name, price) = split_price(each("Soup € 12,50", "Soup 12,50\u{a0}€", "Soup.....12.50"))
-  expect name == "Soup" and price == 12.50
-}
-
 table Space | text: Str {
   plain     | " "
   tab       | "\t"
@@ -43,46 +14,6 @@ table Space | text: Str {
 }
 
 type Cents = Int where 0 <= it <= 999_999
-
-test "a printed line gives back its name and its price" (cents: Cents, space: Space) {
-  (whole, part) = (cents / 100, (cents % 100).zero_pad(2))
-  for name in ["Soup", "No. 2 stir-fry", "Pâté (6)", "2 for $5 deal"] {
-    for leader in [" ", "   ", " – ", ": ", ", ", " | ", " . . . ", ".....", "…"] {
-      for sign in ["$", "€", "£"] {
-        for amount in [Text("{whole}.{part}"), "{whole},{part}", "{whole}"] {
-          has_cents = amount != "{whole}"
-          var prices: List<Text> = [
-            "{sign}{amount}",
-            "{sign} {amount}",
-            "{amount}{sign}",
-            "{amount} {sign}",
-          ]
-          if has_cents { prices.push(amount) }
-          for printed in prices {
-            (found, price) = split_price(name + "{leader}{printed} ".replace(" ", space.text))
-            expect found == name and price?.units == if has_cents { cents } else { whole * 100 }
-          }
-        }
-      }
-    }
-  }
-}
-
-test "a price in several pieces is read whole or not at all" (cents: Cents) {
-  (whole, part) = (cents / 100, (cents % 100).zero_pad(2))
-  var prices: List<Text> = ["{whole}€{part}", "{whole}€ {part}", "{whole} € {part}"]
-  if whole >= 1000 {
-    for mark in [",", ".", "'", "\u{a0}", "\u{202f}"] {
-      grouped: Text = "{whole / 1000}{mark}{(whole % 1000).zero_pad(3)}"
-      prices.extend(["${grouped}.{part}", "{grouped},{part} €", "{grouped}.{part}"])
-    }
-  }
-
-  for printed in prices {
-    price = split_price("Soup {printed}").1
-    expect price is none or price?.units == cents
-  }
-}
 
 // Each way to write this price, with or without its cents.
 fn written_prices(cents: Cents) -> List<(Text, Int)> {
@@ -113,6 +44,62 @@ fn reading(line: Str) -> (Text, Int?)? {
   }
 
   (lines[1].name, lines[1].price?.units)
+}
+
+test "a line's last word is its price, if it looks like one" {
+  line = each("Pad Thai 12.00", "Pad Thai $12", " Pad Thai\t12,00€\r", "Pad Thai   £12.00")
+  expect read_line(line) == :priced("Pad Thai", 12.00)
+}
+
+test "what a printed menu puts around a price is dropped" {
+  line = each("Stir-fry No. 2 .... 12.00", "Stir-fry No. 2 – 12 €", "Stir-fry No. 2: €12")
+  expect read_line(line) == :priced("Stir-fry No. 2", 12.00)
+}
+
+test "a name can end with a number, and still have a price" {
+  line = each("Chicken 65 250.00", "Chicken 65 € 250", "Chicken 65\u{a0}$250")
+  expect read_line(line) == :priced("Chicken 65", 250.00)
+}
+
+test "any other number isn't taken for the price" {
+  for line in ["Soup", "Chicken 65", "Burger 2.0", "Tip $"] {
+    expect read_line(line) == :unpriced(line)
+  }
+
+  expect read_line(each("Feast $1,200", "Refund -3.00", "12.50")) is :unreadable
+}
+
+test "a price isn't multiplied, cut short or left in the name" {
+  expect read_line(each("Soup 12€50", "Feast 1\u{202f}200,00 €", "Soup 12 € 50")) is :unreadable
+  line = each("Soup € 12,50", "Soup 12,50\u{a0}€", "Soup.....12.50")
+  expect read_line(line) == :priced("Soup", 12.50)
+}
+
+test "a printed line gives back its name and its price" (cents: Cents, space: Space) {
+  for name in ["Soup", "No. 2 stir-fry", "Pâté (6)", "2 for $5 deal"] {
+    for leader in [" ", "   ", " – ", ": ", ", ", " | ", " . . . ", ".....", "…"] {
+      for (price, units) in written_prices(cents) {
+        line = name + "{leader}{price} ".replace(" ", space.text)
+        expect reading(line) == some((name, some(units)))
+      }
+    }
+  }
+}
+
+test "a price in several pieces is read whole or not at all" (cents: Cents) {
+  (whole, part) = (cents / 100, (cents % 100).zero_pad(2))
+  var prices: List<Text> = ["{whole}€{part}", "{whole}€ {part}", "{whole} € {part}"]
+  if whole >= 1000 {
+    for mark in [",", ".", "'", "\u{a0}", "\u{202f}"] {
+      grouped: Text = "{whole / 1000}{mark}{(whole % 1000).zero_pad(3)}"
+      prices.extend(["${grouped}.{part}", "{grouped},{part} €", "{grouped}.{part}"])
+    }
+  }
+
+  for printed in prices {
+    found = reading("Soup {printed}")
+    expect found is none or found == some(("Soup", some(cents)))
+  }
 }
 
 test "a line with a price is refused unless it's a name and then just that" (
@@ -264,10 +251,19 @@ test "a line whose numbers aren't prices is a name" (number: Cents) {
   }
 }
 
-test "whatever a line holds, its name is a part of it" (drawn: List<u8>) {
+fn line_of(drawn: [u8]) -> Text {
   pieces: [Str] = ["é", "1", "50", "200", ".", ",", "…", " ", "\u{a0}", "€", "$", "+", "-"]
-  line = drawn.map(n => pieces[Int(n) % pieces.size]).join("")
-  expect line.contains(split_price(line).0)
+  drawn.map(n => pieces[Int(n) % pieces.size]).join("")
+}
+
+test "whatever a line holds, its name is a part of it" (drawn: List<u8>) {
+  line = line_of(drawn)
+  if read_line(line) is :unpriced(name) | :priced(name, _) { expect line.contains(name) }
+}
+
+test "any price that can be read is also noticed when something follows it" (drawn: List<u8>) {
+  line = line_of(drawn)
+  if cut_price(line) is not none { expect read_line("{line} (v)") is :unreadable }
 }
 
 // ## From the form, with answers that are worked out by hand from sample.tests

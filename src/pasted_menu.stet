@@ -1,8 +1,7 @@
 // Reads the text that an organizer has pasted, and adds several dishes at once from it.
 import calls
 import server/backend { Staff, Tx }
-import ./menu_line { is_unclear, split_price }
-import ./names
+import ./menu_line { read_line }
 import ./restaurants
 import ./rows { Dish, Name, Price }
 import ./state { State }
@@ -45,7 +44,7 @@ export mutation add(
   pasted
 }
 
-// Skips blank lines. Refuses the text if any other is unclear, or has no name that a dish can have.
+// Skips blank lines. Refuses the text if any other is unreadable, or has a name that no dish can.
 pub fn read_lines(text: Str) -> List<Line> {
   claim if succeeds {
     result.size == text.lines().count(line => not line.is_blank())
@@ -54,9 +53,10 @@ pub fn read_lines(text: Str) -> List<Line> {
   var lines = List<Line>()
   for i, line in text.lines() {
     if line.is_blank() { continue }
-    (typed_name, price) = split_price(line)
-    if is_unclear(names.visible(typed_name), price) {
-      fail calls.invalid(
+    (typed_name, price): (Text, Price?) = match read_line(line) {
+      :unpriced(name) => (name, none)
+      :priced(name, price) => (name, price)
+      :unreadable => fail calls.invalid(
         "Line {i + 1} can't be read. Write the dish's name, a space, and one price such as 6.50 or "
           + "1200.00, with nothing after it.",
         field: "text",
