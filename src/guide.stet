@@ -19,10 +19,10 @@ pub data RatedDish {
   was_ordered: Bool,
 }
 
-pub data Favorite { dish: Text, stars: Stars }
+pub data ShownFavorite { dish: Text, stars: Stars }
 
 // A restaurant as the viewer knows it. `served` names its dishes, and `rated_count` is among those.
-pub data Overview { place: Place, served: List<Text>, rated_count: Int, favorite: Favorite? }
+pub data Overview { place: Place, served: List<Text>, rated_count: Int, favorite: ShownFavorite? }
 
 export query overviews(user: User, db: State) -> List<Overview> {
   restaurants.all(db).map(place => {
@@ -31,8 +31,8 @@ export query overviews(user: User, db: State) -> List<Overview> {
       place,
       served: served.map(((_, dish)) => Text(dish.name)),
       rated_count: served.count(((id, _)) => db.ratings.has((id, user.id))),
-      favorite: ranking.favorite(db, place.id, user.id).map(order => {
-        Favorite { dish: dishes.find(db, order.dish_id).name, stars: order.stars }
+      favorite: ranking.favorite(db, place.id, user.id).map(best => {
+        ShownFavorite { dish: dishes.find(db, best.dish_id).name, stars: best.stars }
       }),
     }
   })

@@ -4,7 +4,7 @@ import time
 import server/backend { Now, Tx, User }
 import ./account
 import ./group
-import ./orders { PlacedOrder }
+import ./orders { ShownPlacedOrder }
 import ./ranking
 import ./restaurants { Place }
 import ./rows
@@ -13,7 +13,7 @@ import ./state { State }
 // What someone has to have seen before they change the day's choice.
 pub data Decision { day: time.Date, restaurant_id: Text?, is_ordered: Bool = false }
 
-pub data Lunch { key day: time.Date, place: Place, chosen_by: Text, placed: PlacedOrder? }
+pub data Lunch { key day: time.Date, place: Place, chosen_by: Text, placed: ShownPlacedOrder? }
 
 // `recent` has the lunches before today's, latest first.
 pub data Plans { decision: Decision, today: Lunch?, recent: List<Lunch> }
@@ -63,7 +63,7 @@ export mutation choose(edit db: State, edit tx: Tx, seen: Seen<Decision>, restau
 
   db.picks.clear()
   id = restaurant_id else return db.lunches.remove(day)
-  restaurant = restaurants.saved_row(db, id)
+  restaurant = restaurants.find(db, id)
   if not restaurant.is_open_on(day) { fail calls.invalid("{restaurant.name} is closed today.") }
   db.lunches.put(day, rows.Lunch { restaurant_id: id, chosen_by: tx.user_id })
 }
@@ -79,7 +79,7 @@ fn decision_on(db: State, day: time.Date) -> Decision {
 fn describe(db: State, user: User, day: time.Date, saved: rows.Lunch) -> Lunch {
   Lunch {
     day,
-    place: restaurants.find(db, saved.restaurant_id),
+    place: restaurants.describe(db, saved.restaurant_id),
     chosen_by: account.name_of(db, saved.chosen_by),
     placed: orders.placed_on(db, user, day),
   }

@@ -8,7 +8,7 @@ import ./dishes
 import ./group { is_going, is_group_on }
 import ./ranking
 import ./restaurants
-import ./rows { Order, OrderedDish, OrderLine, Pick, Remark }
+import ./rows { Order, OrderedDish, OrderLine, Pick, PlacedOrder, Remark }
 import ./state { State }
 import ./suggestions { saved_name }
 
@@ -26,10 +26,11 @@ pub data OpenOrder {
 // What someone has to have seen before they reopen an order.
 pub data Placing { day: time.Date, id: Text }
 
-pub data PlacedOrder { order: Order, viewer: Viewer, placing: Placing, placed_by: Text }
+// What the page is sent for a saved PlacedOrder.
+pub data ShownPlacedOrder { order: Order, viewer: Viewer, placing: Placing, placed_by: Text }
 
 // `left_out` names those who are ticked, but have no line.
-pub type TodaysOrder = open(OpenOrder) | placed(PlacedOrder, left_out: List<Text>)
+pub type TodaysOrder = open(OpenOrder) | placed(ShownPlacedOrder, left_out: List<Text>)
 
 // Gives none until a place is chosen.
 export query today(user: User, db: State, now: Now) -> TodaysOrder? {
@@ -85,12 +86,12 @@ export mutation place(edit db: State, edit tx: Tx, seen: Seen<Order>) {
     fail calls.invalid("Nobody is going, so there's nothing to order.")
   }
 
-  if not restaurants.saved_row(db, lunch.restaurant_id).is_open_on(day) {
+  if not restaurants.find(db, lunch.restaurant_id).is_open_on(day) {
     fail calls.invalid("{order.restaurant} is closed today.")
   }
 
   placed_by = account.name_of(db, tx.user_id)
-  db.orders.insert(day, rows.PlacedOrder { id: tx.new_id(), placed_by, order })
+  db.orders.insert(day, PlacedOrder { id: tx.new_id(), placed_by, order })
 }
 
 export mutation reopen(edit db: State, edit tx: Tx, seen: Seen<Placing>) {
@@ -118,9 +119,9 @@ pub fn check_not_placed(db: State, day: time.Date) {
   }
 }
 
-pub fn placed_on(db: State, user: User, day: time.Date) -> PlacedOrder? {
+pub fn placed_on(db: State, user: User, day: time.Date) -> ShownPlacedOrder? {
   saved = try db.orders.get(day)
-  PlacedOrder {
+  ShownPlacedOrder {
     order: saved.order,
     viewer: viewer_of(db, user, saved.order),
     placing: Placing { day, id: saved.id },
@@ -152,7 +153,7 @@ fn current_order(db: State, day: time.Date, restaurant_id: Str) -> Order {
   Order {
     day,
     restaurant_id,
-    restaurant: restaurants.saved_row(db, restaurant_id).name,
+    restaurant: restaurants.find(db, restaurant_id).name,
     lines: group.coming_on(db, day).map(person_id => line_for(db, day, restaurant_id, person_id)),
   }
 }

@@ -23,7 +23,7 @@ pub fn open_order(client: TestClient) -> OpenOrder {
   open
 }
 
-pub fn placed_order(client: TestClient) -> PlacedOrder {
+pub fn placed_order(client: TestClient) -> ShownPlacedOrder {
   some(:placed(placed, _)) = client.send(Server.orders.today()) else panic("no order is placed")
   placed
 }

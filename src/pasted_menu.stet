@@ -28,7 +28,7 @@ export mutation add(
 
   claim if fails { identical(db, old db) }
 
-  _ = restaurants.saved_row(db, restaurant_id)
+  _ = restaurants.find(db, restaurant_id)
   var pasted = Pasted {}
   for line in read_lines(text) {
     match db.dishes_named(restaurant_id, line.name).first() {

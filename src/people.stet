@@ -14,7 +14,7 @@ import ./account_mail
 import ./invitations
 import ./roles
 import ./roles { Role }
-import ./rows
+import ./rows { Invitation }
 import ./state { database, State }
 
 // If the role went to whoever joined first, a stranger could take over a new server. If no admin
@@ -74,15 +74,20 @@ export query list(staff: Staff) -> List<Person> {
 
 // Adds a member, and mails them a link. Until they've used it, inviting them again sends a new one.
 // Checking the mail settings needs a port, which a transaction can't use. So this returns `After`,
-// and Invitation's `save` is the transaction.
-export mutation invite(_: Staff, name: UserName, email: Text, role: Role) -> After<Invitation, ()> {
+// and InvitationRequest's `save` is the transaction.
+export mutation invite(
+  _: Staff,
+  name: UserName,
+  email: Text,
+  role: Role,
+) -> After<InvitationRequest, ()> {
   account_mail.check_can_send()
-  After(Invitation { name, email, role })
+  After(InvitationRequest { name, email, role })
 }
 
-data Invitation { name: UserName, email: Text, role: Role }
+data InvitationRequest { name: UserName, email: Text, role: Role }
 
-Invitation is backend.Change {
+InvitationRequest is backend.Change {
   fn save(self, staff: Staff, edit db: State, edit tx: Tx) {
     member = send_invitation(staff, edit db, edit tx, @email, @role)
     members.set_role(edit tx, member.id, @role.rank(), members.as_staff(staff), database)
@@ -124,7 +129,7 @@ fn send_invitation(
   }
 
   member = password_reset.invite(edit tx, email, members.as_staff(staff), database)
-  db.invitations.put(member.id, rows.Invitation { sender_id: tx.user_id })
+  db.invitations.put(member.id, Invitation { sender_id: tx.user_id })
   member
 }
 

@@ -41,7 +41,7 @@ export query mine(user: User, db: State, now: Now) -> List<Question> {
     }
 
     dish = dishes.find(db, dish_id)
-    restaurant = restaurants.saved_row(db, dish.restaurant_id)
+    restaurant = restaurants.find(db, dish.restaurant_id)
     questions.push(Question { dish_id, dish: dish.name, restaurant: restaurant.name, day })
   }
 

@@ -5,10 +5,11 @@ import extra/text_order
 import ./rows { Restaurant, Stars }
 import ./state { State }
 
-pub data Order { person_id: Text, dish_id: Text, stars: Stars }
+// The dish that someone likes best at a place.
+pub data Favorite { person_id: Text, dish_id: Text, stars: Stars }
 
-// `lowest` is what the worst-served person thinks of their order.
-pub data Meal { restaurant_id: Text, lowest: Stars, orders: List<Order> }
+// `lowest` is what the worst-served person thinks of their favorite.
+pub data Meal { restaurant_id: Text, lowest: Stars, favorites: List<Favorite> }
 
 // `missing` has the ids of the people who have nothing to order at this place.
 pub data Gap { restaurant_id: Text, missing: List<Text> }
@@ -26,9 +27,9 @@ pub fn rank(db: State, day: time.Date, group: [Text]) -> List<Meal> {
   // The harm to rule out: someone gets to the counter, and there's nothing there for them.
   claim every meal in result {
     every i in 0..group.size {
-      meal.orders.get(i) is some(order)
-        and db.ratings.row((order.dish_id, group[i])) is not none
-        and db.dishes.row(order.dish_id) is some(dish)
+      meal.favorites.get(i) is some(best)
+        and db.ratings.row((best.dish_id, group[i])) is not none
+        and db.dishes.row(best.dish_id) is some(dish)
         and dish.is_served
         and dish.restaurant_id == meal.restaurant_id
     }
@@ -113,7 +114,7 @@ fn best_first(db: State, meals: [Meal]) -> List<Meal> {
 // Compares the next worst-served person, and so on up, and then the walk and the name.
 fn tie_break(db: State, meal: Meal) -> (List<Int>, Int, Text) {
   restaurant = db.restaurants.get(meal.restaurant_id) else panic("rank has just found it")
-  worst_first = meal.orders.map(order => order.stars).sorted()
+  worst_first = meal.favorites.map(best => best.stars).sorted()
   (worst_first.map(stars => -stars), restaurant.walk_minutes, text_order.sort_key(restaurant.name))
 }
 
@@ -124,21 +125,21 @@ fn meal_at(db: State, restaurant_id: Str, group: [Text]) -> Meal? {
     meal.restaurant_id == restaurant_id and is_best_meal(db, group, meal)
   }
 
-  var orders = List<Order>()
-  for person_id in group { orders.push(try favorite(db, restaurant_id, person_id)) }
-  worst = try orders.min_by(order => order.stars)
-  Meal { restaurant_id, lowest: worst.stars, orders }
+  var favorites = List<Favorite>()
+  for person_id in group { favorites.push(try favorite(db, restaurant_id, person_id)) }
+  worst = try favorites.min_by(best => best.stars)
+  Meal { restaurant_id, lowest: worst.stars, favorites }
 }
 
 // Returns the dish that someone likes best among those that are still served. Of several that they
 // like as much, it's the one that they rated last.
-pub fn favorite(db: State, restaurant_id: Str, person_id: Str) -> Order? {
+pub fn favorite(db: State, restaurant_id: Str, person_id: Str) -> Favorite? {
   claim (result is not none) == has_a_choice(db, restaurant_id, person_id)
-  claim if result is some(order) {
-    order.person_id == person_id and is_best_order(db, restaurant_id, order)
+  claim if result is some(best) {
+    best.person_id == person_id and is_true_favorite(db, restaurant_id, best)
   }
 
-  claim if result is some(order) { is_latest_of_equals(db, restaurant_id, order) }
+  claim if result is some(best) { is_latest_of_equals(db, restaurant_id, best) }
 
   dish_ids = db.dishes.all_with_key(it => it.restaurant, restaurant_id).keys()
   prove every id: Text {
@@ -152,7 +153,7 @@ pub fn favorite(db: State, restaurant_id: Str, person_id: Str) -> Order? {
   }
 
   dish_id = try choices.max_by(id => preference(db, person_id, id))
-  Order { person_id, dish_id, stars: preference(db, person_id, dish_id).0 }
+  Favorite { person_id, dish_id, stars: preference(db, person_id, dish_id).0 }
 }
 
 fn preference(db: State, person_id: Str, dish_id: Str) -> (Stars, Moment) {
@@ -184,27 +185,27 @@ pub spec fn can_feed(db: State, restaurant_id: Str, group: [Text]) -> Bool {
 }
 
 // The dish is served here, the stars are the person's own, and they like nothing here better.
-pub spec fn is_best_order(db: State, restaurant_id: Str, order: Order) -> Bool {
-  counted_stars(db, restaurant_id, order.person_id, order.dish_id) == order.stars
+pub spec fn is_true_favorite(db: State, restaurant_id: Str, best: Favorite) -> Bool {
+  counted_stars(db, restaurant_id, best.person_id, best.dish_id) == best.stars
     and every dish_id: Text {
-      (counted_stars(db, restaurant_id, order.person_id, dish_id) else 0) <= order.stars
+      (counted_stars(db, restaurant_id, best.person_id, dish_id) else 0) <= best.stars
     }
 }
 
-spec fn is_latest_of_equals(db: State, restaurant_id: Str, order: Order) -> Bool {
+spec fn is_latest_of_equals(db: State, restaurant_id: Str, best: Favorite) -> Bool {
   every dish_id: Text {
-    if counted_stars(db, restaurant_id, order.person_id, dish_id) == order.stars {
-      db.ratings.row((dish_id, order.person_id)) is some(other)
-        and db.ratings.row((order.dish_id, order.person_id)) is some(ordered)
-        and other.rated_at <= ordered.rated_at
+    if counted_stars(db, restaurant_id, best.person_id, dish_id) == best.stars {
+      db.ratings.row((dish_id, best.person_id)) is some(other)
+        and db.ratings.row((best.dish_id, best.person_id)) is some(chosen)
+        and other.rated_at <= chosen.rated_at
     }
   }
 }
 
-// Everyone has their best order, and `lowest` is the worst of those.
+// Everyone has their favorite, and `lowest` is the worst of those.
 pub spec fn is_best_meal(db: State, group: [Text], meal: Meal) -> Bool {
-  meal.orders.map(order => order.person_id) == group
-    and (every order in meal.orders { is_best_order(db, meal.restaurant_id, order) })
-    and (every order in meal.orders { order.stars >= meal.lowest })
-    and (any order in meal.orders { order.stars == meal.lowest })
+  meal.favorites.map(best => best.person_id) == group
+    and (every best in meal.favorites { is_true_favorite(db, meal.restaurant_id, best) })
+    and (every best in meal.favorites { best.stars >= meal.lowest })
+    and (any best in meal.favorites { best.stars == meal.lowest })
 }

@@ -37,7 +37,7 @@ test "each person orders their own favorite, and the latest of equals" {
   serve(edit db, "Deli", "soup", [5, 1, 4])
   serve(edit db, "Deli", "wrap", [1, 5, 4])
   serve(edit db, "Deli", "pie", [1, 1, 3])
-  expect rank(db, monday, trio)[0].orders.map(order => order.dish_id) == ["soup", "wrap", "wrap"]
+  expect rank(db, monday, trio)[0].favorites.map(best => best.dish_id) == ["soup", "wrap", "wrap"]
   expect ranked(db) == ["Deli 4"]
 }
 

@@ -46,13 +46,14 @@ pub fn all(db: State) -> List<Place> {
   places.sorted_by(place => text_order.sort_key(place.details.name))
 }
 
-pub fn saved_row(db: State, id: Str) -> Restaurant {
+pub fn find(db: State, id: Str) -> Restaurant {
   db.restaurants.get(id) else fail calls.not_found("That restaurant isn't in the guide.")
 }
 
-pub fn find(db: State, id: Str) -> Place { Place(id, saved_row(db, id)) }
+// Returns what the page is sent about a restaurant.
+pub fn describe(db: State, id: Str) -> Place { Place(id, find(db, id)) }
 
-export query one(_: User, db: State, id: Text) -> Place { find(db, id) }
+export query one(_: User, db: State, id: Text) -> Place { describe(db, id) }
 
 export mutation add(_: Staff, edit db: State, edit tx: Tx, details: Details) -> Text {
   id = tx.new_id()
@@ -61,7 +62,7 @@ export mutation add(_: Staff, edit db: State, edit tx: Tx, details: Details) -> 
 }
 
 export mutation update(_: Staff, edit db: State, id: Text, details: Edit<Details>) -> Details {
-  row = checked_row(db, id, details.over(find(db, id).details))
+  row = checked_row(db, id, details.over(describe(db, id).details))
   db.restaurants.put(id, row)
   Place(id, row).details
 }

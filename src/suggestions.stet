@@ -5,7 +5,7 @@ import server/backend { Now, User }
 import ./account
 import ./dishes
 import ./group { is_going, is_group_on }
-import ./ranking { Gap, Meal, Order, counted_stars, has_a_choice, is_open }
+import ./ranking { Favorite, Gap, Meal, counted_stars, has_a_choice, is_open }
 import ./restaurants { Place }
 import ./rows { Price, Stars }
 import ./state { State }
@@ -76,32 +76,35 @@ fn ranked_places(db: State, user: User, day: time.Date, coming: [Text]) -> List<
 
 fn describe_meal(db: State, user: User, meal: Meal) -> RankedPlace {
   proved require db.restaurants.row(meal.restaurant_id) is not none
-  proved require every order in meal.orders { ranking.is_best_order(db, meal.restaurant_id, order) }
+  proved require every best in meal.favorites {
+    ranking.is_true_favorite(db, meal.restaurant_id, best)
+  }
+
   claim succeeds and shows_meal(db, result, meal)
 
   RankedPlace {
-    place: restaurants.find(db, meal.restaurant_id),
+    place: restaurants.describe(db, meal.restaurant_id),
     lowest: meal.lowest,
-    plates: meal.orders.map(order => describe_order(db, user, order)),
+    plates: meal.favorites.map(best => describe_favorite(db, user, best)),
   }
 }
 
-fn describe_order(db: State, user: User, order: Order) -> Plate {
-  proved require db.dishes.row(order.dish_id) is not none
+fn describe_favorite(db: State, user: User, best: Favorite) -> Plate {
+  proved require db.dishes.row(best.dish_id) is not none
   claim succeeds
-    and result.person_id == order.person_id
-    and result.stars == order.stars
-    and shows_dish(db, result, order.dish_id)
-    and saved_name(db, order.person_id) == result.person
+    and result.person_id == best.person_id
+    and result.stars == best.stars
+    and shows_dish(db, result, best.dish_id)
+    and saved_name(db, best.person_id) == result.person
 
-  dish = dishes.find(db, order.dish_id)
+  dish = dishes.find(db, best.dish_id)
   Plate {
-    person_id: order.person_id,
-    person: account.name_of(db, order.person_id),
+    person_id: best.person_id,
+    person: account.name_of(db, best.person_id),
     dish: dish.name,
     price: dish.price,
-    stars: order.stars,
-    note: if order.person_id == user.id { db.own_note(user, order.dish_id) } else { "" },
+    stars: best.stars,
+    note: if best.person_id == user.id { db.own_note(user, best.dish_id) } else { "" },
   }
 }
 
@@ -124,7 +127,7 @@ fn describe_gap(db: State, gap: Gap) -> UnrankedPlace {
   claim succeeds == (db.restaurants.row(gap.restaurant_id) is not none)
   claim if succeeds { shows_gap(db, result, gap) }
 
-  var unranked = UnrankedPlace { place: restaurants.find(db, gap.restaurant_id) }
+  var unranked = UnrankedPlace { place: restaurants.describe(db, gap.restaurant_id) }
   menu = db.dishes.all_with_key(it => it.restaurant, gap.restaurant_id).keys()
   prove every id: Text {
     menu.has(id) == (db.dishes.row(id)?.restaurant_id == gap.restaurant_id)
@@ -263,10 +266,10 @@ spec fn shows_meal(db: State, ranked: RankedPlace, meal: Meal) -> Bool {
   ranked.place.id == meal.restaurant_id
     and ranked.place.is_as_saved(db)
     and ranked.lowest == meal.lowest
-    and ranked.plates.size == meal.orders.size
+    and ranked.plates.size == meal.favorites.size
     and every i, plate in ranked.plates {
-      plate.person_id == meal.orders[i].person_id
-        and plate.stars == meal.orders[i].stars
+      plate.person_id == meal.favorites[i].person_id
+        and plate.stars == meal.favorites[i].stars
         and is_best_plate(db, meal.restaurant_id, plate)
     }
 }

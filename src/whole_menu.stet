@@ -18,7 +18,7 @@ pub data Counts { added: Int = 0, repriced: Int = 0, put_back: Int = 0, removed:
 
 // Gives the dishes that would go, in the order of their names, for the organizer to confirm.
 export query preview(_: Staff, db: State, restaurant_id: Text, text: MenuText) -> List<OldDish> {
-  _ = restaurants.saved_row(db, restaurant_id)
+  _ = restaurants.find(db, restaurant_id)
   var going = left_out(db, restaurant_id, first_lines(pasted_menu.read_lines(text)))
   text_order.sort_by(edit going, dish => dish.name)
   going
@@ -98,7 +98,7 @@ export mutation save(
     }
   }
 
-  _ = restaurants.saved_row(db, restaurant_id)
+  _ = restaurants.find(db, restaurant_id)
   menu = first_lines(pasted_menu.read_lines(text))
   going = as_agreed(left_out(db, restaurant_id, menu), seen.value)
 

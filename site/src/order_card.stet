@@ -3,7 +3,7 @@ import avatar { Avatar }
 import calls { Seen }
 import locale
 import widgets/dialog
-import ../../src/orders { OpenOrder, PlacedOrder, TodaysOrder, Viewer }
+import ../../src/orders { OpenOrder, ShownPlacedOrder, TodaysOrder, Viewer }
 import ../../src/rows { Order, OrderLine }
 import ./copy_button { CopyButton, Serving }
 import ./dish_note { NoteText }
@@ -59,7 +59,7 @@ view OpenCard(open: OpenOrder) {
   </section>
 }
 
-view PlacedCard(placed: PlacedOrder, left_out: [Text]) {
+view PlacedCard(placed: ShownPlacedOrder, left_out: [Text]) {
   live decision = calls.deciding_on(placed.placing)
 
   <section class="card stack the-order" aria-label="The order">
@@ -93,7 +93,7 @@ view PlacedCard(placed: PlacedOrder, left_out: [Text]) {
   </section>
 }
 
-pub view PastOrder(placed: PlacedOrder, on.close) {
+pub view PastOrder(placed: ShownPlacedOrder, on.close) {
   live title = "{placed.order.restaurant}, {locale.date(placed.order.day, :month_and_day)}"
 
   <dialog.Dialog aria-label={@title} on.close={on.close()}>
@@ -108,7 +108,7 @@ pub view PastOrder(placed: PlacedOrder, on.close) {
   </dialog.Dialog>
 }
 
-view PlacedLines(placed: PlacedOrder) {
+view PlacedLines(placed: ShownPlacedOrder) {
   <ul class="lines">
     for line in placed.order.lines {
       <Line line={line} viewer={placed.viewer} without_dish="No dish"/>
