@@ -2,6 +2,7 @@
 import calls { Edit, Seen }
 import unicode
 import server/backend { Staff, Tx }
+import ../share/deleting { ReasonToKeep }
 import ./picks
 import ./restaurants
 import ./rows { Name, Price, Remark }
@@ -19,9 +20,10 @@ pub fn find(db: State, id: Str) -> rows.Dish {
   db.dishes.get(id) else fail calls.not_found("That dish has been deleted.")
 }
 
-// A dish that has been rated or ordered can only be taken off the menu.
-pub fn may_delete(db: State, id: Str) -> Bool {
-  db.ratings.count_under(id) == 0 and not db.is_in_a_placed_order(id)
+pub fn may_delete(db: State, id: Str) -> Bool { reason_to_keep(db, id) is none }
+
+fn reason_to_keep(db: State, id: Str) -> ReasonToKeep? {
+  deleting.reason_to_keep(db.ratings.count_under(id), db.is_in_a_placed_order(id))
 }
 
 export mutation add(
@@ -63,8 +65,17 @@ export mutation set_served(_: Staff, edit db: State, id: Text, is_served: Bool) 
       and db.dishes.differs_only_at(old db.dishes, id)
   }
 
-  db.dishes.put(id, rows.Dish { ..find(db, id), is_served })
-  if not is_served { picks.drop_dish(edit db.picks, id) }
+  saved = find(db, id)
+  if is_served {
+    db.dishes.put(id, rows.Dish { ..saved, is_served })
+  } else {
+    take_off(edit db, id)
+  }
+}
+
+pub fn take_off(edit db: State, id: Str) {
+  _ = db.dishes.update(id, saved => { saved.is_served = false })
+  picks.drop_dish(edit db.picks, id)
 }
 
 // This is for a dish that was added by mistake.
@@ -72,12 +83,13 @@ export mutation delete(_: Staff, edit db: State, seen: Seen<Dish>) {
   id = seen.value.id
   saved = db.dishes.get(id) else return
   seen.check_unchanged(Dish(id, saved))
-  if db.ratings.count_under(id) > 0 {
-    fail calls.invalid("Someone has rated {saved.name}, so it can only be taken off the menu.")
-  }
+  if reason_to_keep(db, id) is some(reason) {
+    why = match reason {
+      :rated => "Someone has rated {saved.name}"
+      :ordered => "{saved.name} has been ordered"
+    }
 
-  if db.is_in_a_placed_order(id) {
-    fail calls.invalid("{saved.name} has been ordered, so it can only be taken off the menu.")
+    fail calls.invalid("{why}, so it can only be taken off the menu.")
   }
 
   erase(edit db, id)

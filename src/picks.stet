@@ -60,6 +60,8 @@ pub fn drop_dish(edit picks: Table<Text, Pick>, dish_id: Str) {
   }
 }
 
+// ## What the claims mean
+
 // They're ticked, and that day's place serves the dish.
 spec fn may_pick(db: State, day: time.Date, person_id: Str, dish_id: Str) -> Bool {
   db.ticks.row(person_id) == day

@@ -5,7 +5,6 @@ import server/backend { Staff, Tx }
 import ./dishes
 import ./names
 import ./pasted_menu { Line, MenuText }
-import ./picks
 import ./restaurants
 import ./rows { Dish, Pick }
 import ./state { State }
@@ -258,14 +257,11 @@ fn remove_all(edit db: State, going: [OldDish]) {
   for done, dish in going {
     invariant have_gone(old db, db, going[..done])
 
-    if dish.may_delete {
-      dishes.erase(edit db, dish.id)
-    } else {
-      _ = db.dishes.update(dish.id, saved => { saved.is_served = false })
-      picks.drop_dish(edit db.picks, dish.id)
-    }
+    if dish.may_delete { dishes.erase(edit db, dish.id) } else { dishes.take_off(edit db, dish.id) }
   }
 }
+
+// ## What the claims mean
 
 // Some dish is served under this line's name, and each such dish is what the line makes of it.
 spec fn follows_line(

@@ -4,6 +4,7 @@ import icons { Icon }
 import widgets/dialog
 import widgets/menus
 import widgets/toasts
+import ../../share/deleting { reason_to_keep }
 import ../../src/dishes { Dish }
 import ../../src/guide { Opinion, RatedDish }
 import ./dish_forms { DishEditor, notes_warning }
@@ -13,6 +14,7 @@ import ./stars { StarPicker, StarRow, average_text }
 
 pub view DishRow(rated: RatedDish, is_organizer: Bool) {
   live details = rated.dish.details
+  live may_delete = reason_to_keep(rated.opinions.size, rated.was_ordered) is none
 
   <li class="dish">
     <div class="about">
@@ -26,12 +28,7 @@ pub view DishRow(rated: RatedDish, is_organizer: Bool) {
     </div>
     <StarPicker dish_id={rated.dish.id} dish_name={@details.name} saved={rated.my_stars}/>
     <NoteButton dish_id={rated.dish.id} dish_name={@details.name} note={rated.my_note}/>
-    if is_organizer {
-      <DishActions
-        dish={rated.dish}
-        may_delete={rated.opinions.is_empty() and not rated.was_ordered}
-      />
-    }
+    if is_organizer { <DishActions dish={rated.dish} may_delete={@may_delete}/> }
   </li>
 }
 
