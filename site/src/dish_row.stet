@@ -28,7 +28,9 @@ pub view DishRow(rated: RatedDish, is_organizer: Bool) {
     </div>
     <StarPicker dish_id={rated.dish.id} dish_name={@details.name} saved={rated.my_stars}/>
     <NoteButton dish_id={rated.dish.id} dish_name={@details.name} note={rated.my_note}/>
-    if is_organizer { <DishActions dish={rated.dish} may_delete={@may_delete}/> }
+    if is_organizer {
+      <DishActions dish={rated.dish} may_delete={@may_delete}/>
+    }
   </li>
 }
 
@@ -50,7 +52,7 @@ view Opinions(opinions: [Opinion]) {
 
 view DishActions(dish: Dish, may_delete: Bool) {
   live name = dish.details.name
-  live decision = calls.deciding_on(dish)
+  live deletion = calls.deciding_on(dish)
   var is_editing = false
 
   <menus.Menu class="ghost icon actions" aria-label="Manage {@name}">
@@ -68,7 +70,7 @@ view DishActions(dish: Dish, may_delete: Bool) {
             accept: "Delete",
             is_destructive: true,
           ) {
-            await Server.dishes.delete(@decision.seen)
+            await Server.dishes.delete(@deletion.seen)
           }
         }
       >

@@ -10,30 +10,26 @@ import ./order_card { PastOrder }
 import ./standing_picks { agrees_to_drop_picks }
 import ./stars { is_poor, meaning }
 
-// `decision` is the plan as it was at the press, so one that changes during the question is
-// refused.
-fn choose(question: Str, take decision: Decision, pickers: [Text], take place_id: Text?) {
-  if await agrees_to_drop_picks(question, pickers) {
+// What a press needs to change today's plan. `pickers` names those whose picks would then go.
+pub data Plan { decision: Decision, pickers: List<Text> }
+
+// `plan` is as it was at the press, so one that changes during the question is refused.
+fn choose(question: Str, take plan: Plan, take place_id: Text?) {
+  if await agrees_to_drop_picks(question, plan.pickers) {
     // allow(unchecked-edit): The plan changes as people watch, and the buttons follow it.
-    await Server.lunches.choose(Seen.of(decision), place_id)
+    await Server.lunches.choose(Seen.of(plan.decision), place_id)
   }
 }
 
-pub view ChooseButton(
-  place: Place,
-  decision: Decision,
-  pickers: [Text],
-  label: Str = "Let's go here",
-  ...button,
-) {
-  live words: Text = if decision.restaurant_id is none { label } else { "Go here instead" }
+pub view ChooseButton(place: Place, plan: Plan, label: Str = "Let's go here", ...button) {
+  live words: Text = if plan.decision.restaurant_id is none { label } else { "Go here instead" }
 
-  if decision.restaurant_id == place.id {
+  if plan.decision.restaurant_id == place.id {
     <span class="badge success"><Icon name={icons.check}/>"Today's choice"</span>
-  } else if not decision.is_ordered {
+  } else if not plan.decision.is_ordered {
     <button
       aria-label="{@words}: {place.details.name}"
-      on.click={await choose("Go to {place.details.name} instead?", decision, pickers, place.id)}
+      on.click={await choose("Go to {place.details.name} instead?", plan, place.id)}
       ...
     >
       {@words}
@@ -41,7 +37,7 @@ pub view ChooseButton(
   }
 }
 
-pub view ChosenBanner(lunch: Lunch, decision: Decision, pickers: [Text], suggested: Suggestions) {
+pub view ChosenBanner(lunch: Lunch, plan: Plan, suggested: Suggestions) {
   live caution = caution_for(lunch.place, suggested)
 
   <div class="chosen" class.doubtful={@caution is not none} role="status">
@@ -53,12 +49,10 @@ pub view ChosenBanner(lunch: Lunch, decision: Decision, pickers: [Text], suggest
     </div>
     <div class="row">
       <a class="button" href="/restaurants/{lunch.place.id}">"Rate what you ate"</a>
-      if not decision.is_ordered {
+      if not plan.decision.is_ordered {
         <button
           class="ghost"
-          on.click={
-            await choose("Undo the choice of {lunch.place.details.name}?", decision, pickers, none)
-          }
+          on.click={await choose("Undo the choice of {lunch.place.details.name}?", plan, none)}
         >
           "Undo"
         </button>

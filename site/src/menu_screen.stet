@@ -69,7 +69,7 @@ view DishList(dishes: [guide.RatedDish], is_organizer: Bool) {
 type OpenDialog = details | new_dish | paste
 
 view OrganizerButtons(place: Place, may_delete: Bool) {
-  live decision = calls.deciding_on(place)
+  live deletion = calls.deciding_on(place)
   var open: OpenDialog? = none
 
   <div class="row">
@@ -82,7 +82,7 @@ view OrganizerButtons(place: Place, may_delete: Bool) {
             accept: "Delete",
             is_destructive: true,
           ) {
-            await Server.restaurants.delete(@decision.seen)
+            await Server.restaurants.delete(@deletion.seen)
             router.replace("/restaurants")
           }
         }

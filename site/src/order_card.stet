@@ -60,7 +60,7 @@ view OpenCard(open: OpenOrder) {
 }
 
 view PlacedCard(placed: ShownPlacedOrder, left_out: [Text]) {
-  live decision = calls.deciding_on(placed.placing)
+  live reopening = calls.deciding_on(placed.placing)
 
   <section class="card stack the-order" aria-label="The order">
     <header>
@@ -81,7 +81,7 @@ view PlacedCard(placed: ShownPlacedOrder, left_out: [Text]) {
             accept: "Discard and reopen",
             is_destructive: true,
           ) {
-            await Server.orders.reopen(@decision.seen)
+            await Server.orders.reopen(@reopening.seen)
           }
         }
       >

@@ -1,16 +1,15 @@
 // The places that have something for everyone, and what each person would order there.
 import avatar { Avatar }
 import locale
-import ../../src/lunches { Decision }
 import ../../src/suggestions { Plate, RankedPlace }
 import ./copy_button { CopyButton, Serving }
 import ./dish_note { NoteText }
 import ./food_tile { FoodTile }
-import ./lunch_plans { ChooseButton }
 import ./parts { PlaceFacts, price_text, total_text }
 import ./stars { StarRow, is_poor, meaning }
 
-pub view BestPlace(ranked: RankedPlace, decision: Decision, pickers: [Text]) {
+// In these views, `children` is the button that chooses the place.
+pub view BestPlace(ranked: RankedPlace, may_copy: Bool, children: view()) {
   <article class="card best">
     <header>
       <FoodTile details={ranked.place.details}/>
@@ -27,14 +26,12 @@ pub view BestPlace(ranked: RankedPlace, decision: Decision, pickers: [Text]) {
           "Even here, someone's favorite is only “{meaning(ranked.lowest)}”. It may be a day to try something new."
         </p>
       }
-      <GroupOrder ranked={ranked} decision={decision}>
-        <ChooseButton class="primary" place={ranked.place} decision={decision} pickers={pickers}/>
-      </GroupOrder>
+      <GroupOrder ranked={ranked} may_copy={may_copy}>children()</GroupOrder>
     </div>
   </article>
 }
 
-pub view RunnerUp(position: Int, ranked: RankedPlace, decision: Decision, pickers: [Text]) {
+pub view RunnerUp(position: Int, ranked: RankedPlace, may_copy: Bool, children: view()) {
   <details class="runner-up">
     <summary>
       <span class="position">{position}</span>
@@ -46,9 +43,7 @@ pub view RunnerUp(position: Int, ranked: RankedPlace, decision: Decision, picker
       <Score ranked={ranked}/>
     </summary>
     <div class="stack">
-      <GroupOrder ranked={ranked} decision={decision}>
-        <ChooseButton place={ranked.place} decision={decision} pickers={pickers}/>
-      </GroupOrder>
+      <GroupOrder ranked={ranked} may_copy={may_copy}>children()</GroupOrder>
     </div>
   </details>
 }
@@ -68,7 +63,7 @@ fn worst_served_text(ranked: RankedPlace) -> Text {
 }
 
 // `children` goes first among the buttons.
-view GroupOrder(ranked: RankedPlace, decision: Decision, children: view()) {
+view GroupOrder(ranked: RankedPlace, may_copy: Bool, children: view()) {
   live prices = ranked.plates.map(plate => plate.price)
 
   <ul class="plates" aria-label="What everyone would order at {ranked.place.details.name}">
@@ -76,8 +71,7 @@ view GroupOrder(ranked: RankedPlace, decision: Decision, children: view()) {
   </ul>
   <div class="row">
     children()
-    // Once a place is chosen, the real order is the only one to copy.
-    if decision.restaurant_id is none {
+    if may_copy {
       <CopyButton
         restaurant={ranked.place.details.name}
         servings={ranked.plates.map(plate => Serving { person: plate.person, dish: plate.dish })}

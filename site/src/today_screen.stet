@@ -2,13 +2,13 @@
 import icons { Icon }
 import locale
 import ../../src/group
-import ../../src/lunches { Decision }
+import ../../src/lunches
 import ../../src/orders
 import ../../src/questions
 import ../../src/suggestions { Suggestions }
 import ./group_picker { GroupPicker }
 import ./layout { Shell }
-import ./lunch_plans { ChosenBanner, RecentLunches }
+import ./lunch_plans { ChooseButton, ChosenBanner, Plan, RecentLunches }
 import ./order_card { OrderCard }
 import ./question_list { QuestionList }
 import ./ranked_places { BestPlace, RunnerUp }
@@ -21,7 +21,7 @@ view TodayScreen() at "/" in Shell {
   live plans = await Server.lunches.plans()
   live order = await Server.orders.today()
   live to_rate = await Server.questions.mine()
-  live pickers = pickers_in(@order)
+  live plan = Plan { decision: @plans.decision, pickers: pickers_in(@order) }
 
   // Nothing is saved at midnight, so a screen that's left open has to ask whether it's a new day.
   task notice_new_day {
@@ -39,20 +39,15 @@ view TodayScreen() at "/" in Shell {
     </hgroup>
   </header>
   <div class="today">
-    <GroupPicker roster={@roster} pickers={@pickers}/>
+    <GroupPicker roster={@roster} pickers={@plan.pickers}/>
     <div class="stack results">
       if @plans.today is some(lunch) {
-        <ChosenBanner
-          lunch={lunch}
-          decision={@plans.decision}
-          pickers={@pickers}
-          suggested={@suggested}
-        />
+        <ChosenBanner lunch={lunch} plan={@plan} suggested={@suggested}/>
       }
       if @order is some(order) { <OrderCard today={order}/> }
       if not @to_rate.is_empty() { <QuestionList questions={@to_rate}/> }
       if @roster.coworkers.any(it => it.is_coming) {
-        <Ranking suggested={@suggested} decision={@plans.decision} pickers={@pickers}/>
+        <Ranking suggested={@suggested} plan={@plan}/>
       } else {
         <NoRanking title="Tick who's coming">
           "You'll see the place where the worst-served person still eats well."
@@ -63,9 +58,14 @@ view TodayScreen() at "/" in Shell {
   </div>
 }
 
-view Ranking(suggested: Suggestions, decision: Decision, pickers: [Text]) {
+view Ranking(suggested: Suggestions, plan: Plan) {
+  // Once a place is chosen, the real order is the only one to copy.
+  live may_copy = plan.decision.restaurant_id is none
+
   if suggested.ranked.first() is some(best) {
-    <BestPlace ranked={best} decision={decision} pickers={pickers}/>
+    <BestPlace ranked={best} may_copy={@may_copy}>
+      <ChooseButton class="primary" place={best.place} plan={plan}/>
+    </BestPlace>
   } else {
     <NoRanking title="No open place has something for everyone">
       "A place is ranked once each of you has rated a dish on its menu."
@@ -76,13 +76,19 @@ view Ranking(suggested: Suggestions, decision: Decision, pickers: [Text]) {
     <div>
       <h2>"Next best"</h2>
       for i, ranked in suggested.ranked[1..] key ranked.place.id {
-        <RunnerUp position={i + 2} ranked={ranked} decision={decision} pickers={pickers}/>
+        <RunnerUp position={i + 2} ranked={ranked} may_copy={@may_copy}>
+          <ChooseButton place={ranked.place} plan={plan}/>
+        </RunnerUp>
       }
     </div>
   }
 
   if not suggested.unranked.is_empty() {
-    <UnrankedPlaces places={suggested.unranked} decision={decision} pickers={pickers}/>
+    <UnrankedPlaces places={suggested.unranked}>
+      view choose_button(place) {
+        <ChooseButton class="small" label="Try it anyway" place={place} plan={plan}/>
+      }
+    </UnrankedPlaces>
   }
   if not suggested.closed.is_empty() {
     <p class="muted">"Closed today: {locale.list(suggested.closed.map(it => it.details.name))}."</p>

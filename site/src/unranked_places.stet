@@ -1,12 +1,11 @@
 // The places where someone in the group has nothing to order.
 import locale
-import ../../src/lunches { Decision }
+import ../../src/restaurants { Place }
 import ../../src/suggestions { UnrankedPlace }
 import ./food_tile { FoodTile }
-import ./lunch_plans { ChooseButton }
 import ./parts { PlaceFacts }
 
-pub view UnrankedPlaces(places: [UnrankedPlace], decision: Decision, pickers: [Text]) {
+pub view UnrankedPlaces(places: [UnrankedPlace], choose_button: view(Place)) {
   <div class="stack unranked">
     <hgroup>
       <h2>"New to someone"</h2>
@@ -14,13 +13,13 @@ pub view UnrankedPlaces(places: [UnrankedPlace], decision: Decision, pickers: [T
     </hgroup>
     <ul class="list">
       for unranked in places key unranked.place.id {
-        <UnrankedRow unranked={unranked} decision={decision} pickers={pickers}/>
+        <UnrankedRow unranked={unranked}>choose_button(unranked.place)</UnrankedRow>
       }
     </ul>
   </div>
 }
 
-view UnrankedRow(unranked: UnrankedPlace, decision: Decision, pickers: [Text]) {
+view UnrankedRow(unranked: UnrankedPlace, children: view()) {
   live place = unranked.place
 
   <li>
@@ -38,12 +37,6 @@ view UnrankedRow(unranked: UnrankedPlace, decision: Decision, pickers: [Text]) {
         </p>
       }
     </div>
-    <ChooseButton
-      class="small"
-      label="Try it anyway"
-      place={@place}
-      decision={decision}
-      pickers={pickers}
-    />
+    children()
   </li>
 }
