@@ -154,7 +154,9 @@ pub State is saved_state.Stored {
   staff_role = Role.organizer.rank()  // The lowest rank for an export that takes `Staff`.
 
   // This runs after every change, whichever mutation, job or sign-up made it. If a rule is broken,
-  // nothing is saved. `stet prove` also shows that no mutation tries to break a `keeps_rule`.
+  // nothing is saved. `stet prove` also shows that no mutation tries to break a `keeps_rule`. It
+  // can only do that for a `proved require` that's right here, so the subjects are headings and not
+  // functions.
   fn rules(before: State, after: State, edit tx: saved_state.Tx) {
     State {
       time_zone,
@@ -173,36 +175,41 @@ pub State is saved_state.Stored {
 
     is_organizer = tx.role >= Role.organizer.rank()
 
+    // ## People
+
     only_own_name = people.all_changes(before.people, (id, _, _) => id == tx.user_id)
-    kept_names =
+    kept_only_own_name =
       tx.keeps_rule("only an organizer can set someone else's name", only_own_name or is_organizer)
-    proved require kept_names
+    proved require kept_only_own_name
 
     // Only new names are tested, so that saved namesakes stay. A respelling isn't a new name.
-    are_people_distinct = people.all_new_values(
+    no_new_namesakes = people.all_new_values(
       before.people,
       person => names.key(person.name),
       key => people.count_by(it => it.name, key) == 1,
     )
 
-    kept_people = tx.keeps_rule("nobody is given a name that's taken", are_people_distinct)
-    proved require kept_people
+    kept_no_new_namesakes = tx.keeps_rule("nobody is given a name that's taken", no_new_namesakes)
+    proved require kept_no_new_namesakes
 
-    same_office = people.all_changes(before.people, (_, was, now) => {
+    same_leavers = people.all_changes(before.people, (_, was, now) => {
       was is none or was?.has_left == now?.has_left
     })
 
-    kept_office =
-      tx.keeps_rule("only an organizer can say who has left", same_office or is_organizer)
-    proved require kept_office
+    kept_who_marks_leavers =
+      tx.keeps_rule("only an organizer can say who has left", same_leavers or is_organizer)
+    proved require kept_who_marks_leavers
 
-    leaves_no_link = people.all_changes(before.people, (id, was, now) => {
+    // ## Invitations
+
+    leavers_links_end = people.all_changes(before.people, (id, was, now) => {
       is_leaving = was?.has_left == false and now?.has_left == true
       not is_leaving or invitations.all().values().all(it => it.sender_id != id or it.has_ended)
     })
 
-    kept_links = tx.keeps_rule("when someone leaves, the links that they sent end", leaves_no_link)
-    proved require kept_links
+    kept_leavers_links_end =
+      tx.keeps_rule("when someone leaves, the links that they sent end", leavers_links_end)
+    proved require kept_leavers_links_end
 
     // Choosing a password and signing in count as that person's own changes.
     tx.guard_rule(
@@ -210,16 +217,13 @@ pub State is saved_state.Stored {
       not before.has_link_ended(tx.user_id),
     )
 
-    kept_zone = tx.keeps_rule(
-      "only an organizer can set the time zone",
-      time_zone == before.time_zone or is_organizer,
-    )
-    proved require kept_zone
+    // ## Restaurants and dishes
 
     same_menus = restaurants.all_changes(before.restaurants, (_, _, _) => false)
       and dishes.all_changes(before.dishes, (_, _, _) => false)
-    kept_menus = tx.keeps_rule("only an organizer can change the menus", same_menus or is_organizer)
-    proved require kept_menus
+    kept_who_changes_menus =
+      tx.keeps_rule("only an organizer can change the menus", same_menus or is_organizer)
+    proved require kept_who_changes_menus
 
     // A unique index would keep the server from starting if an earlier release had saved two rows
     // whose names now count as one. So only new names are tested.
@@ -240,62 +244,79 @@ pub State is saved_state.Stored {
     tx.guard_rule("a dish isn't given a name that's taken on its menu", are_dishes_distinct)
 
     // Its ratings would go with it, and recommend a place where nobody had eaten it.
-    stays_put = dishes.all_changes(before.dishes, (_, was, now) => {
+    dishes_stay_put = dishes.all_changes(before.dishes, (_, was, now) => {
       was is none or now is none or was?.restaurant_id == now?.restaurant_id
     })
 
-    kept_places = tx.keeps_rule("a dish never moves to another restaurant", stays_put)
-    proved require kept_places
-
-    only_own_ratings = ratings.all_changes(before.ratings, (key, _, _) => key.1 == tx.user_id)
-    kept_ratings = tx.keeps_rule("people can change only their own ratings", only_own_ratings)
-    proved require kept_ratings
+    kept_dishes_stay_put =
+      tx.keeps_rule("a dish never moves to another restaurant", dishes_stay_put)
+    proved require kept_dishes_stay_put
 
     // Without this, an organizer's own rating could go, and then the dish that they had rated.
     same_ratings = ratings.all_changes(before.ratings, (_, _, _) => false)
-    kept_apart =
+    kept_menus_spare_ratings =
       tx.keeps_rule("a change to the menus changes no rating", same_menus or same_ratings)
-    proved require kept_apart
+    proved require kept_menus_spare_ratings
+
+    // ## Ratings and notes
+
+    only_own_ratings = ratings.all_changes(before.ratings, (key, _, _) => key.1 == tx.user_id)
+    kept_only_own_ratings =
+      tx.keeps_rule("people can change only their own ratings", only_own_ratings)
+    proved require kept_only_own_ratings
 
     only_own_notes = notes.all_changes(before.notes, (key, _, note) => match note {
       some(saved) => key.1 == tx.user_id and saved.owner == tx.user_id
       none => key.1 == tx.user_id or not dishes.has(key.0)
     })
 
-    kept_notes =
+    kept_only_own_notes =
       tx.keeps_rule("only its writer can change a note while its dish exists", only_own_notes)
-    proved require kept_notes
+    proved require kept_only_own_notes
+
+    // ## Days, ticks and the plan
+
+    kept_who_sets_the_zone = tx.keeps_rule(
+      "only an organizer can set the time zone",
+      time_zone == before.time_zone or is_organizer,
+    )
+    proved require kept_who_sets_the_zone
 
     today = day_in(time_zone, tx.now)
-    is_for_today = ticks.all_new_values(before.ticks, day => day, day => day == today)
-    kept_ticks = tx.keeps_rule("a tick can only be made for today", is_for_today)
-    proved require kept_ticks
+    ticks_are_for_today = ticks.all_new_values(before.ticks, day => day, day => day == today)
+    kept_ticks_are_for_today =
+      tx.keeps_rule("a tick can only be made for today", ticks_are_for_today)
+    proved require kept_ticks_are_for_today
 
     // A person has just one tick, so the ticks for any other date are only a part of its group.
-    starts_afresh = day_in(before.time_zone, tx.now) == today or ticks.size() == 0
-    kept_group = tx.keeps_rule("nobody is ticked after a new zone changes the date", starts_afresh)
-    proved require kept_group
+    new_date_unticks = day_in(before.time_zone, tx.now) == today or ticks.size() == 0
+    kept_new_date_unticks =
+      tx.keeps_rule("nobody is ticked after a new zone changes the date", new_date_unticks)
+    proved require kept_new_date_unticks
 
-    only_today = lunches.all_changes(before.lunches, (day, _, _) => day == today)
-    kept_lunches = tx.keeps_rule("only today's lunch can be changed", only_today)
-    proved require kept_lunches
+    only_todays_lunch = lunches.all_changes(before.lunches, (day, _, _) => day == today)
+    kept_only_todays_lunch = tx.keeps_rule("only today's lunch can be changed", only_todays_lunch)
+    proved require kept_only_todays_lunch
+
+    // ## Picks
 
     // Other people can only cause a pick to be dropped.
     only_own_picks = picks.all_changes(before.picks, (id, _, pick) => {
       pick?.dish_id is none or id == tx.user_id
     })
 
-    kept_pickers = tx.keeps_rule("only you can pick your dish", only_own_picks)
-    proved require kept_pickers
+    kept_only_own_picks = tx.keeps_rule("only you can pick your dish", only_own_picks)
+    proved require kept_only_own_picks
 
-    are_possible = picks.all_changes(before.picks, (id, _, pick) => {
+    picks_are_possible = picks.all_changes(before.picks, (id, _, pick) => {
       dish_id = pick?.dish_id else return true
       lunch = lunches.get(today) else return false
       pick?.day == today and ticks.get(id) == today and after.serves(lunch.restaurant_id, dish_id)
     })
 
-    kept_picks = tx.keeps_rule("a pick is for today's group, from today's menu", are_possible)
-    proved require kept_picks
+    kept_picks_are_possible =
+      tx.keeps_rule("a pick is for today's group, from today's menu", picks_are_possible)
+    proved require kept_picks_are_possible
 
     goes_with_tick =
       ticks.all_changes(before.ticks, (id, _, day) => day is not none or not picks.has(id))
@@ -305,34 +326,36 @@ pub State is saved_state.Stored {
       not is_going or picks.all().values().all(pick => pick.dish_id != id)
     })
 
-    kept_drops = tx.keeps_rule(
+    kept_picks_are_dropped = tx.keeps_rule(
       "a pick is dropped with its person's tick, the plan or its dish",
       goes_with_tick and goes_with_plan and goes_with_dish,
     )
-    proved require kept_drops
+    proved require kept_picks_are_dropped
 
-    stay_as_placed = orders.all_changes(before.orders, (day, was, now) => {
+    // ## Placed orders, and the questions afterwards
+
+    orders_stay_as_placed = orders.all_changes(before.orders, (day, was, now) => {
       day == today and (was is none or now is none)
     })
 
-    kept_orders =
-      tx.keeps_rule("an order is only placed or reopened, on its own day", stay_as_placed)
-    proved require kept_orders
+    kept_orders_stay_as_placed =
+      tx.keeps_rule("an order is only placed or reopened, on its own day", orders_stay_as_placed)
+    proved require kept_orders_stay_as_placed
 
     same_plan = lunches.all_changes(before.lunches, (_, _, _) => false)
     no_new_pick = picks.all_changes(before.picks, (_, _, pick) => pick?.dish_id is none)
-    kept_placed = tx.keeps_rule(
+    kept_order_locks_the_plan = tx.keeps_rule(
       "nobody picks or changes the plan while the order is placed",
       not orders.has(today) or (same_plan and no_new_pick),
     )
-    proved require kept_placed
+    proved require kept_order_locks_the_plan
 
     only_own_skips = skips.all_changes(before.skips, (key, _, day) => {
       key.1 == tx.user_id or (day is none and not dishes.has(key.0))
     })
 
-    kept_skips = tx.keeps_rule("only you can skip your question", only_own_skips)
-    proved require kept_skips
+    kept_only_own_skips = tx.keeps_rule("only you can skip your question", only_own_skips)
+    proved require kept_only_own_skips
   }
 
   // These say how rows agree with one another. A release also tests them on the rows it starts
@@ -346,9 +369,9 @@ pub State is saved_state.Stored {
       restaurants.has(id) or dishes.count_by(it => it.restaurant, id) == 0
     })
 
-    kept_dishes =
+    kept_dishes_have_restaurants =
       checks.keeps_rule("every dish has a restaurant", has_restaurant and leaves_no_dishes)
-    proved require kept_dishes
+    proved require kept_dishes_have_restaurants
 
     has_place = lunches.all_new_values(
       before.lunches,
@@ -359,9 +382,9 @@ pub State is saved_state.Stored {
       restaurants.has(id) or lunches.count_by(it => it.restaurant, id) == 0
     })
 
-    kept_lunches =
+    kept_lunches_have_restaurants =
       checks.keeps_rule("every lunch has a restaurant", has_place and leaves_no_lunches)
-    proved require kept_lunches
+    proved require kept_lunches_have_restaurants
 
     has_dish =
       ratings.all_changes(before.ratings, (key, _, rating) => rating is none or dishes.has(key.0))
@@ -369,8 +392,9 @@ pub State is saved_state.Stored {
       dishes.has(id) or ratings.count_under(id) == 0
     })
 
-    kept_ratings = checks.keeps_rule("every rating has a dish", has_dish and leaves_no_ratings)
-    proved require kept_ratings
+    kept_ratings_have_dishes =
+      checks.keeps_rule("every rating has a dish", has_dish and leaves_no_ratings)
+    proved require kept_ratings_have_dishes
 
     is_about_a_dish =
       notes.all_changes(before.notes, (key, _, note) => note is none or dishes.has(key.0))
@@ -378,8 +402,9 @@ pub State is saved_state.Stored {
       dishes.has(id) or notes.count_under(id) == 0
     })
 
-    kept_notes = checks.keeps_rule("every note has a dish", is_about_a_dish and leaves_no_notes)
-    proved require kept_notes
+    kept_notes_have_dishes =
+      checks.keeps_rule("every note has a dish", is_about_a_dish and leaves_no_notes)
+    proved require kept_notes_have_dishes
 
     has_dishes = orders.all_new_values(
       before.orders,
@@ -390,9 +415,9 @@ pub State is saved_state.Stored {
       dishes.has(id) or not after.is_in_a_placed_order(id)
     })
 
-    kept_orders =
+    kept_orders_have_dishes =
       checks.keeps_rule("a placed order's dishes exist", has_dishes and leaves_no_orders)
-    proved require kept_orders
+    proved require kept_orders_have_dishes
 
     is_coworker =
       ticks.all_changes(before.ticks, (id, _, day) => day is none or after.works_here(id))
@@ -401,8 +426,9 @@ pub State is saved_state.Stored {
       not is_leaving or not ticks.has(id)
     })
 
-    kept_ticks = checks.keeps_rule("only a coworker has a tick", is_coworker and leaves_no_tick)
-    proved require kept_ticks
+    kept_ticks_have_coworkers =
+      checks.keeps_rule("only a coworker has a tick", is_coworker and leaves_no_tick)
+    proved require kept_ticks_have_coworkers
 
     // So looking at the rows that changed is enough for that to hold of every tick.
     proved require if before.only_coworkers_are_ticked() and checks.have_passed() {
@@ -410,6 +436,8 @@ pub State is saved_state.Stored {
     }
   }
 }
+
+// ## What the claims mean
 
 spec fn State.only_coworkers_are_ticked(self) -> Bool {
   every id: Text {
