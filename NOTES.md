@@ -10,7 +10,7 @@ Who may do what:
 - Only you see your note about a dish. Nothing shows an organizer whether anyone else has one.
 
 Invitations:
-- A waiting invitation's link ends when it's sent again, when its holder or its sender is disabled, or when either is given a role after which the sender couldn't send it. Its sender is whoever last sent it.
+- Once someone is disabled or demoted, no link that they sent gives anyone access that they could no longer give. A waiting link ends when its holder or its sender is disabled, when either is given a role after which the sender couldn't send it, or when a new one is sent. An invitation's sender is whoever last sent it.
 - A link that has ended never works again, whoever is enabled or promoted, and even if its mail goes out later. "Forgot your password?" doesn't replace it.
 
 Names:
@@ -49,7 +49,7 @@ People:
 - Someone who has been invited can be ticked before they've accepted, even if their link has ended. A disabled person's stars stay in each dish's average.
 - Office names the sender of each waiting invitation, and says if its link has ended because someone was disabled or given another role. It doesn't say when a link's week has run out.
 - Each invited person who isn't disabled has "Invite again" in their menu, for whoever may invite them. It mails a new link, and keeps their name and role.
-- An invitation from before senders were saved says that its sender is unknown. Nobody's new role ends it, and nor does disabling anyone but its holder.
+- An invitation from before senders were saved says that its sender is unknown. No new role ends it, and nor does disabling anyone but its holder. If they were both disabled and enabled back then, Office can't tell that its link has ended.
 - A new ADMIN_EMAIL adds its admin under the first free name of Admin, Admin 2, Admin 3 and so on.
 
 Names:

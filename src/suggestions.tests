@@ -1,12 +1,15 @@
 // These read the first screen back. The answers are worked out by hand from sample.tests.
 import test_tabs { BrowserTab, css }
 import server/scenarios { kill, start, wait }
+import ./account { signed_in }
 import ./group { tick }
+import ./invitations { accept, invite }
 import ./main { play }
 import ./office { move_office }
 import ./ratings { give_stars }
 import ./restaurants { change_place }
 import ./sample { sample_office }
+import ./screens { paste_on }
 import ./people
 import ./guide
 
@@ -38,6 +41,42 @@ test "the first screen shows the ranking, everyone's order and what's untried" {
     expect tab.texts(css(".runner-up .dish")) == ["Steak", "Steak", "Salad"]
     tab.click("Copy the order for Grill")
     expect tab.copied() == "Grill\n2 × Steak (ann, bo)\n1 × Salad (cy)"
+  })
+}
+
+test "README.md's first lunch comes out as it says" {
+  play(() => {
+    admin = signed_in("admin").open_tab("/")
+    expect accept(invite(signed_in("admin"), "Bo"))
+    bo = signed_in("bo").open_tab("/")
+    for (place, menu, admin_stars, bo_stars) in [
+      (
+        "Grill",
+        "Steak 20.00\nSalad 8.25",
+        "5 stars for Steak",
+        "1 star for Steak, 2 stars for Salad",
+      ),
+      ("Deli", "Soup 6.50\nWrap 9.00", "3 stars for Soup, 2 stars for Wrap", "3 stars for Wrap"),
+    ] {
+      admin.click("Restaurants")
+      admin.click("Add restaurant")
+      admin.type("Name", place)
+      admin.type("Minutes' walk", "5")
+      admin.click("Add")
+      paste_on(admin, menu, is_whole_menu: false)
+      bo.visit(admin.address())
+      for label in admin_stars.split_text(", ") { admin.click(label) }
+      for label in bo_stars.split_text(", ") { bo.click(label) }
+    }
+
+    admin.click("Today")
+    admin.click("Everyone")
+    expect ranked_names(admin) == ["Deli", "Grill"]
+    expect admin.texts(css(".best :is(.person, .dish, .total)"))
+      == ["Admin", "Soup", "Bo", "Wrap", "Total 15.50"]
+    expect stars_in(admin, ".best .lowest") == 3 and stars_in(admin, ".runner-up .lowest") == 2
+    admin.click(css(".runner-up summary"))
+    expect admin.texts(css(".runner-up .dish")) == ["Steak", "Salad"]
   })
 }
 
